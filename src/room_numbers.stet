@@ -1,0 +1,39 @@
+// Room numbers as they're written on doors, such as 101, 101A, B12 and 2.14.
+
+const max_digits = 6
+
+// B012A has the series B, the number 12 and the suffix A. A range stays within one series.
+pub data RoomNumber { label: Text, series: Text, number: Int, suffix: Text }
+
+pub fn parse(word: Str) -> RoomNumber? {
+  if not word.bytes.all(byte => byte.is_letter() or byte.is_digit() or byte == '.') { return none }
+  label = word.upper_ascii()
+  end = (try label.bytes.find_last_where(byte => byte.is_digit())) + 1
+  start = (label.bytes[..end].find_last_where(byte => not byte.is_digit()) else -1) + 1
+  if end - start > max_digits or label[end..].has('.') { return none }
+
+  RoomNumber {
+    label,
+    series: label[..start],
+    number: Int(try label[start..end].parse_digits(10)),
+    suffix: label[end..],
+  }
+}
+
+// Returns the rooms that a word of the map stands for, which is one room or a run such as 101-109.
+pub fn parse_run(word: Str) -> List<RoomNumber>? {
+  (from, rest) = word.cut('-')
+  first = try parse(from)
+  to = rest else return [first]
+  last = try parse(to)
+  if first.series != last.series or first.number > last.number { return none }
+  if first.suffix != "" or last.suffix != "" { return none }
+
+  digits = first.label.size - first.series.size
+  var run = List<RoomNumber>()
+  for number in first.number..=last.number {
+    run.push(RoomNumber { ..first, label: "{first.series}{number.zero_pad(digits)}", number })
+  }
+
+  run
+}

@@ -1,0 +1,225 @@
+// Reads a map. README.md describes its format.
+import unicode
+import ./campus {
+  Approach, Building, BuildingId, Campus, Floor, FloorId, Meters, PassageId, Place, PlaceId, Way,
+  WayId, WayKind,
+}
+import ./compass { Compass }
+import ./room_numbers
+import ./words { Mistake, Words }
+
+// A mistake has no line if it's about the map as a whole.
+pub data InvalidMap { line: Int?, message: Text }
+
+const door_length = 1
+
+// What a staircase or an elevator counts as, in meters of walking. The elevator wins when they're
+// side by side, so that one line on a sign serves everyone.
+const boarding_length = 20
+const flight_length = 10
+const elevator_floor_length = 2
+
+type Statement =
+  | building
+  | floor
+  | outdoors
+  | places
+  | corridor
+  | door
+  | stairs
+  | elevator
+  | entrance
+
+type Heading = nothing | outdoors | building(BuildingId) | floor(FloorId)
+
+type Reader {
+  campus: Campus = Campus {},
+  line: Int = 0,
+  heading: Heading = :nothing,
+  place_ids: Map<Text, PlaceId> = Map(),
+  // An arrow has to single out one passage, so each side of a place has at most one.
+  passages: Map<Approach, PassageId> = Map(),
+}
+
+pub fn parse(text: Str) -> Campus {
+  var reader = Reader {}
+  for index, line in text.trim_prefix("\u{feff}").lines() {
+    reader.line = index + 1
+    reader.read_line(line) catch e { fail InvalidMap { line: index + 1, message: e.message } }
+  }
+
+  if reader.campus.entrances.is_empty() {
+    fail InvalidMap { line: none, message: "the map has no entrance" }
+  }
+
+  reader.campus
+}
+
+fn mistake(take message: Text) -> Mistake { Mistake { message } }
+
+fn Reader.read_line(edit self, line: Str) {
+  var words = Words.of(line)
+  if words.is_done() { return }
+  match words.next_as("a keyword such as corridor", word => Statement.from_name(word)) {
+    :building => @read_building(edit words)
+    :floor => @read_floor(edit words)
+    :outdoors => @heading = :outdoors
+    :places => @read_places(edit words)
+    :corridor => @read_corridor(edit words, has_length: true)
+    :door => @read_corridor(edit words, has_length: false)
+    :stairs => @read_shaft(edit words, :stairs, flight_length)
+    :elevator => @read_shaft(edit words, :elevator, elevator_floor_length)
+    :entrance => @read_entrance(edit words)
+  }
+
+  words.finish()
+}
+
+fn is_same_name(first: Str, second: Str) -> Bool {
+  unicode.name_key(first) == unicode.name_key(second)
+}
+
+fn Reader.read_building(edit self, edit words: Words) {
+  name = words.word("the building's name")
+  if name.has(',') or name.has(':') or room_numbers.parse(name) is not none {
+    fail mistake("on a sign, '{name}' would look like a room number or a list")
+  }
+
+  edit buildings = @campus.buildings
+  index = buildings.find_where(building => is_same_name(building.name, name)) else buildings.size
+  if index == buildings.size { buildings.push(Building { name }) }
+  @heading = :building(BuildingId(index))
+}
+
+fn Reader.read_floor(edit self, edit words: Words) {
+  building = match @heading {
+    :building(id) => id
+    :floor(id) => @campus.floors[id].building
+    :nothing | :outdoors => fail mistake("a floor has to come after its building")
+  }
+
+  name = words.word("the floor's name")
+  edit floors = @campus.floors
+  index = floors.find_where(floor => floor.building == building and is_same_name(floor.name, name))
+    else floors.size
+  if index == floors.size { floors.push(Floor { building, name }) }
+  @heading = :floor(FloorId(index))
+}
+
+fn Reader.read_places(edit self, edit words: Words) {
+  floor: FloorId? = match @heading {
+    :floor(id) => id
+    :outdoors => none
+    :nothing | :building(_) => fail mistake("places have to come after 'floor' or 'outdoors'")
+  }
+
+  loop {
+    name = words.word("a name for a place")
+    if @place_ids.has(name) { fail mistake("there's already a place called '{name}'") }
+    @place_ids[name] = PlaceId(@campus.places.size)
+    @campus.places.push(Place { name, floor })
+    if words.is_done() { break }
+  }
+}
+
+fn Reader.read_place(self, edit words: Words) -> PlaceId {
+  words.next_as("a place that's listed above", word => @place_ids.get(word))
+}
+
+fn Reader.read_approach(self, edit words: Words) -> Approach {
+  place = @read_place(edit words)
+  Approach { place, side: words.direction() }
+}
+
+fn Reader.read_corridor(edit self, edit words: Words, has_length: Bool) {
+  start = @read_approach(edit words)
+  var length: Meters = door_length
+  if has_length {
+    length = words.next_as("whole meters from 1 to 1000000", word => Meters.of(try word.to_int()))
+  }
+
+  end = Approach { place: @read_place(edit words), side: start.side.opposite() }
+  var has_steps = false, is_ramp = false, is_one_way = false, is_for_staff = false
+  loop {
+    if words.accept("steps") {
+      has_steps = true
+    } else if words.accept("ramp") {
+      is_ramp = true
+    } else if words.accept("one-way") {
+      is_one_way = true
+    } else if words.accept("staff") {
+      is_for_staff = true
+    } else {
+      break
+    }
+  }
+
+  if start.place == end.place { fail mistake("both ends are the same place") }
+  if has_steps and is_ramp { fail mistake("write 'steps' or 'ramp', but not both") }
+
+  // Otherwise a mistyped place would become a step-free way upstairs.
+  if @changes_floor(start.place, end.place) and not has_steps and not is_ramp {
+    fail mistake("the ends are on different floors, so this needs 'steps' or 'ramp'")
+  }
+
+  @occupy(start)
+  @occupy(end)
+  if is_for_staff { return }
+  kind: WayKind = if has_steps { :steps } else { :level }
+  @add_way(kind, start, end, length)
+  if not is_one_way { @add_way(kind, end, start, length) }
+}
+
+fn Reader.changes_floor(self, from: PlaceId, to: PlaceId) -> Bool {
+  @campus.building_at(from) == @campus.building_at(to)
+    and @campus.places[from].floor != @campus.places[to].floor
+}
+
+fn Reader.read_shaft(edit self, edit words: Words, kind: WayKind, floor_length: Int) {
+  var landings = List<Approach>()
+  while landings.size < 2 or not words.is_done() {
+    landing = @read_approach(edit words)
+    if not landings.all(other => @changes_floor(other.place, landing.place)) {
+      fail mistake("the landings have to be on different floors of one building")
+    }
+
+    @occupy(landing)
+    landings.push(landing)
+  }
+
+  for from, start in landings {
+    for to, end in landings {
+      if from == to { continue }
+      length = Meters.of(boarding_length + floor_length * (to - from).abs())
+        else fail mistake("there are too many landings")
+      @add_way(kind, start, end, length)
+    }
+  }
+}
+
+fn Reader.read_entrance(edit self, edit words: Words) {
+  place = @read_place(edit words)
+  words.keyword("from")
+  @campus.entrances.push_unique(Approach { place, side: words.direction() })
+}
+
+fn Reader.occupy(edit self, end: Approach) {
+  if @passages.get(end) is some(other) {
+    name = @campus.places[end.place].name
+    fail mistake("line {Int(other)} already has a passage on the {end.side.name} side of '{name}'")
+  }
+
+  @passages[end] = PassageId(@line)
+}
+
+fn Reader.add_way(edit self, kind: WayKind, start: Approach, end: Approach, length: Meters) {
+  @campus.places[end.place].ways_in.push(WayId(@campus.ways.size))
+  @campus.ways.push(Way {
+    passage: PassageId(@line),
+    kind,
+    from: start.place,
+    direction: start.side,
+    arrival: end,
+    length,
+  })
+}

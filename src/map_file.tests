@@ -1,0 +1,83 @@
+const start = """
+  building "North Hall"  # The lines that a test adds start at line 7.
+  floor 2
+  places up
+  floor 1
+  places a b c
+  entrance a from south
+
+  """
+
+// Describes each way that these lines add to the map.
+fn ways(lines: Str) -> List<Text> {
+  map = parse(start + lines)
+  map.ways.map(way => {
+    from = "{map.places[way.from].name} {way.direction.name}"
+    to = "{map.places[way.arrival.place].name} {way.arrival.side.name}"
+    "{from} > {to}: {way.kind.name} {way.length}"
+  })
+}
+
+fn refusal(lines: Str) -> Text {
+  _ = parse(start + lines) catch e { return "{e.line else 0}: {e.message}" }
+  "accepted"
+}
+
+test "a corridor goes both ways, and arrives on the opposite side" {
+  expect ways("corridor a north 20 b")
+    == ["a north > b south: level 20", "b south > a north: level 20"]
+}
+
+test "a door can be one-way, have steps or be for staff" {
+  expect ways("door a east b one-way steps") == ["a east > b west: steps 1"]
+  expect ways("door a east b staff").is_empty()
+  expect ways("corridor a east 9 up ramp one-way") == ["a east > up west: level 9"]
+}
+
+test "stairs and elevators join their landings, whichever sides those are on" {
+  expect ways("stairs a east up north")
+    == ["a east > up north: stairs 30", "up north > a east: stairs 30"]
+  expect ways("floor 3\nplaces top\nelevator a east up east top west")
+    .has("a east > top west: elevator 24")
+}
+
+test "a building or a floor can be returned to" {
+  map = parse(start + "outdoors\nplaces yard\nbuilding 'north hall'\nfloor 2\nplaces attic")
+  expect map.buildings.size == 1 and map.floors.size == 2
+  expect map.places[4].floor is none and map.places[5].floor == map.places[0].floor
+}
+
+test "a map from Windows is read" {
+  expect parse("\u{feff}" + start.replace("\n", "\r\n")) == parse(start)
+}
+
+test "a line that can't be read says what was expected" {
+  expect refusal("hallway a") == "7: expected a keyword such as corridor, but found 'hallway'"
+  expect refusal("door a east x") == "7: expected a place that's listed above, but found 'x'"
+  expect refusal("door a up b")
+    == "7: expected a direction such as north or southwest, but found 'up'"
+  expect refusal("corridor a east 0 b")
+    == "7: expected whole meters from 1 to 1000000, but found '0'"
+  expect refusal("door a east b step") == "7: expected the end of the line, but found 'step'"
+  expect refusal("stairs a east") == "7: expected a place that's listed above, but the line ends"
+  expect refusal("entrance a south") == "7: expected 'from', but found 'south'"
+  expect refusal("building \"Annex") == "7: a quote isn't closed"
+  expect refusal("building ' '") == "7: a name can't be blank"
+  expect refusal("building 'a\tb'") == "7: a name can't have a control character in it"
+}
+
+test "a map that makes no sense is refused" {
+  expect refusal("places a") == "7: there's already a place called 'a'"
+  expect refusal("outdoors\nfloor 1") == "8: a floor has to come after its building"
+  expect refusal("building Annex\nplaces x") == "8: places have to come after 'floor' or 'outdoors'"
+  expect refusal("building B7") == "7: on a sign, 'B7' would look like a room number or a list"
+  expect refusal("door a east a") == "7: both ends are the same place"
+  expect refusal("door a east b steps ramp") == "7: write 'steps' or 'ramp', but not both"
+  expect refusal("door a east up")
+    == "7: the ends are on different floors, so this needs 'steps' or 'ramp'"
+  expect refusal("elevator a east b east")
+    == "7: the landings have to be on different floors of one building"
+  expect refusal("door a east b staff\ndoor c east b")
+    == "8: line 7 already has a passage on the west side of 'b'"
+  expect parse("") fails InvalidMap { line: none, message: "the map has no entrance" }
+}

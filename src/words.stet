@@ -1,0 +1,58 @@
+// Reads the words of one line of a map, from left to right.
+import shlex
+import unicode
+import ./compass { Compass }
+
+// What's wrong with a line, in words for the map's author.
+pub data Mistake { message: Text }
+
+pub type Words { words: List<Text>, position: Size = 0 }
+
+pub fn Words.of(line: Str) -> Words {
+  words = shlex.split(line, skip_comments: true)
+    else fail Mistake { message: "a quote isn't closed" }
+  for word in words {
+    if unicode.trim(word).is_empty() { fail Mistake { message: "a name can't be blank" } }
+    if word.char_list().any(char => char.is_unsafe_to_print()) {
+      fail Mistake { message: "a name can't have a control character in it" }
+    }
+  }
+
+  Words { words }
+}
+
+pub fn Words.is_done(self) -> Bool { @position >= @words.size }
+
+// Passes over the next word if it's `keyword`.
+pub fn Words.accept(edit self, keyword: Str) -> Bool {
+  if @is_done() or @words[@position] != keyword { return false }
+  @position += 1
+  true
+}
+
+pub fn Words.keyword(edit self, keyword: Str) {
+  if not @accept(keyword) { fail @expected("'{keyword}'") }
+}
+
+pub fn Words.word(edit self, what: Str) -> Text { @next_as(what, word => some(Text(word))) }
+
+pub fn Words.direction(edit self) -> Compass {
+  @next_as("a direction such as north or southwest", word => Compass.from_name(word))
+}
+
+// Reads the next word with `convert`, which returns none if it isn't `what` was expected.
+pub fn Words.next_as<T: Owned>(edit self, what: Str, convert: fn(Str) -> T?) -> T {
+  if @is_done() { fail @expected(what) }
+  value = convert(@words[@position]) else fail @expected(what)
+  @position += 1
+  value
+}
+
+pub fn Words.finish(self) {
+  if not @is_done() { fail @expected("the end of the line") }
+}
+
+fn Words.expected(self, what: Str) -> Mistake {
+  found = if @is_done() { "the line ends" } else { "found '{@words[@position]}'" }
+  Mistake { message: "expected {what}, but {found}" }
+}

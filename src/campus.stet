@@ -1,5 +1,6 @@
 // The campus, as its map describes it.
 import ./compass { Compass }
+import ./room_numbers { RoomNumber }
 
 pub type BuildingId = index of Campus.buildings
 pub type FloorId = index of Campus.floors
@@ -10,6 +11,7 @@ pub type WayId = index of Campus.ways
 pub type PassageId = distinct Int
 
 pub type Meters = Int where 1 <= it <= 1_000_000
+pub type Limit = Int where it >= 1
 
 pub data Campus {
   buildings: List<Building> = [],
@@ -17,6 +19,8 @@ pub data Campus {
   places: List<Place> = [],
   ways: List<Way> = [],
   entrances: List<Approach> = [],
+  rooms: List<Room> = [],  // These are in the order of their `sort_key`.
+  signs: List<Sign> = [],
 }
 
 pub data Building { name: Text }
@@ -44,6 +48,26 @@ pub data Way {
   arrival: Approach,
   length: Meters,
 }
+
+// A room's door is somewhere along its passage, so walking that passage counts as finding it.
+pub data Room {
+  building: BuildingId,
+  floor: FloorId,
+  passage: PassageId,
+  number: RoomNumber,
+  name: Text?,
+}
+
+// Two rooms with the same key are the same room, as 7 and 007 are.
+pub fn Room.sort_key(self) -> (BuildingId, Text, Int, Text) {
+  (@building, @number.series, @number.number, @number.suffix)
+}
+
+// The width counts the characters of a line that come after its arrow.
+pub data SignSize { lines: Limit = 6, width: Limit = 40 }
+
+// A spot where a sign can hang. It faces the side that its readers come from.
+pub data Sign { name: Text, approach: Approach, size: SignSize }
 
 pub fn Campus.building_at(self, place: PlaceId) -> BuildingId? {
   @floors[try @places[place].floor].building

@@ -1,11 +1,11 @@
 // Reads a map. README.md describes its format.
 import unicode
 import ./campus {
-  Approach, Building, BuildingId, Campus, Floor, FloorId, Meters, PassageId, Place, PlaceId, Way,
-  WayId, WayKind,
+  Approach, Building, BuildingId, Campus, Floor, FloorId, Limit, Meters, PassageId, Place, PlaceId,
+  Room, Sign, SignSize, Way, WayId, WayKind,
 }
 import ./compass { Compass }
-import ./room_numbers
+import ./room_numbers { RoomNumber }
 import ./words { Mistake, Words }
 
 // A mistake has no line if it's about the map as a whole.
@@ -29,8 +29,15 @@ type Statement =
   | stairs
   | elevator
   | entrance
+  | rooms
+  | room
+  | sign
+  | default
 
 type Heading = nothing | outdoors | building(BuildingId) | floor(FloorId)
+
+// The corridor or door that the rooms on the next lines lie along.
+data Corridor { passage: PassageId, ends: [PlaceId; 2] }
 
 type Reader {
   campus: Campus = Campus {},
@@ -39,6 +46,10 @@ type Reader {
   place_ids: Map<Text, PlaceId> = Map(),
   // An arrow has to single out one passage, so each side of a place has at most one.
   passages: Map<Approach, PassageId> = Map(),
+  corridor: Corridor? = none,
+  room_keys: Set<(BuildingId, Text, Int, Text)> = Set(),
+  sign_names: Set<Text> = Set(),
+  sign_size: SignSize = SignSize {},
 }
 
 pub fn parse(text: Str) -> Campus {
@@ -52,6 +63,7 @@ pub fn parse(text: Str) -> Campus {
     fail InvalidMap { line: none, message: "the map has no entrance" }
   }
 
+  reader.campus.rooms.sort_by(room => room.sort_key())
   reader.campus
 }
 
@@ -60,7 +72,9 @@ fn mistake(take message: Text) -> Mistake { Mistake { message } }
 fn Reader.read_line(edit self, line: Str) {
   var words = Words.of(line)
   if words.is_done() { return }
-  match words.next_as("a keyword such as corridor", word => Statement.from_name(word)) {
+  statement = words.next_as("a keyword such as corridor", word => Statement.from_name(word))
+  if statement is not (:rooms | :room) { @corridor = none }
+  match statement {
     :building => @read_building(edit words)
     :floor => @read_floor(edit words)
     :outdoors => @heading = :outdoors
@@ -70,6 +84,10 @@ fn Reader.read_line(edit self, line: Str) {
     :stairs => @read_shaft(edit words, :stairs, flight_length)
     :elevator => @read_shaft(edit words, :elevator, elevator_floor_length)
     :entrance => @read_entrance(edit words)
+    :rooms => @read_rooms(edit words)
+    :room => @read_room(edit words)
+    :sign => @read_sign(edit words)
+    :default => @sign_size = read_size(edit words, @sign_size)
   }
 
   words.finish()
@@ -164,6 +182,7 @@ fn Reader.read_corridor(edit self, edit words: Words, has_length: Bool) {
 
   @occupy(start)
   @occupy(end)
+  @corridor = Corridor { passage: PassageId(@line), ends: [start.place, end.place] }
   if is_for_staff { return }
   kind: WayKind = if has_steps { :steps } else { :level }
   @add_way(kind, start, end, length)
@@ -201,6 +220,62 @@ fn Reader.read_entrance(edit self, edit words: Words) {
   place = @read_place(edit words)
   words.keyword("from")
   @campus.entrances.push_unique(Approach { place, side: words.direction() })
+}
+
+fn Reader.read_rooms(edit self, edit words: Words) {
+  loop {
+    run = words.next_as("rooms such as 12A or 101-109", word => room_numbers.parse_run(word))
+    for number in run { @add_room(number, none) }
+    if words.is_done() { break }
+  }
+}
+
+fn Reader.read_room(edit self, edit words: Words) {
+  number = words.next_as("a room number", word => room_numbers.parse(word))
+  @add_room(number, if words.is_done() { none } else { words.word("the room's name") })
+}
+
+fn Reader.add_room(edit self, number: RoomNumber, name: Text?) {
+  corridor = @corridor else fail mistake("rooms have to come right after their corridor or door")
+  :floor(floor) = @heading else fail mistake("rooms have to be on a floor of a building")
+  if not corridor.ends.any(end => @campus.places[end].floor == floor) {
+    fail mistake("neither end of the rooms' corridor is on floor {@campus.floors[floor].name}")
+  }
+
+  building = @campus.floors[floor].building
+  room = Room { building, floor, passage: corridor.passage, number, name }
+  if not @room_keys.add(room.sort_key()) {
+    fail mistake("{@campus.buildings[building].name} already has a room {number.label}")
+  }
+
+  @campus.rooms.push(room)
+}
+
+fn Reader.read_sign(edit self, edit words: Words) {
+  name = words.word("a name for the sign")
+  if not @sign_names.add(name) { fail mistake("there's already a sign called '{name}'") }
+  words.keyword("at")
+  place = @read_place(edit words)
+  words.keyword("facing")
+  approach = Approach { place, side: words.direction() }
+  @campus.signs.push(Sign { name, approach, size: read_size(edit words, @sign_size) })
+}
+
+fn read_size(edit words: Words, usual: SignSize) -> SignSize {
+  var size = usual
+  loop {
+    if words.accept("lines") {
+      size.lines = read_limit(edit words)
+    } else if words.accept("width") {
+      size.width = read_limit(edit words)
+    } else {
+      return size
+    }
+  }
+}
+
+fn read_limit(edit words: Words) -> Limit {
+  words.next_as("a whole number above 0", word => Limit.of(try word.to_int()))
 }
 
 fn Reader.occupy(edit self, end: Approach) {

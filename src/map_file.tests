@@ -81,3 +81,39 @@ test "a map that makes no sense is refused" {
     == "8: line 7 already has a passage on the west side of 'b'"
   expect parse("") fails InvalidMap { line: none, message: "the map has no entrance" }
 }
+
+test "rooms lie along the corridor above them, and come out sorted" {
+  map = parse(start + "door a east b\nrooms B1 10a 9-10\n\ndoor b east c\nroom 2 'Old Oak'")
+  expect map.rooms.map(room => "{room.number.label}@{Int(room.passage)}")
+    == ["2@10", "9@7", "10@7", "10A@7", "B1@7"]
+  expect map.rooms[0].name == "Old Oak" and map.rooms[1].name is none
+}
+
+test "a sign has its own size, or the latest default" {
+  map = parse(
+    start + """
+      sign A at a facing south
+      default lines 3
+      sign B at a facing south
+      sign C at b facing west width 20 lines 1
+      """
+  )
+  expect map.signs.map(sign => (Int(sign.size.lines), Int(sign.size.width)))
+    == [(6, 40), (3, 40), (1, 20)]
+  expect map.signs[2].approach == Approach { place: PlaceId(2), side: :west }
+}
+
+test "rooms and signs that make no sense are refused" {
+  expect refusal("door a east b\nfloor 2\nrooms 1")
+    == "9: rooms have to come right after their corridor or door"
+  expect refusal("outdoors\ndoor a east b\nrooms 1")
+    == "9: rooms have to be on a floor of a building"
+  expect refusal("floor 2\ndoor a east b\nrooms 1")
+    == "9: neither end of the rooms' corridor is on floor 2"
+  expect refusal("door a east b\nrooms 5-9 007") == "8: North Hall already has a room 007"
+  expect refusal("door a east b\nrooms 9-5")
+    == "8: expected rooms such as 12A or 101-109, but found '9-5'"
+  expect refusal("sign A at a facing east\nsign A at b facing east")
+    == "8: there's already a sign called 'A'"
+  expect refusal("default lines 0") == "7: expected a whole number above 0, but found '0'"
+}

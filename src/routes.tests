@@ -1,0 +1,71 @@
+import ./map_file
+
+// Names the places on the route from the map's first entrance to the end of a room's corridor.
+fn route(map: Str, label: Str, mode: Mode = :usual) -> Text {
+  site = map_file.parse(map)
+  room = site.rooms.first_where(room => room.number.label == label) else panic("no such room")
+  routes = find(site, Goal { passage: room.passage, floor: room.floor }, mode)
+  var place = site.entrances[0].place, names = copy site.places[place].name
+  loop {
+    step = routes[place] else return "no route"
+    way = site.ways[step.way]
+    place = way.arrival.place
+    names.add(" {site.places[place].name}")
+    if way.passage == room.passage { return names }
+  }
+}
+
+const two_floors = """
+  building Hall
+  floor 1
+  places lobby far pit
+  entrance lobby from south
+  corridor lobby east 50 far
+  corridor lobby west 5 pit steps
+  rooms 101
+  floor 2
+  places landing end
+  corridor landing east 50 end
+  rooms 201
+  stairs lobby north landing north
+
+  """
+
+test "a step-free route goes the long way to the elevator" {
+  map = two_floors + "elevator far north end north"
+  expect route(map, "201") == "lobby landing end"
+  expect route(map, "201", :step_free) == "lobby far end landing"
+}
+
+test "a room that's only reached by stairs or steps has no step-free route" {
+  expect route(two_floors, each("101", "201"), :step_free) == "no route"
+}
+
+test "the elevator is preferred when it's beside the stairs" {
+  map = two_floors + "elevator lobby northeast end north"
+  expect route(map, "201") == "lobby end landing"
+}
+
+const two_doors = """
+  outdoors
+  places gate path
+  entrance gate from south
+  corridor gate east 30 path
+  building Hall
+  floor 1
+  places front back end
+  corridor gate north 10 front
+  corridor path north 10 back
+  corridor back east 5 end
+  rooms 101
+
+  """
+
+test "a route takes the building's nearest door, even if another is nearer to the room" {
+  expect route(two_doors + "corridor front east 90 back", "101") == "gate front back end"
+}
+
+test "a route doesn't enter by a door that can't lead to the room" {
+  inside = each("", "door front east back staff", "door back west front one-way")
+  expect route(two_doors + inside, "101") == "gate path back end"
+}

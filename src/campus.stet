@@ -19,7 +19,7 @@ pub data Campus {
   places: List<Place> = [],
   ways: List<Way> = [],
   entrances: List<Approach> = [],
-  rooms: List<Room> = [],  // These are in the order of their `sort_key`.
+  rooms: List<Room> = [],
   signs: List<Sign> = [],
 }
 

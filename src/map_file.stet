@@ -63,7 +63,6 @@ pub fn parse(text: Str) -> Campus {
     fail InvalidMap { line: none, message: "the map has no entrance" }
   }
 
-  reader.campus.rooms.sort_by(room => room.sort_key())
   reader.campus
 }
 

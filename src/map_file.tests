@@ -82,11 +82,11 @@ test "a map that makes no sense is refused" {
   expect parse("") fails InvalidMap { line: none, message: "the map has no entrance" }
 }
 
-test "rooms lie along the corridor above them, and come out sorted" {
+test "rooms lie along the corridor above them" {
   map = parse(start + "door a east b\nrooms B1 10a 9-10\n\ndoor b east c\nroom 2 'Old Oak'")
   expect map.rooms.map(room => "{room.number.label}@{Int(room.passage)}")
-    == ["2@10", "9@7", "10@7", "10A@7", "B1@7"]
-  expect map.rooms[0].name == "Old Oak" and map.rooms[1].name is none
+    == ["B1@7", "10A@7", "9@7", "10@7", "2@10"]
+  expect map.rooms[4].name == "Old Oak" and map.rooms[1].name is none
 }
 
 test "a sign has its own size, or the latest default" {

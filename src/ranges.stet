@@ -1,0 +1,146 @@
+// Folds a set of rooms into ranges and buildings' names that take in no other room.
+import ./campus { BuildingId, Campus, Room }
+
+const min_rooms_in_range = 3
+
+// Every room on the campus, in an order that makes each range and each building an unbroken span.
+// Other modules refer to a room by its position here.
+pub type Directory { pub readonly rooms: List<Room> }
+  claim every j in 0..@rooms.size {
+    every i in 0..j { @rooms[i].sort_key() <= @rooms[j].sort_key() }
+  }
+
+pub type Form = room | range | building
+
+// The rooms from `first` to `last`, inclusive, and how a sign names them.
+pub data Span { first: Int, last: Int, form: Form }
+
+pub fn Directory.of(rooms: [Room]) -> Directory {
+  Directory { rooms: rooms.sorted_by(room => room.sort_key()) }
+}
+
+// Whether a visitor could take the span's words to include this room. It's the widest fair reading,
+// by which 101–105 includes 105A.
+spec fn Directory.seems_to_include(self, span: Span, position: Int) -> Bool {
+  first = @rooms.get(span.first) else return false
+  last = @rooms.get(span.last) else return false
+  room = @rooms.get(position) else return false
+  match span.form {
+    :room => position == span.first
+    :building => room.building == first.building
+    :range => room.building == first.building
+      and room.number.series == first.number.series
+      and first.number.number <= room.number.number <= last.number.number
+  }
+}
+
+// `chosen` has rooms' positions, and folds best if they ascend. `here` is the reader's building,
+// whose name would tell them nothing.
+pub fn Directory.fold(self, chosen: [Int], here: BuildingId?) -> List<Span> {
+  claim every span in result {
+    every room in 0..@rooms.size {
+      if @seems_to_include(span, room) { chosen.has(room) }
+    }
+  }
+
+  claim every room in chosen {
+    any span in result { @seems_to_include(span, room) }
+  }
+
+  var spans = List<Span>(), at = 0
+  while at < chosen.size {
+    invariant 0 <= at <= chosen.size
+    invariant every span in spans {
+      every room in 0..@rooms.size {
+        if @seems_to_include(span, room) { chosen.has(room) }
+      }
+    }
+
+    invariant every k in 0..at {
+      any span in spans { @seems_to_include(span, chosen[k]) }
+    }
+
+    span = @longest_span(chosen, at, here)
+    spans.push(span)
+    at += span.last - span.first + 1
+  }
+
+  spans
+}
+
+fn Directory.longest_span(self, chosen: [Int], at: Int, here: BuildingId?) -> Span {
+  claim result.first <= result.last and at + result.last - result.first < chosen.size
+  claim every room in 0..@rooms.size {
+    if @seems_to_include(result, room) { chosen.has(room) }
+  }
+
+  claim every k in at..=at + result.last - result.first { @seems_to_include(result, chosen[k]) }
+
+  first = chosen[at]
+  if @rooms[first].building != here and not @is_one_building(first - 1, first) {
+    last = end_of_run(chosen, at, room => @is_one_building(first, room))
+    if not @is_one_building(last, last + 1) { return Span { first, last, form: :building } }
+  }
+
+  // A range can't start or stop among rooms that share a number, such as 105, 105A and 105B.
+  if not @is_one_number(first - 1, first) {
+    var last = end_of_run(chosen, at, room => @is_one_series(first, room))
+    spec run_last = last
+    while last > first and @is_one_number(last, last + 1) {
+      invariant first <= last <= run_last
+
+      last -= 1
+    }
+
+    if last - first + 1 >= min_rooms_in_range { return Span { first, last, form: :range } }
+  }
+
+  Span { first, last: first, form: :room }
+}
+
+// Returns the last room of the unbroken run that starts at `chosen[at]` and stays within a group.
+fn end_of_run(chosen: [Int], at: Int, is_in_group: fn(Int) -> Bool) -> Int {
+  claim chosen[at] <= result and at + result - chosen[at] < chosen.size
+  claim every k in at..=at + result - chosen[at] { chosen[k] == chosen[at] + k - at }
+  claim every room in chosen[at]..=result { chosen.has(room) }
+  claim every room in chosen[at] + 1..=result { is_in_group(room) }
+
+  var last = chosen[at], next = at + 1
+  while next < chosen.size and chosen[next] == last + 1 and is_in_group(last + 1) {
+    invariant at < next <= chosen.size and last == chosen[at] + next - at - 1
+    invariant every k in at..next { chosen[k] == chosen[at] + k - at }
+    invariant every room in chosen[at]..=last { chosen.has(room) }
+    invariant every room in chosen[at] + 1..=last { is_in_group(room) }
+
+    last += 1
+    next += 1
+  }
+
+  last
+}
+
+// This and the next two are false for a position before the first room or after the last.
+fn Directory.is_one_building(self, a: Int, b: Int) -> Bool {
+  0 <= a <= b < @rooms.size and @rooms[a].building == @rooms[b].building
+}
+
+fn Directory.is_one_series(self, a: Int, b: Int) -> Bool {
+  @is_one_building(a, b) and @rooms[a].number.series == @rooms[b].number.series
+}
+
+fn Directory.is_one_number(self, a: Int, b: Int) -> Bool {
+  @is_one_series(a, b) and @rooms[a].number.number == @rooms[b].number.number
+}
+
+// Two buildings can have the same numbers, so rooms that aren't `here` come with their building.
+pub fn Directory.wording(self, campus: Campus, span: Span, here: BuildingId?) -> Text {
+  first = @rooms[span.first]
+  building = campus.buildings[first.building].name
+  numbers = match span.form {
+    :building => return building
+    :range => "{first.number.label}–{@rooms[span.last].number.label}"
+    :room => first.number.label
+  }
+
+  if first.building == here { numbers } else { "{building}: {numbers}" }
+}

@@ -1,0 +1,55 @@
+import ./map_file
+
+// Words the rooms of Hall that lie one way, among others that don't. The Annex lies another way.
+fn folded(this_way: Str, other_ways: Str = "Z1", here: BuildingId? = BuildingId(0)) -> Text {
+  site = map_file.parse("""
+    building Hall
+    floor 1
+    places a b
+    entrance a from south
+    door a west b
+    rooms {this_way}
+    door a east b
+    {if other_ways.is_empty() { "" } else { "rooms" }} {other_ways}
+    building Annex
+    floor 1
+    places c
+    door b north c
+    rooms 101-109
+    """)
+  directory = Directory.of(site.rooms)
+  var chosen = List<Int>()
+  for position, room in directory.rooms {
+    if room.passage == site.rooms[0].passage { chosen.push(position) }
+  }
+
+  directory.fold(chosen, here).map(span => directory.wording(site, span, here)).join(", ")
+}
+
+test "three or more rooms make a range, which may pass over numbers that no room has" {
+  expect folded("101 102") == "101, 102"
+  expect folded("101-103") == "101–103"
+  expect folded("120 9 10 100") == "9–120"
+}
+
+test "a range stops at a room that lies another way" {
+  expect folded("101-104 106-109", "105") == "101–104, 106–109"
+  expect folded("101 103 105", "102 104") == "101, 103, 105"
+}
+
+test "a range doesn't touch a number that's shared with a room that lies another way" {
+  expect folded("101-105", "105A") == "101–104, 105"
+  expect folded("101A 102-105", "101") == "101A, 102–105"
+  expect folded("101-107", "104A") == "101–103, 104, 105–107"
+  expect folded("101-105 103A 105A") == "101–105A"
+}
+
+test "a range stays within its series" { expect folded("1-3 A4-A6 B7") == "1–3, A4–A6, B7" }
+
+test "a building's name stands for its rooms only from afar, and only for all of them" {
+  expect folded("101-105 B1", "", here: none) == "Hall"
+  expect folded("101-105 B1", "", here: BuildingId(1)) == "Hall"
+  expect folded("101-105 B1", "") == "101–105, B1"
+  expect folded("101-105 B1", "B2", here: none) == "Hall: 101–105, Hall: B1"
+  expect folded("101-105", "100", here: none) == "Hall: 101–105"
+}

@@ -1,0 +1,78 @@
+// What a sign says, within the space that it has.
+import unicode
+import ./campus { SignSize }
+import ./compass { Arrow }
+
+pub const step_free_symbol = "♿"
+
+// The part of a line that says where to go. `via` is something like "elevator to floor 2".
+pub data Pointer { arrow: Arrow, is_step_free: Bool, via: Text? }
+
+pub data Line { pointer: Pointer, destinations: Text }
+
+// The line's words, without its symbols.
+pub fn Line.words(self) -> Text {
+  if @pointer.via is some(via) { "{@destinations} · {via}" } else { @destinations }
+}
+
+fn Line.after_arrow(self) -> Text {
+  if @pointer.is_step_free { "{step_free_symbol} {@words()}" } else { @words() }
+}
+
+pub fn Line.text(self) -> Text { "{@pointer.arrow.symbol} {@after_arrow()}" }
+
+pub fn Line.width(self) -> Int { unicode.display_width(@after_arrow()) }
+
+pub fn Line.with_destination(self, destination: Str) -> Line {
+  Line { ..self, destinations: "{@destinations}, {destination}" }
+}
+
+// Lines with the same arrow stay together.
+pub fn Line.sort_key(self) -> (Int, Bool) { (Int(@pointer.arrow), @pointer.is_step_free) }
+
+pub type Face { pub readonly size: SignSize, pub readonly lines: List<Line> }
+  claim @lines.size <= @size.lines
+  claim every line in @lines { line.width() <= @size.width }
+
+pub fn Face.blank(size: SignSize) -> Face {
+  claim result.size == size and result.lines.is_empty()
+
+  Face { size, lines: [] }
+}
+
+// Adds the destination to a line that points the same way, if one has room.
+fn Face.extend_line(edit self, pointer: Pointer, destination: Str) -> Bool {
+  for index in 0..@lines.size {
+    if @lines[index].pointer != pointer { continue }
+    longer = @lines[index].with_destination(destination)
+    if longer.width() <= @size.width {
+      @lines[index] = longer
+      return true
+    }
+  }
+
+  false
+}
+
+fn Face.start_line(edit self, pointer: Pointer, destination: Str) -> Bool {
+  line = Line { pointer, destinations: destination }
+  if @lines.size >= @size.lines or line.width() > @size.width { return false }
+  position = @lines.find_where(other => other.sort_key() > line.sort_key()) else @lines.size
+  @lines.insert(position, line)
+  true
+}
+
+// Writes the destination on one of the faces that hang together. Returns false if none has room.
+pub fn write(edit faces: [Face], pointer: Pointer, destination: Str) -> Bool {
+  claim every index, face in faces { face.size == (old faces)[index].size }
+
+  for edit face in faces {
+    if face.extend_line(pointer, destination) { return true }
+  }
+
+  for edit face in faces {
+    if face.start_line(pointer, destination) { return true }
+  }
+
+  false
+}

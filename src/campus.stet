@@ -6,6 +6,7 @@ pub type BuildingId = index of Campus.buildings
 pub type FloorId = index of Campus.floors
 pub type PlaceId = index of Campus.places
 pub type WayId = index of Campus.ways
+pub type SignId = index of Campus.signs
 
 // A corridor, a door, a staircase or an elevator. The number is its line in the map.
 pub type PassageId = distinct Int

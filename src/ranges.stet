@@ -15,6 +15,8 @@ pub type Form = room | range | building
 // The rooms from `first` to `last`, inclusive, and how a sign names them.
 pub data Span { first: Int, last: Int, form: Form }
 
+pub fn Span.overlaps(self, other: Span) -> Bool { @first <= other.last and other.first <= @last }
+
 pub fn Directory.of(rooms: [Room]) -> Directory {
   Directory { rooms: rooms.sorted_by(room => room.sort_key()) }
 }

@@ -1,0 +1,132 @@
+// Decides what each sign says, and what's left unsaid.
+import ./campus { Approach, Campus, SignId }
+import ./compass
+import ./faces { Face, Line, Pointer }
+import ./ranges { Directory, Span }
+import ./traffic { Barrier, Instruction }
+
+pub data Plan {
+  faces: SideTable<SignId, Face>,
+  gaps: List<Gap> = [],
+  unreachable: List<Unreachable> = [],
+}
+
+// A spot where people need to be told these lines, and aren't.
+pub data Gap { approach: Approach, has_sign: Bool, lines: List<Line> }
+
+pub data Unreachable { barrier: Barrier, rooms: Text }
+
+// When space is short, the earlier cases get it.
+type Priority = step_free_fork | turn | reassurance
+
+// One destination that's waiting for a place on a sign.
+data Entry { pointer: Pointer, span: Span, words: Text, priority: Priority }
+
+pub fn make(campus: Campus) -> Plan {
+  directory = Directory.of(campus.rooms)
+  survey = traffic.survey(campus, directory)
+  var signs_at = Map<Approach, List<SignId>>()
+  for id: SignId, sign in campus.signs { signs_at.get_or_insert(sign.approach, []).push(id) }
+
+  var plan = Plan { faces: SideTable.filled_by(campus.signs, sign => Face.blank(sign.size)) }
+  for approach in survey.approaches() {
+    entries = survey.instructions_at(approach).flat_map(
+      ((instruction, rooms)) => entries_for(campus, directory, approach, instruction, rooms)
+    )
+    signs: List<SignId> = signs_at.get(approach) else []
+    var together = signs.map(id => plan.faces[id])
+    missing = fill(edit together, entries)
+    for index, id in signs { plan.faces[id] = together[index] }
+    if not missing.is_empty() {
+      plan.gaps.push(Gap { approach, has_sign: not signs.is_empty(), lines: as_lines(missing) })
+    }
+  }
+
+  for (barrier, rooms) in survey.unreachable_rooms() {
+    names = directory.fold(rooms, none).map(span => directory.wording(campus, span, none))
+    plan.unreachable.push(Unreachable { barrier, rooms: names.join(", ") })
+  }
+
+  plan
+}
+
+fn entries_for(
+  campus: Campus,
+  directory: Directory,
+  approach: Approach,
+  instruction: Instruction,
+  rooms: [Int],
+) -> List<Entry> {
+  pointer = pointer_for(campus, approach, instruction)
+  priority = priority_of(instruction.is_required, instruction.is_step_free)
+  floor = campus.places[approach.place].floor
+  here = campus.building_at(approach.place)
+
+  // This floor's rooms come first and have their own ranges, and other buildings come last.
+  var on_floor = List<Int>(), in_building = List<Int>(), elsewhere = List<Int>()
+  for position in rooms {
+    room = directory.rooms[position]
+    if room.floor == floor {
+      on_floor.push(position)
+    } else if room.building == here {
+      in_building.push(position)
+    } else {
+      elsewhere.push(position)
+    }
+  }
+
+  spans = directory.fold(on_floor, here)
+    + directory.fold(in_building, here)
+    + directory.fold(elsewhere, here)
+  spans.map(span => Entry { pointer, span, words: directory.wording(campus, span, here), priority })
+}
+
+table priority_of(is_required: Bool, is_step_free: Bool) -> Priority {
+  true  | true  => :step_free_fork
+  true  | false => :turn
+  false | _     => :reassurance
+}
+
+fn pointer_for(campus: Campus, approach: Approach, instruction: Instruction) -> Pointer {
+  way = campus.ways[instruction.way]
+  via: Text? = match way.kind {
+    :level => none
+    :steps => "steps"
+    :stairs | :elevator => {
+      floor = campus.places[way.arrival.place].floor else panic("a landing is on a floor")
+      "{way.kind.name} to floor {campus.floors[floor].name}"
+    }
+  }
+
+  Pointer {
+    arrow: compass.arrow(facing: approach.side, direction: way.direction),
+    is_step_free: instruction.is_step_free,
+    via,
+  }
+}
+
+// Writes what fits on the signs that hang together, and returns the required entries that didn't.
+fn fill(edit together: [Face], entries: [Entry]) -> List<Entry> {
+  var missing = List<Entry>(), unsaid_forks = List<Span>()
+  for entry in entries.sorted_by(entry => Int(entry.priority)) {
+    // A room's usual line can't go up without its step-free one, or it would be taken for both.
+    would_mislead =
+      not entry.pointer.is_step_free and unsaid_forks.any(fork => fork.overlaps(entry.span))
+    if not would_mislead and faces.write(edit together, entry.pointer, entry.words) { continue }
+    if entry.priority == :step_free_fork { unsaid_forks.push(entry.span) }
+    if entry.priority != :reassurance { missing.push(entry) }
+  }
+
+  missing
+}
+
+fn as_lines(entries: [Entry]) -> List<Line> {
+  var destinations = Map<Pointer, List<Text>>()
+  for entry in entries {
+    destinations.get_or_insert(entry.pointer, []).push(entry.words)
+  }
+
+  destinations
+    .map((pointer, words) => Line { pointer, destinations: words.join(", ") })
+    .sorted_by(line => line.sort_key())
+}

@@ -1,0 +1,126 @@
+import ./map_file
+
+// Describes each sign, then each gap, and then the rooms that can't be reached.
+fn planned(map: Str) -> List<Text> {
+  site = map_file.parse(map)
+  plan = make(site)
+  var out = List<Text>()
+  for id: SignId, sign in site.signs { out.push("{sign.name}: {joined(plan.faces[id].lines)}") }
+  for gap in plan.gaps {
+    out.push("gap at {site.places[gap.approach.place].name}: {joined(gap.lines)}")
+  }
+
+  out + plan.unreachable.map(cut_off => "no {cut_off.barrier.mode.name} route: {cut_off.rooms}")
+}
+
+fn joined(lines: [Line]) -> Text { lines.map(line => line.text()).join(" | ") }
+
+const crossing = """
+  building Hall
+  floor 1
+  places hub n e w
+  entrance hub from south
+  corridor hub north 9 n
+  rooms 101-105
+  corridor hub east 9 e
+  rooms 111-115
+  corridor hub west 9 w
+  rooms 121-125
+
+  """
+
+test "each sign's arrows are for its own reader" {
+  expect planned(
+    crossing + """
+      entrance e from east
+      sign A at hub facing south
+      sign B at hub facing east
+      sign unread at hub facing north
+      """
+  ) == ["A: ↑ 101–105 | → 111–115 | ← 121–125", "B: ↑ 121–125 | → 101–105", "unread: "]
+}
+
+test "turns get the space first, and one that gets none is a gap" {
+  expect planned(crossing + "sign A at hub facing south lines 2") == ["A: → 111–115 | ← 121–125"]
+  expect planned(crossing + "sign A at hub facing south lines 1")
+    == ["A: → 111–115", "gap at hub: ← 121–125"]
+  expect planned(crossing) == ["gap at hub: → 111–115 | ← 121–125"]
+}
+
+test "a building has its name from afar, and ranges once you're in it" {
+  expect planned(
+    crossing.replace("entrance hub from south", "") + """
+      outdoors
+      places gate
+      entrance gate from west
+      corridor gate north 50 hub
+      sign far at gate facing west
+      sign near at hub facing south
+      """
+  ) == ["far: ← Hall", "near: ↑ 101–105 | → 111–115 | ← 121–125"]
+}
+
+test "a building whose wings don't connect is split into ranges" {
+  expect planned("""
+    outdoors
+    places gate
+    entrance gate from south
+    building Hall
+    floor 1
+    places e w
+    corridor gate east 9 e
+    rooms 1-5
+    corridor gate west 9 w
+    rooms 6-9
+    sign A at gate facing south
+    """)
+    == ["A: → Hall: 1–5 | ← Hall: 6–9"]
+}
+
+const stairs_and_elevator = """
+  building Hall
+  floor 1
+  places lobby far
+  entrance lobby from south
+  corridor lobby north 50 far
+  rooms 101-103
+  sign lift at far facing south
+  floor 2
+  places landing end
+  corridor landing north 50 end
+  rooms 201-205
+  stairs lobby east landing south
+
+  """
+
+test "a step-free route gets its own line where it parts from the usual one" {
+  expect planned(stairs_and_elevator + "elevator far north end north\nsign A at lobby facing south")
+    == [
+      "lift: ↑ 201–205 · elevator to floor 2",
+      "A: ↑ 101–103 | ↑ ♿ 201–205 | → 201–205 · stairs to floor 2",
+    ]
+}
+
+test "rooms with no step-free route are reported, and never marked" {
+  expect planned(stairs_and_elevator + "sign A at lobby facing south") == [
+    "lift: ",
+    "A: ↑ 101–103 | → 201–205 · stairs to floor 2",
+    "no step_free route: Hall: 201–205",
+  ]
+}
+
+test "the usual line is held back if the step-free one doesn't fit" {
+  expect planned("""
+    building Hall
+    floor 1
+    places a b c d e
+    entrance a from south
+    corridor a west 5 b
+    corridor b north 5 c steps
+    corridor a northwest 50 c
+    corridor c northwest 5 d
+    rooms 101-105
+    sign A at a facing south width 7
+    """)[..2]
+    == ["A: ", "gap at a: ← 101–105 | ↖ ♿ 101–105"]
+}

@@ -28,7 +28,12 @@ pub data Building { name: Text }
 pub data Floor { building: BuildingId, name: Text }
 
 // A junction, a bend, a landing or a corridor's end. It's outdoors if it has no floor.
-pub data Place { name: Text, floor: FloorId?, ways_in: List<WayId> = [] }
+pub data Place {
+  name: Text,
+  floor: FloorId?,
+  ways_in: List<WayId> = [],
+  open_sides: List<Compass> = [],  // These have a passage, even if visitors can't take it.
+}
 
 // One side of a place, from which people arrive there. They read the signs that face that side.
 pub data Approach { place: PlaceId, side: Compass }

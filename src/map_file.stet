@@ -284,6 +284,7 @@ fn Reader.occupy(edit self, end: Approach) {
   }
 
   @passages[end] = PassageId(@line)
+  @campus.places[end.place].open_sides.push(end.side)
 }
 
 fn Reader.add_way(edit self, kind: WayKind, start: Approach, end: Approach, length: Meters) {

@@ -35,7 +35,7 @@ pub fn make(campus: Campus) -> Plan {
     )
     signs: List<SignId> = signs_at.get(approach) else []
     var together = signs.map(id => plan.faces[id])
-    missing = fill(edit together, entries)
+    missing = fill(edit together, in_order_of_need(entries))
     for index, id in signs { plan.faces[id] = together[index] }
     if not missing.is_empty() {
       plan.gaps.push(Gap { approach, has_sign: not signs.is_empty(), lines: as_lines(missing) })
@@ -105,10 +105,24 @@ fn pointer_for(campus: Campus, approach: Approach, instruction: Instruction) -> 
   }
 }
 
+// Where a room has a step-free line, its usual one is as pressing as a turn, even if it's straight
+// on. Otherwise everyone would take the step-free arrow, and a later sign could send them back.
+fn in_order_of_need(take entries: List<Entry>) -> List<Entry> {
+  forks = entries.filter(entry => entry.priority == :step_free_fork).map(entry => entry.span)
+  for edit entry in entries {
+    if entry.priority == :reassurance and forks.any(fork => fork.overlaps(entry.span)) {
+      entry.priority = :turn
+    }
+  }
+
+  entries.sort_by(entry => Int(entry.priority))
+  entries
+}
+
 // Writes what fits on the signs that hang together, and returns the required entries that didn't.
 fn fill(edit together: [Face], entries: [Entry]) -> List<Entry> {
   var missing = List<Entry>(), unsaid_forks = List<Span>()
-  for entry in entries.sorted_by(entry => Int(entry.priority)) {
+  for entry in entries {
     // A room's usual line can't go up without its step-free one, or it would be taken for both.
     would_mislead =
       not entry.pointer.is_step_free and unsaid_forks.any(fork => fork.overlaps(entry.span))

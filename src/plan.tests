@@ -124,3 +124,18 @@ test "the usual line is held back if the step-free one doesn't fit" {
     """)[..2]
     == ["A: ", "gap at a: ← 101–105 | ↖ ♿ 101–105"]
 }
+
+test "straight on is a gap if it's unsaid while a step-free line points elsewhere" {
+  expect planned("""
+    building Hall
+    floor 1
+    places a b c
+    entrance a from south
+    corridor a north 5 b steps
+    corridor a northeast 50 c
+    corridor b east 5 c
+    rooms 101
+    sign A at a facing south lines 1
+    """)[..2]
+    == ["A: ↗ ♿ 101", "gap at a: ↑ 101 · steps"]
+}

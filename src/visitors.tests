@@ -163,7 +163,7 @@ fn doors_in_reach(world: World, start: Spot, needs_step_free: Bool) -> Set<Door>
   doors
 }
 
-test "every visitor finds their room from every entrance, or it's truly out of reach" (seed: u64) {
+fn walk_from_entrances(seed: u64) {
   world = worlds.make(seed, is_tidy: false)
   published = publish(world)
   for (spot, side) in world.entrances {
@@ -177,6 +177,14 @@ test "every visitor finds their room from every entrance, or it's truly out of r
     expect (cut_off else Set()) == Set.of(world.doors).difference(reachable)
     expect (stairs_only else Set()) == reachable.difference(step_free)
   }
+}
+
+test "every visitor finds their room from every entrance, or it's truly out of reach" (seed: u64) {
+  walk_from_entrances(seed)
+}
+
+test "a visitor who takes a lone step-free arrow isn't sent in a circle" {
+  walk_from_entrances(5757)
 }
 
 test "every line leads to every room that it could be taken to include" (seed: u64) {

@@ -1,5 +1,5 @@
 // Decides what each sign says, and what's left unsaid.
-import ./campus { Approach, Campus, SignId }
+import ./campus { Approach, Campus, Room, SignId, SignSize }
 import ./compass
 import ./faces { Face, Line, Pointer }
 import ./ranges { Directory, Span }
@@ -17,10 +17,10 @@ pub data Gap { approach: Approach, has_sign: Bool, lines: List<Line> }
 pub data Unreachable { barrier: Barrier, rooms: Text }
 
 // When space is short, the earlier cases get it.
-type Priority = step_free_fork | turn | reassurance
+type Priority = step_free_fork | turn | reassurance | name
 
 // One destination that's waiting for a place on a sign.
-data Entry { pointer: Pointer, span: Span, words: Text, priority: Priority }
+data Entry { pointer: Pointer, span: Span, words: Text, named: Text? = none, priority: Priority }
 
 pub fn make(campus: Campus) -> Plan {
   directory = Directory.of(campus.rooms)
@@ -30,12 +30,11 @@ pub fn make(campus: Campus) -> Plan {
 
   var plan = Plan { faces: SideTable.filled_by(campus.signs, sign => Face.blank(sign.size)) }
   for approach in survey.approaches() {
+    signs: List<SignId> = signs_at.get(approach) else []
     entries = survey.instructions_at(approach).flat_map(
       ((instruction, rooms)) => entries_for(campus, directory, approach, instruction, rooms)
     )
-    signs: List<SignId> = signs_at.get(approach) else []
-    var together = signs.map(id => plan.faces[id])
-    missing = fill(edit together, in_order_of_need(entries))
+    (together, missing) = compose(signs.map(id => campus.signs[id].size), entries)
     for index, id in signs { plan.faces[id] = together[index] }
     if not missing.is_empty() {
       plan.gaps.push(Gap { approach, has_sign: not signs.is_empty(), lines: as_lines(missing) })
@@ -78,7 +77,30 @@ fn entries_for(
   spans = directory.fold(on_floor, here)
     + directory.fold(in_building, here)
     + directory.fold(elsewhere, here)
-  spans.map(span => Entry { pointer, span, words: directory.wording(campus, span, here), priority })
+  var entries = spans.map(span => Entry {
+    pointer,
+    span,
+    words: directory.wording(campus, span, here),
+    priority,
+  })
+
+  for position in on_floor { add_name(edit entries, directory.rooms[position], position) }
+  entries
+}
+
+// A named room that stands alone gets its name in place. One inside a range is listed again.
+fn add_name(edit entries: List<Entry>, room: Room, position: Int) {
+  name = room.name else return
+  named = "{name} ({room.number.label})"
+  span = Span { first: position, last: position, form: :room }
+  edit entry =
+    entries.first_where(each => each.span.overlaps(span)) else panic("folding leaves no room out")
+  if entry.span == span {
+    entry.named = named
+  } else {
+    pointer = copy entry.pointer
+    entries.push(Entry { pointer, span, words: named, priority: :name })
+  }
 }
 
 table priority_of(is_required: Bool, is_step_free: Bool) -> Priority {
@@ -105,6 +127,16 @@ fn pointer_for(campus: Campus, approach: Approach, instruction: Instruction) -> 
   }
 }
 
+// Returns the faces of the signs that hang together, and the required entries that didn't fit.
+// Rooms' names are left off unless everything that's required fits beside them.
+fn compose(sizes: [SignSize], entries: [Entry]) -> (List<Face>, List<Entry>) {
+  ordered = in_order_of_need(entries)
+  with_names =
+    fill(sizes, ordered.map(entry => Entry { ..entry, words: entry.named else entry.words }))
+  if with_names.1.is_empty() { return with_names }
+  fill(sizes, ordered.filter(entry => entry.priority != :name))
+}
+
 // Where a room has a step-free line, its usual one is as pressing as a turn, even if it's straight
 // on. Otherwise everyone would take the step-free arrow, and a later sign could send them back.
 fn in_order_of_need(take entries: List<Entry>) -> List<Entry> {
@@ -119,8 +151,8 @@ fn in_order_of_need(take entries: List<Entry>) -> List<Entry> {
   entries
 }
 
-// Writes what fits on the signs that hang together, and returns the required entries that didn't.
-fn fill(edit together: [Face], entries: [Entry]) -> List<Entry> {
+fn fill(sizes: [SignSize], entries: [Entry]) -> (List<Face>, List<Entry>) {
+  var together = sizes.map(size => Face.blank(size))
   var missing = List<Entry>(), unsaid_forks = List<Span>()
   for entry in entries {
     // A room's usual line can't go up without its step-free one, or it would be taken for both.
@@ -128,10 +160,10 @@ fn fill(edit together: [Face], entries: [Entry]) -> List<Entry> {
       not entry.pointer.is_step_free and unsaid_forks.any(fork => fork.overlaps(entry.span))
     if not would_mislead and faces.write(edit together, entry.pointer, entry.words) { continue }
     if entry.priority == :step_free_fork { unsaid_forks.push(entry.span) }
-    if entry.priority != :reassurance { missing.push(entry) }
+    if entry.priority is :step_free_fork | :turn { missing.push(entry) }
   }
 
-  missing
+  (together, missing)
 }
 
 fn as_lines(entries: [Entry]) -> List<Line> {

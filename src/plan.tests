@@ -139,3 +139,19 @@ test "straight on is a gap if it's unsaid while a step-free line points elsewher
     """)[..2]
     == ["A: ↗ ♿ 101", "gap at a: ↑ 101 · steps"]
 }
+
+const named_rooms = crossing
+  .replace("rooms 111-115", "rooms 111-115\nroom 116 Aspen")
+  .replace("rooms 121-125", "room 121 'Old Oak'")
+
+test "a room's name is shown on its own floor" {
+  expect planned(named_rooms + "sign A at hub facing south")
+    == ["A: ↑ 101–105 | → 111–116, Aspen (116) | ← Old Oak (121)"]
+}
+
+test "names give way to the numbers that people need" {
+  expect planned(named_rooms + "sign A at hub facing south lines 3 width 13")
+    == ["A: ↑ 101–105 | → 111–116 | ← Old Oak (121)"]
+  expect planned(named_rooms + "sign A at hub facing south width 12")
+    == ["A: ↑ 101–105 | → 111–116 | ← 121"]
+}

@@ -25,7 +25,7 @@ fn doors_named(world: World, destinations: Str, here: Text?) -> Set<Door> {
   for item in destinations.split_text(", ") {
     (before, after) = item.cut_text(": ")
     building: Text? = if after is not none { Text(before) } else { here }
-    (first, last) = (after else before).cut_text("–")
+    (first, last) = (after else before).trim_prefix("Oak (").trim_suffix(")").cut_text("–")
     doors.extend(world.doors.filter(door => {
       if door.building == item { return true }
       if door.building != building or not first[0].is_digit() { return false }

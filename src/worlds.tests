@@ -128,7 +128,7 @@ fn Maker.add_door(edit self, building: Str, floor: Int) -> Door {
   lettered = Door { building, number: shared, label: "{shared}A" }
   is_lettered = @chance(15) and not @world.doors.has(lettered)
   door = if is_lettered { lettered } else { Door { building, number, label: "{number}" } }
-  @say("room {door.label}")
+  @say(if number % 4 == 0 { "room {door.label} Oak" } else { "room {door.label}" })
   @world.doors.push(door)
   door
 }

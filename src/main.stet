@@ -4,6 +4,7 @@
 import cli
 import io
 import system
+import ./artwork
 import ./map_file
 import ./plan
 import ./reports
@@ -34,6 +35,7 @@ fn run(map: Path, out: Path) -> u8 {
   signage = plan.make(campus)
   outputs = [
     Output { name: "faces.txt", contents: reports.faces_text(campus, signage) },
+    Output { name: "faces.html", contents: artwork.page(campus, signage).into_text() },
     Output { name: "install.csv", contents: reports.installation_list(campus, signage) },
     Output { name: "gaps.csv", contents: reports.gap_list(campus, signage) },
     Output { name: "unreachable.csv", contents: reports.unreachable_list(campus, signage) },

@@ -27,6 +27,7 @@ expect_text new/signs/gaps.csv 'Outdoors,,ramp-foot,west,bend has no sign'
 { cat "$example"; echo 'sign P3 at ramp-foot facing west'; } > mended.map
 expect_exit 0 "$PROGRAM" mended.map new/signs
 expect_text new/signs/faces.txt 'P3: Outdoors, at ramp-foot, facing west'
+expect_text new/signs/faces.html '<b>P3</b>'
 
 expect_exit 2 "$PROGRAM" missing signs
 expect_text err 'no such file or folder'

@@ -115,3 +115,17 @@ test "a folder that can't be written is reported" with scenarios {
 test "two runs into one folder don't mix their files" with scenarios {
   with_tool(() => check_concurrent("complete out", "incomplete out"))
 }
+
+const example: [u8] = embed "../examples/campus.map"
+
+test "a damaged map is either signed or refused" (position: u16, new_byte: u8?) with scenarios {
+  var map = copy example
+  index = Int(position) % map.size
+  if new_byte is some(byte) { map[index] = byte } else { map.truncate(index) }
+  with_tool(() => {
+    write_file("damaged", map)
+    result = run_command("damaged out")
+    expect result.exit_code <= 2
+    expect (result.exit_code == 2) == (read_file("out/faces.txt") is none)
+  })
+}

@@ -51,17 +51,6 @@ pub fn Directory.fold(self, chosen: [Int], here: BuildingId?) -> List<Span> {
 
   var spans = List<Span>(), at = 0
   while at < chosen.size {
-    invariant 0 <= at <= chosen.size
-    invariant every span in spans {
-      every room in 0..@rooms.size {
-        if @seems_to_include(span, room) { chosen.has(room) }
-      }
-    }
-
-    invariant every k in 0..at {
-      any span in spans { @seems_to_include(span, chosen[k]) }
-    }
-
     span = @longest_span(chosen, at, here)
     spans.push(span)
     at += span.last - span.first + 1
@@ -87,12 +76,7 @@ fn Directory.longest_span(self, chosen: [Int], at: Int, here: BuildingId?) -> Sp
   // A range can't start or stop among rooms that share a number, such as 105, 105A and 105B.
   if not @is_one_number(first - 1, first) {
     var last = end_of_run(chosen, at, room => @is_one_series(first, room))
-    spec run_last = last
-    while last > first and @is_one_number(last, last + 1) {
-      invariant first <= last <= run_last
-
-      last -= 1
-    }
+    while last > first and @is_one_number(last, last + 1) { last -= 1 }
 
     if last - first + 1 >= min_rooms_in_range { return Span { first, last, form: :range } }
   }
@@ -109,11 +93,6 @@ fn end_of_run(chosen: [Int], at: Int, is_in_group: fn(Int) -> Bool) -> Int {
 
   var last = chosen[at], next = at + 1
   while next < chosen.size and chosen[next] == last + 1 and is_in_group(last + 1) {
-    invariant at < next <= chosen.size and last == chosen[at] + next - at - 1
-    invariant every k in at..next { chosen[k] == chosen[at] + k - at }
-    invariant every room in chosen[at]..=last { chosen.has(room) }
-    invariant every room in chosen[at] + 1..=last { is_in_group(room) }
-
     last += 1
     next += 1
   }

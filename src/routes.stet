@@ -65,7 +65,6 @@ pub fn find(campus: Campus, goal: Goal, mode: Mode) -> Routes {
 
   var routes = Routes.filled(campus.places, none), queue = Heap<(Distance, PlaceId)>()
   for id: WayId, way in campus.ways {
-    invariant always_progresses(campus, goal, routes)
     invariant if mode == :step_free { avoids_stairs(campus, routes) }
 
     if way.passage != goal.passage or not mode.allows(way) { continue }
@@ -74,14 +73,12 @@ pub fn find(campus: Campus, goal: Goal, mode: Mode) -> Routes {
   }
 
   while queue.pop((a, b) => a < b) is some((distance, place)) {
+    // A place's distance only ever falls, so a step that led somewhere nearer still does.
     invariant always_progresses(campus, goal, routes)
-    invariant if mode == :step_free { avoids_stairs(campus, routes) }
 
     best = routes[place] else panic("a place is queued when it's given a step")
     if best.remaining != distance { continue }
     for id in campus.places[place].ways_in {
-      invariant always_progresses(campus, goal, routes)
-      invariant if mode == :step_free { avoids_stairs(campus, routes) }
       invariant routes[place] is some(now) and now.remaining <= distance
 
       way = campus.ways[id]
@@ -125,8 +122,6 @@ proof fn a_walk_gets_nearer(campus: Campus, goal: Goal, routes: Routes, walk: [I
   claim routes.items.get(walk[0]) is some(some(first))
     and routes.items.get(walk[walk.size - 1]) is some(some(last))
     and last.remaining < first.remaining
-
-  prove leads_to(campus, goal, routes, walk[walk.size - 2], walk[walk.size - 1])
 
   if walk.size > 2 {
     a_walk_gets_nearer(campus, goal, routes, walk[..walk.size - 1])

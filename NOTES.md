@@ -4,6 +4,7 @@
 - **Is a plain bend a turn?** The spec wants guidance "at every turn", but lists "junctions" that need a sign. A bend with one way on counts as a turn here, and is reported if it has no sign. The list calls it a bend, so that it can be left till last.
 - **Does walking straight on need a sign?** Not here: a visitor keeps straight on until a sign says otherwise. Signs still confirm it where they have room.
 - **Who reads a sign?** Only people who arrive from the side that it faces. Nobody is expected to turn around or look sideways to find one.
+- **What happens past a gap?** Rules 1 and 4 cover a visitor up to a reported gap, and again once its missing text is up. Someone who guesses there can go anywhere, so close the gaps before installing.
 
 ## Rules that must always hold
 1. Following the arrows never leads me in a circle.
@@ -12,3 +13,21 @@
 4. A route that's marked step-free never takes me to stairs or steps.
 5. No sign has more lines, or longer ones, than it has room for.
 6. An arrow points the right way as I see it when I face the sign.
+
+## Other rules
+- A route takes the least walking to reach the room's building, then its floor, then its corridor. It may be longer than the shortest walk. A tie goes to the passage that's first in the map.
+- A door counts as 1 m, stairs as 20 m and 10 m a floor, and an elevator as 20 m and 2 m a floor.
+- Signs lead to a room's corridor. The room's own door plate does the rest.
+- Stairs and elevators always need a sign, which names the floor. Their landings are on different floors of one building, so outdoor stairs are a corridor with `steps`.
+- A sign lists only the rooms whose routes from an entrance pass it.
+- Space goes first to step-free lines that are needed, then to turns, then to straight on, and last to rooms' names. Signs at one place that face the same way share the lines.
+- Where the step-free and usual routes part, both lines are required, even if one is straight on. If the step-free one doesn't fit, the usual one is held back too.
+- An unmarked line doesn't promise a step-free route. For a room that has none, it still leads to the stairs.
+- A building's name alone means all of its rooms. Otherwise they're written as "Maple Hall: 101–120".
+- A range has at least three rooms, and may pass over numbers that no room has. It stays within one prefix, and doesn't mix the reader's floor with others.
+- A room's name is shown only on its own floor, and only if every required line still fits.
+- Text is never shortened. A destination that's wider than the sign is left off, and is a gap if it was required.
+- A room number is letters, digits and dots, whose last run of digits has at most six. It's printed in capitals, and 7 and 007 are the same room. A corridor is 1 to 1,000,000 whole meters long.
+- A building's name can't be a room number or have a comma or a colon. Naming a building or a floor again, in any case, returns to it.
+- Only a map's first mistake is reported, and then nothing is written.
+- Each run replaces all five files, one at a time. After a run that was cut short, run it again.

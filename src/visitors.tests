@@ -6,7 +6,7 @@ import ./reports
 import ./worlds { Door, Spot, World, sides }
 
 // A line of a sign, as a visitor understands it. `turn` is in eighths, clockwise.
-data Reading { turn: Int, is_marked: Bool, floor: Int?, doors: Set<Door> }
+data Reading { turn: Int, is_marked: Bool, via: Text?, doors: Set<Door> }
 
 // These are keyed by a place's name and a side.
 data Published {
@@ -15,8 +15,11 @@ data Published {
   unreachable: Map<(Text, Text, Text), Set<Door>> = Map(),
 }
 
-fn number_in(label: Str) -> Int {
-  label.trim_suffix("A").to_int() else panic("not a room: {label}")
+// Splits a label such as G01, 2.14 or 105A into its prefix and its number.
+fn number_in(label: Str) -> (Text, Int) {
+  bare = label.trim_suffix("A")
+  start = (bare.bytes.find_last_where(byte => not byte.is_digit()) else -1) + 1
+  (Text(bare[..start]), bare[start..].to_int() else panic("not a room: {label}"))
 }
 
 // Takes a range as widely as anyone could, so that 101–105 includes 105A.
@@ -25,13 +28,20 @@ fn doors_named(world: World, destinations: Str, here: Text?) -> Set<Door> {
   for item in destinations.split_text(", ") {
     (before, after) = item.cut_text(": ")
     building: Text? = if after is not none { Text(before) } else { here }
-    (first, last) = (after else before).trim_prefix("Oak (").trim_suffix(")").cut_text("–")
-    doors.extend(world.doors.filter(door => {
+    numbers = after else before.cut('(').1?.trim_suffix(")") else before
+    (first, last) = numbers.cut_text("–")
+    named = world.doors.filter(door => {
       if door.building == item { return true }
-      if door.building != building or not first[0].is_digit() { return false }
+      if door.building != building { return false }
       end = last else return door.label == first
-      number_in(first) <= door.number <= number_in(end)
-    }))
+      (prefix, low) = number_in(first)
+      (end_prefix, high) = number_in(end)
+      expect end_prefix == prefix
+      door.prefix == prefix and low <= door.number <= high
+    })
+
+    expect not named.is_empty()
+    doors.extend(named)
   }
 
   doors
@@ -44,7 +54,7 @@ fn read_line(world: World, line: Str, here: Text?) -> Reading {
   Reading {
     turn,
     is_marked: rest.starts_with("♿"),
-    floor: (via else "").cut_text("to floor ").1?.to_int(),
+    via: via.map(words => Text(words)),
     doors: doors_named(world, destinations, here),
   }
 }
@@ -91,10 +101,10 @@ fn publish(world: World) -> Published {
 }
 
 // Returns the line for this door, and checks that no other line of its kind disagrees with it.
-fn line_for(lines: [Reading], door: Door, is_marked: Bool) -> (Int, Int?)? {
+fn line_for(lines: [Reading], door: Door, is_marked: Bool) -> (Int, Text?)? {
   found = lines.filter_map(line => {
     if line.is_marked == is_marked and line.doors.has(door) {
-      some((line.turn, line.floor))
+      some((line.turn, line.via))
     } else {
       none
     }
@@ -106,17 +116,21 @@ fn line_for(lines: [Reading], door: Door, is_marked: Bool) -> (Int, Int?)? {
 }
 
 // A visitor prefers their own kind of line, but takes the other if it's the only one. At a reported
-// gap they're told what the list says is missing. With no line at all, they go straight on.
-fn Published.advice(self, spot: Spot, side: Int, door: Door, needs_step_free: Bool) -> (Int, Int?) {
+// gap they're told what the list says is missing. With no line at all, there's no advice.
+fn Published.advice(
+  self,
+  spot: Spot,
+  side: Int,
+  door: Door,
+  needs_step_free: Bool,
+) -> (Int, Text?)? {
   key = (spot.name(), sides[side])
   printed: [Reading] = @signs.get(key) else []
   missing: [Reading] = @gaps.get(key) else []
   if line_for(missing, door, true) is not none { expect line_for(printed, door, false) is none }
 
   lines = printed + missing
-  line_for(lines, door, needs_step_free)
-    else line_for(lines, door, not needs_step_free)
-    else (0, none)
+  line_for(lines, door, needs_step_free) else line_for(lines, door, not needs_step_free)
 }
 
 // Walks from a spot that was entered from `start_side`, and fails the test unless it gets there.
@@ -131,18 +145,17 @@ fn walk(
   var spot = start, side = start_side, seen = Set<(Spot, Int)>()
   loop {
     expect seen.add((spot, side))
-    (turn, floor) = published.advice(spot, side, door, needs_step_free)
-    direction = (side + 4 + turn) % 8
-    exit = world.exits.get((spot, direction)) else panic("{door} hits a wall at {spot}")
-    expect not (needs_step_free and exit.has_steps)
-    if exit.doors.has(door) { return }
-    if exit.to is some(next) {
-      spot = next
-      side = (direction + 4) % 8
-    } else {
-      spot.floor = floor else panic("{door} isn't told the floor at {spot}")
-      side = direction
-    }
+    advice = published.advice(spot, side, door, needs_step_free)
+    (turn, via) = advice else (0, none)
+    legs = world.exits.get((spot, (side + 4 + turn) % 8)) else panic("{door} hits a wall at {spot}")
+
+    // A line has to say what its passage is, and nobody takes stairs or an elevator untold.
+    leg = legs.first_where(each => each.via == via or (advice is none and not each.is_shaft()))
+      else panic("{door} isn't told the right passage or floor at {spot}")
+    expect not (needs_step_free and leg.has_steps())
+    if leg.doors.has(door) { return }
+    spot = leg.to
+    side = leg.arrival_side
   }
 }
 
@@ -150,12 +163,11 @@ fn doors_in_reach(world: World, start: Spot, needs_step_free: Bool) -> Set<Door>
   var doors = Set<Door>(), seen = Set.of([start]), waiting: List<Spot> = [start]
   while waiting.pop() is some(spot) {
     for side in 0..8 {
-      exit = world.exits.get((spot, side)) else continue
-      if needs_step_free and exit.has_steps { continue }
-      doors.extend(exit.doors)
-      for floor in 1..=3 {
-        next = exit.to else Spot { ..spot, floor }
-        if seen.add(next) { waiting.push(next) }
+      legs = world.exits.get((spot, side)) else continue
+      for leg in legs {
+        if needs_step_free and leg.has_steps() { continue }
+        doors.extend(leg.doors)
+        if seen.add(leg.to) { waiting.push(leg.to) }
       }
     }
   }
@@ -163,8 +175,7 @@ fn doors_in_reach(world: World, start: Spot, needs_step_free: Bool) -> Set<Door>
   doors
 }
 
-fn walk_from_entrances(seed: u64) {
-  world = worlds.make(seed, is_tidy: false)
+fn walk_from_entrances(world: World) {
   published = publish(world)
   for (spot, side) in world.entrances {
     reachable = doors_in_reach(world, spot, false)
@@ -180,11 +191,11 @@ fn walk_from_entrances(seed: u64) {
 }
 
 test "every visitor finds their room from every entrance, or it's truly out of reach" (seed: u64) {
-  walk_from_entrances(seed)
+  walk_from_entrances(worlds.make(seed, is_tidy: false))
 }
 
 test "a visitor who takes a lone step-free arrow isn't sent in a circle" {
-  walk_from_entrances(5757)
+  walk_from_entrances(worlds.make(5757, is_tidy: false, is_varied: false))
 }
 
 test "every line leads to every room that it could be taken to include" (seed: u64) {

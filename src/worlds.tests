@@ -7,6 +7,18 @@ pub const sides: List<Text> = [
   "north", "northeast", "east", "southeast", "south", "southwest", "west", "northwest",
 ]
 
+// How far east and north each direction goes.
+const offsets: List<(Int, Int)> = [
+  (0, 1),
+  (1, 1),
+  (1, 0),
+  (1, -1),
+  (0, -1),
+  (-1, -1),
+  (-1, 0),
+  (-1, 1),
+]
+
 // The ground is five columns wide. Alder has the first two and Beech the last two, on three floors.
 pub data Spot { x: Int, y: Int, floor: Int }
 
@@ -16,25 +28,49 @@ pub fn Spot.building(self) -> Text? {
   if @x < 2 { "Alder" } else if @x > 2 { "Beech" } else { none }
 }
 
-pub data Door { building: Text, number: Int, label: Text }
+fn Spot.neighbor(self, side: Int) -> Spot {
+  Spot { ..self, x: @x + offsets[side].0, y: @y + offsets[side].1 }
+}
 
-// What lies on one side of a spot. It leads `to` a spot, or if that's none, to the other floors.
-pub data Exit { to: Spot?, has_steps: Bool, doors: List<Door> = [] }
+pub data Door { building: Text, floor: Int, prefix: Text, number: Int, label: Text }
+
+// One passage, taken in one direction. `via` is what a sign should say about it.
+pub data Leg { from: Spot, to: Spot, arrival_side: Int, via: Text?, doors: List<Door> = [] }
+
+pub fn Leg.has_steps(self) -> Bool { @via is some(via) and not via.starts_with("elevator") }
+
+pub fn Leg.is_shaft(self) -> Bool { @via is some(via) and via != "steps" }
 
 pub data World {
   text: Text = "",
-  exits: Map<(Spot, Int), Exit> = Map(),
+  // What lies on one side of a spot. Stairs and elevators have a leg for each of their other
+  // landings.
+  exits: Map<(Spot, Int), List<Leg>> = Map(),
   entrances: List<(Spot, Int)> = [],
   doors: List<Door> = [],
   // Each sign's spot, the side that it faces, and its limits on lines and width.
   signs: Map<Text, (Spot, Int, Int, Int)> = Map(),
 }
 
-type Maker { rng: random.Rng, is_tidy: Bool, world: World, spots: List<Spot> }
+type Maker {
+  rng: random.Rng,
+  is_tidy: Bool,
+  is_varied: Bool,
+  world: World = World {},
+  spots: List<Spot> = [],
+  used_sides: Set<(Spot, Int)> = Set(),
+  // How each building numbers most of its rooms.
+  numberings: Map<Text, Numbering> = Map(),
+}
+
+// On floor 2, these give 203, W203, M03 and 2.3.
+type Numbering = hundreds | wing | lettered_floors | dotted
 
 // In a tidy campus, each building can be walked from end to end without steps or going outside.
-pub fn make(seed: u64, is_tidy: Bool) -> World {
-  var maker = Maker { rng: random.new(seed), is_tidy, world: World {}, spots: [] }
+// One that isn't varied has only corridors and plain numbers. It stays the same for each seed, so
+// that a test can keep a campus that once showed a bug.
+pub fn make(seed: u64, is_tidy: Bool, is_varied: Bool = true) -> World {
+  var maker = Maker { rng: random.new(seed), is_tidy, is_varied }
   for floor in 1..=3 {
     for x in 0..5 {
       if x == 2 and floor > 1 { continue }
@@ -54,9 +90,7 @@ pub fn make(seed: u64, is_tidy: Bool) -> World {
 
   spots = maker.spots
   for spot in spots {
-    for (side, east, north) in [(0, 0, 1), (1, 1, 1), (2, 1, 0), (3, 1, -1)] {
-      maker.add_corridor(spot, side, Spot { ..spot, x: spot.x + east, y: spot.y + north })
-    }
+    for side in 0..4 { maker.add_corridor(spot, side, maker.far_end(spot, side)) }
   }
 
   for _ in 0..=maker.rng.below(3) { maker.add_entrance() }
@@ -66,6 +100,8 @@ pub fn make(seed: u64, is_tidy: Bool) -> World {
 }
 
 fn Maker.chance(edit self, percent: Int) -> Bool { @rng.below(100) < percent }
+
+fn Maker.varies(edit self, percent: Int) -> Bool { @is_varied and @chance(percent) }
 
 fn Maker.say(edit self, line: Str) { @world.text.add("{line}\n") }
 
@@ -81,56 +117,114 @@ fn Maker.add_spot(edit self, spot: Spot) {
   @spots.push(spot)
 }
 
-fn Maker.add_shaft(edit self, bottom: Spot, side: Int, kind: Str) {
-  var line = Text(kind)
+fn Maker.add_shaft(edit self, bottom: Spot, usual_side: Int, kind: Str) {
+  var line = Text(kind), landings = List<(Spot, Int)>()
   for floor in 1..=3 {
+    if floor == 2 and not @is_tidy and @varies(15) { continue }
     landing = Spot { ..bottom, floor }
+    side = if @varies(60) { @outer_side(bottom) } else { usual_side }
     line.add(" {landing.name()} {sides[side]}")
-    @world.exits[(landing, side)] = Exit { to: none, has_steps: kind == "stairs" }
+    landings.push((landing, side))
   }
 
   @say(line)
+  for (from, side) in landings {
+    for (to, arrival_side) in landings {
+      if to == from { continue }
+      @add_leg(side, Leg { from, to, arrival_side, via: "{kind} to floor {to.floor}" })
+    }
+  }
+}
+
+// Picks a side of a spot on the ground that no corridor will want.
+fn Maker.outer_side(edit self, spot: Spot) -> Int {
+  loop {
+    side = @rng.below(8)
+    if not @spots.has(spot.neighbor(side)) { return side }
+  }
+}
+
+fn Maker.add_leg(edit self, side: Int, take leg: Leg) {
+  @world.exits.get_or_insert((leg.from, side), []).push(leg)
+}
+
+// A corridor usually goes to the next spot, but some climb a floor or bridge the two buildings.
+fn Maker.far_end(edit self, from: Spot, side: Int) -> Spot {
+  next = from.neighbor(side)
+  if @is_tidy { return next }
+  if next.x == 2 and next.floor > 1 and @varies(15) { return Spot { ..next, x: 3 } }
+  if @varies(8) { Spot { ..next, floor: next.floor + 1 } } else { next }
 }
 
 fn Maker.add_corridor(edit self, from: Spot, side: Int, to: Spot) {
   is_inside = from.building() is not none and from.building() == to.building()
   is_plain = @is_tidy and is_inside
   percent = if side % 2 == 1 { 20 } else if @is_tidy { 100 } else { 85 }
-  if not @spots.has(to) or not @chance(percent) { return }
+  if not @spots.has(to) or not @chance(percent) or not @used_sides.add((to, side + 4)) { return }
 
   has_steps = not is_plain and @chance(20)
   is_one_way = not is_plain and @chance(10)
   is_for_staff = not is_plain and @chance(4)
-  var line = "corridor {from.name()} {sides[side]} {10 + 10 * @rng.below(3)} {to.name()}"
-  if has_steps { line.add(" steps") }
+  var line = if @varies(20) {
+    "door {from.name()} {sides[side]} {to.name()}"
+  } else {
+    "corridor {from.name()} {sides[side]} {10 + 10 * @rng.below(3)} {to.name()}"
+  }
+
+  if has_steps {
+    line.add(" steps")
+  } else if from.floor != to.floor or @varies(10) {
+    line.add(" ramp")
+  }
+
   if is_one_way { line.add(" one-way") }
   if is_for_staff { line.add(" staff") }
-  @heading(from)
+  home = if @varies(30) { to } else { from }
+  @heading(home)
   @say(line)
 
   var doors = List<Door>()
-  if from.building() is some(building) and (is_inside or not @is_tidy) {
-    for _ in 0..@rng.below(4) { doors.push(@add_door(building, from.floor)) }
+  if home.building() is some(building) and (is_inside or not @is_tidy) {
+    for _ in 0..@rng.below(4) { doors.push(@add_door(building, home.floor)) }
   }
 
   if is_for_staff { return }
-  @world.exits[(from, side)] = Exit { to, has_steps, doors }
+  via: Text? = if has_steps { "steps" } else { none }
+  @add_leg(side, Leg { from, to, arrival_side: side + 4, via, doors })
   if not is_one_way {
-    @world.exits[(to, side + 4)] = Exit { to: from, has_steps, doors }
+    @add_leg(side + 4, Leg { from: to, to: from, arrival_side: side, via, doors })
   }
 }
 
 // Most rooms are numbered in order, but some take a letter after a number that's in use elsewhere.
 fn Maker.add_door(edit self, building: Str, floor: Int) -> Door {
-  count = @world.doors.count(door => door.building == building and door.number / 100 == floor)
-  number = floor * 100 + count
-  shared = floor * 100 + @rng.below(count + 1)
-  lettered = Door { building, number: shared, label: "{shared}A" }
+  numbering = @numbering_in(building)
+  count = @world.doors.count(door => door.building == building and door.floor == floor)
+  lettered = numbering.door(building, floor, @rng.below(count + 1), "A")
   is_lettered = @chance(15) and not @world.doors.has(lettered)
-  door = if is_lettered { lettered } else { Door { building, number, label: "{number}" } }
-  @say(if number % 4 == 0 { "room {door.label} Oak" } else { "room {door.label}" })
+  door = if is_lettered { lettered } else { numbering.door(building, floor, count, "") }
+  typed = if @varies(20) { door.label.lower_ascii() } else { door.label }
+  name = if @varies(30) { `'<R&D> "Lab"'` } else { "Oak" }
+  @say(if count % 4 == 0 { "room {typed} {name}" } else { "room {typed}" })
   @world.doors.push(door)
   door
+}
+
+fn Maker.numbering_in(edit self, building: Str) -> Numbering {
+  if not @is_varied { return :hundreds }
+  drawn = Numbering.all[@rng.below(Numbering.all.size)]
+  if @chance(10) { drawn } else { @numberings.get_or_insert(building, drawn) }
+}
+
+fn Numbering.door(self, building: Str, floor: Int, index: Int, suffix: Str) -> Door {
+  (prefix, number, digits) = match self {
+    :hundreds => (Text(""), floor * 100 + index, 3)
+    :wing => (Text("W"), floor * 100 + index, 3)
+    :lettered_floors => (Text(["G", "M", "T"][floor - 1]), index, 2)
+    :dotted => ("{floor}.", index, 1)
+  }
+
+  Door { building, floor, prefix, number, label: "{prefix}{number.zero_pad(digits)}{suffix}" }
 }
 
 fn Maker.add_entrance(edit self) {

@@ -15,8 +15,8 @@
 6. An arrow points the right way as I see it when I face the sign.
 
 ## Other rules
-- A route takes the least walking to reach the room's building, then its floor, then its corridor. It may be longer than the shortest walk. A tie goes to the passage that's first in the map.
-- A door counts as 1 m, stairs as 20 m and 10 m a floor, and an elevator as 20 m and 2 m a floor.
+- A route takes the least walking to reach the room's building, then its floor, then its corridor. It may be longer than the shortest walk. A later part counts only once no earlier one is left, so two doors that are equally near are a tie, wherever the room is. A tie goes to the passage that's first in the map.
+- A door counts as 1 m, stairs as 20 m and 10 m a landing, and an elevator as 20 m and 2 m a landing.
 - Signs lead to a room's corridor. The room's own door plate does the rest.
 - Stairs and elevators always need a sign, which names the floor. Their landings are on different floors of one building, so outdoor stairs are a corridor with `steps`.
 - A sign lists only the rooms whose routes from an entrance pass it.

@@ -69,3 +69,40 @@ test "a route doesn't enter by a door that can't lead to the room" {
   inside = each("", "door front east back staff", "door back west front one-way")
   expect route(two_doors + inside, "101") == "gate path back end"
 }
+
+// Lists two ways from `start` up to `top`, in this order.
+fn two_ways(first: Str, second: Str) -> Text {
+  """
+    building Hall
+    floor 2
+    places up top end
+    door top north end
+    rooms 201
+    floor 1
+    places start first second
+    entrance start from south
+    {first}
+    {second}
+    """
+}
+
+test "a tie goes to the passage that's first in the map" {
+  by_first = "corridor start north 4 first\ncorridor first north 6 top ramp"
+  by_second = "corridor start east 7 second\ncorridor second east 3 top ramp"
+  expect route(two_ways(by_first, by_second), "201") == "start first top end"
+  expect route(two_ways(by_second, by_first), "201") == "start second top end"
+}
+
+test "a door counts as 1 m, one flight of stairs as 30 and one floor by elevator as 22" {
+  (shaft, meters) = each(("stairs", 30), ("elevator", 22))
+  by_shaft = "door start north first\n{shaft} first north top east"
+  as_long = "corridor start east {1 + meters} top ramp"
+  expect route(two_ways(by_shaft, as_long), "201") == "start first top end"
+  expect route(two_ways(as_long, by_shaft), "201") == "start top end"
+}
+
+test "a route gets to the room's floor as soon as it can, however far it then has to go" {
+  near_room = "corridor start north 10 top ramp"
+  far_from_room = "corridor start east 9 up ramp\ncorridor up east 900 top"
+  expect route(two_ways(near_room, far_from_room), "201") == "start up top end"
+}

@@ -3,7 +3,8 @@ import csv
 import ./map_file
 import ./plan
 import ./reports
-import ./worlds { Door, Spot, World, sides }
+import ./route_model
+import ./worlds { Door, Leg, Spot, World, sides }
 
 // A line of a sign, as a visitor understands it. `turn` is in eighths, clockwise.
 data Reading { turn: Int, is_marked: Bool, via: Text?, doors: Set<Door> }
@@ -141,8 +142,8 @@ fn walk(
   start_side: Int,
   door: Door,
   needs_step_free: Bool,
-) {
-  var spot = start, side = start_side, seen = Set<(Spot, Int)>()
+) -> ignorable List<Leg> {
+  var spot = start, side = start_side, seen = Set<(Spot, Int)>(), walked = List<Leg>()
   loop {
     expect seen.add((spot, side))
     advice = published.advice(spot, side, door, needs_step_free)
@@ -153,7 +154,8 @@ fn walk(
     leg = legs.first_where(each => each.via == via or (advice is none and not each.is_shaft()))
       else panic("{door} isn't told the right passage or floor at {spot}")
     expect not (needs_step_free and leg.has_steps())
-    if leg.doors.has(door) { return }
+    walked.push(leg)
+    if leg.doors.has(door) { return walked }
     spot = leg.to
     side = leg.arrival_side
   }
@@ -192,6 +194,22 @@ fn walk_from_entrances(world: World) {
 
 test "every visitor finds their room from every entrance, or it's truly out of reach" (seed: u64) {
   walk_from_entrances(worlds.make(seed, is_tidy: false))
+}
+
+test "the signs lead along exactly the route that the rule chooses" (seed: u64) {
+  world = worlds.make(seed, is_tidy: false)
+  published = publish(world)
+  for index in 0..world.doors.size by 10 {
+    door = world.doors[index]
+    for needs_step_free in [false, true] {
+      best = route_model.best_routes(world, door, needs_step_free)
+      for (spot, side) in world.entrances {
+        route = best.get(spot) else continue
+        expect walk(world, published, spot, side, door, needs_step_free)
+          == route.map(leg => copy world.legs[leg])
+      }
+    }
+  }
 }
 
 test "a visitor who takes a lone step-free arrow isn't sent in a circle" {

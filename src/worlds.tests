@@ -35,7 +35,14 @@ fn Spot.neighbor(self, side: Int) -> Spot {
 pub data Door { building: Text, floor: Int, prefix: Text, number: Int, label: Text }
 
 // One passage, taken in one direction. `via` is what a sign should say about it.
-pub data Leg { from: Spot, to: Spot, arrival_side: Int, via: Text?, doors: List<Door> = [] }
+pub data Leg {
+  from: Spot,
+  to: Spot,
+  arrival_side: Int,
+  meters: Int,
+  via: Text?,
+  doors: List<Door> = [],
+}
 
 pub fn Leg.has_steps(self) -> Bool { @via is some(via) and not via.starts_with("elevator") }
 
@@ -46,6 +53,7 @@ pub data World {
   // What lies on one side of a spot. Stairs and elevators have a leg for each of their other
   // landings.
   exits: Map<(Spot, Int), List<Leg>> = Map(),
+  legs: List<Leg> = [],  // These are in the order of the map.
   entrances: List<(Spot, Int)> = [],
   doors: List<Door> = [],
   // Each sign's spot, the side that it faces, and its limits on lines and width.
@@ -128,10 +136,11 @@ fn Maker.add_shaft(edit self, bottom: Spot, usual_side: Int, kind: Str) {
   }
 
   @say(line)
-  for (from, side) in landings {
-    for (to, arrival_side) in landings {
+  for start, (from, side) in landings {
+    for end, (to, arrival_side) in landings {
       if to == from { continue }
-      @add_leg(side, Leg { from, to, arrival_side, via: "{kind} to floor {to.floor}" })
+      meters = 20 + (end - start).abs() * if kind == "stairs" { 10 } else { 2 }
+      @add_leg(side, Leg { from, to, arrival_side, meters, via: "{kind} to floor {to.floor}" })
     }
   }
 }
@@ -145,6 +154,7 @@ fn Maker.outer_side(edit self, spot: Spot) -> Int {
 }
 
 fn Maker.add_leg(edit self, side: Int, take leg: Leg) {
+  @world.legs.push(leg)
   @world.exits.get_or_insert((leg.from, side), []).push(leg)
 }
 
@@ -165,10 +175,12 @@ fn Maker.add_corridor(edit self, from: Spot, side: Int, to: Spot) {
   has_steps = not is_plain and @chance(20)
   is_one_way = not is_plain and @chance(10)
   is_for_staff = not is_plain and @chance(4)
-  var line = if @varies(20) {
+  is_door = @varies(20)
+  meters = if is_door { 1 } else { 10 + 10 * @rng.below(3) }
+  var line = if is_door {
     "door {from.name()} {sides[side]} {to.name()}"
   } else {
-    "corridor {from.name()} {sides[side]} {10 + 10 * @rng.below(3)} {to.name()}"
+    "corridor {from.name()} {sides[side]} {meters} {to.name()}"
   }
 
   if has_steps {
@@ -190,9 +202,9 @@ fn Maker.add_corridor(edit self, from: Spot, side: Int, to: Spot) {
 
   if is_for_staff { return }
   via: Text? = if has_steps { "steps" } else { none }
-  @add_leg(side, Leg { from, to, arrival_side: side + 4, via, doors })
+  @add_leg(side, Leg { from, to, arrival_side: side + 4, meters, via, doors })
   if not is_one_way {
-    @add_leg(side + 4, Leg { from: to, to: from, arrival_side: side, via, doors })
+    @add_leg(side + 4, Leg { from: to, to: from, arrival_side: side, meters, via, doors })
   }
 }
 

@@ -1,5 +1,8 @@
 // These tests run the real main on a simulated machine.
+import csv
 import server/scenarios { CommandResult, check_concurrent, read_file, run_command, write_file }
+import ./drawings
+import ./worlds { World }
 
 const complete = """
   building Hall
@@ -76,6 +79,14 @@ test "gaps and unreachable rooms are listed until the map is mended" with scenar
   })
 }
 
+test "a room that's out of reach is enough to exit with 1" with scenarios {
+  with_tool(() => {
+    write_file("locked", "{complete}places x\ndoor hub north x staff\nroom 120")
+    expect run_command("locked out").exit_code == 1
+    expect read_file("out/gaps.csv") == sheet([gaps_heading])
+  })
+}
+
 test "a sign that's too narrow for anything isn't called unneeded" with scenarios {
   with_tool(() => {
     write_file("narrow", "default width 2\n{complete}")
@@ -114,6 +125,84 @@ test "a folder that can't be written is reported" with scenarios {
 
 test "two runs into one folder don't mix their files" with scenarios {
   with_tool(() => check_concurrent("complete out", "incomplete out"))
+}
+
+fn written(name: Str) -> Text { read_file("out/{name}") else panic("{name} wasn't written") }
+
+data InstallRow {
+  sign: Text,
+  building: Text,
+  floor: Text,
+  place: Text,
+  facing: Text,
+  action: Text,
+  lines: Text,
+  text: Text,
+}
+
+InstallRow is csv.Csv {
+  sign as "Sign",
+  building as "Building",
+  floor as "Floor",
+  place as "Place",
+  facing as "Facing",
+  action as "Action",
+  lines as "Lines",
+  text as "Text"
+}
+
+// Checks each row of install.csv against the map, and returns what faces.txt should then say.
+fn installed_faces(world: World) -> Text {
+  rows = csv.decode<InstallRow>(written("install.csv"), ',')
+  gaps = written("gaps.csv")
+  expect rows.map(row => row.sign) == world.signs.keys()
+  var blocks = List<Text>()
+  for row in rows {
+    (spot, side, max_lines, _) = world.signs[row.sign]
+    expect row.building == (spot.building() else "Outdoors")
+    expect row.floor == if spot.building() is none { "" } else { "{spot.floor}" }
+    expect row.place == spot.name() and row.facing == worlds.sides[side]
+    expect row.lines == "{row.text.lines().size} of {max_lines}"
+    if row.text.is_empty() {
+      is_at_gap = gaps.contains("{row.place},{row.facing},sign is too small")
+      expect row.action == if is_at_gap { "too small" } else { "not needed" }
+      continue
+    }
+
+    expect row.action == "install"
+    area = if spot.building() is some(name) { "{name}, floor {spot.floor}" } else { "Outdoors" }
+    blocks.push("{row.sign}: {area}, at {row.place}, facing {row.facing}\n{row.text}\n")
+  }
+
+  blocks.join("\n")
+}
+
+test "faces.html and install.csv say what faces.txt does, for each sign" (seed: u64)
+    with scenarios {
+  world = worlds.make(seed, is_tidy: false)
+  with_tool(() => {
+    write_file("drawn", world.text)
+    exit_code = run_command("drawn out").exit_code
+    is_complete = written("gaps.csv") == sheet([gaps_heading])
+      and written("unreachable.csv") == sheet([unreachable_heading])
+    expect exit_code == if is_complete { 0 } else { 1 }
+    expect drawings.as_text(written("faces.html")) == written("faces.txt")
+    expect installed_faces(world) == written("faces.txt")
+  })
+}
+
+test "each of the eight arrows is drawn as it's written" with scenarios {
+  var map = "building Hall\nfloor 1\nplaces hub\nentrance hub from south\n"
+  for room, side in worlds.sides {
+    map.add("places {side}\ndoor hub {side} {side}\nroom {room}\n")
+  }
+
+  with_tool(() => {
+    write_file("star", "{map}sign A at hub facing south lines 8")
+    expect run_command("star out").exit_code == 0
+    expect written("faces.txt").lines()[1..].join(" ") == "↑ 0 ↗ 1 → 2 ↘ 3 ↩ 4 ↙ 5 ← 6 ↖ 7"
+    expect drawings.as_text(written("faces.html")) == written("faces.txt")
+  })
 }
 
 const example: [u8] = embed "../examples/campus.map"

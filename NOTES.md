@@ -5,6 +5,7 @@
 - **Does walking straight on need a sign?** Not here: a visitor keeps straight on until a sign says otherwise. Signs still confirm it where they have room.
 - **Who reads a sign?** Only people who arrive from the side that it faces. Nobody is expected to turn around or look sideways to find one.
 - **What happens past a gap?** Rules 1 and 4 cover a visitor up to a reported gap, and again once its missing text is up. Someone who guesses there can go anywhere, so close the gaps before installing.
+- **Is 103.1 part of 103?** Not here. Its prefix is "103.", as 2.14's is "2.", so 101–105 isn't taken to include it, though it's taken to include 103A. If a campus numbers inner rooms that way, such a range could mislead.
 
 ## Rules that must always hold
 1. Following the arrows never leads me in a circle.
@@ -28,6 +29,7 @@
 - A room's name is shown only on its own floor, and only if every required line still fits.
 - Text is never shortened. A destination that's wider than the sign is left off, and is a gap if it was required.
 - A room number is letters, digits and dots, whose last run of digits has at most six. It's printed in capitals, and 7 and 007 are the same room. A corridor is 1 to 1,000,000 whole meters long.
-- A building's name can't be a room number or have a comma or a colon. Naming a building or a floor again, in any case, returns to it.
+- A building's name can't be a room number or a range, or have a comma or a colon. Naming a building or a floor again, in any case, returns to it.
+- The name of a building, a floor or a room can't have ♿ in it. Otherwise a room's name is printed as it's given, before its number.
 - Only a map's first mistake is reported, and then nothing is written.
 - Each run replaces all five files, one at a time. After a run that was cut short, run it again.

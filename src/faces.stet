@@ -3,7 +3,7 @@ import unicode
 import ./campus { SignSize }
 import ./compass { Arrow }
 
-const step_free_symbol = "♿"
+pub const step_free_symbol = "♿"
 
 // The part of a line that says where to go. `via` is something like "elevator to floor 2".
 pub data Pointer { arrow: Arrow, is_step_free: Bool, via: Text? }

@@ -5,6 +5,7 @@ import ./campus {
   Room, Sign, SignSize, Way, WayId, WayKind,
 }
 import ./compass { Compass }
+import ./faces { step_free_symbol }
 import ./room_numbers { RoomNumber }
 import ./words { Mistake, Words }
 
@@ -96,9 +97,24 @@ fn is_same_name(first: Str, second: Str) -> Bool {
   unicode.name_key(first) == unicode.name_key(second)
 }
 
+// Reads a name that signs will show.
+fn read_name(edit words: Words, what: Str) -> Text {
+  name = words.word(what)
+  if name.contains(step_free_symbol) {
+    fail mistake("on a sign, '{name}' would look like a step-free route")
+  }
+
+  name
+}
+
+// Whether this reads as a room number or a range of them.
+fn looks_like_rooms(name: Str) -> Bool {
+  name.replace("–", "-").split('-').all(end => room_numbers.parse(end.trim()) is not none)
+}
+
 fn Reader.read_building(edit self, edit words: Words) {
-  name = words.word("the building's name")
-  if name.has(',') or name.has(':') or room_numbers.parse(name) is not none {
+  name = read_name(edit words, "the building's name")
+  if name.has(',') or name.has(':') or looks_like_rooms(name) {
     fail mistake("on a sign, '{name}' would look like a room number or a list")
   }
 
@@ -115,7 +131,7 @@ fn Reader.read_floor(edit self, edit words: Words) {
     :nothing | :outdoors => fail mistake("a floor has to come after its building")
   }
 
-  name = words.word("the floor's name")
+  name = read_name(edit words, "the floor's name")
   edit floors = @campus.floors
   index = floors.find_where(floor => floor.building == building and is_same_name(floor.name, name))
     else floors.size
@@ -231,7 +247,7 @@ fn Reader.read_rooms(edit self, edit words: Words) {
 
 fn Reader.read_room(edit self, edit words: Words) {
   number = words.next_as("a room number", word => room_numbers.parse(word))
-  @add_room(number, if words.is_done() { none } else { words.word("the room's name") })
+  @add_room(number, if words.is_done() { none } else { read_name(edit words, "the room's name") })
 }
 
 fn Reader.add_room(edit self, number: RoomNumber, name: Text?) {

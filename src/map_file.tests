@@ -117,3 +117,20 @@ test "rooms and signs that make no sense are refused" {
     == "8: there's already a sign called 'A'"
   expect refusal("default lines 0") == "7: expected a whole number above 0, but found '0'"
 }
+
+test "a name can't make a line look step-free" {
+  statement = each("building", "floor", "door a east b steps\nroom 5")
+  expect refusal("{statement} '♿ Restroom'")
+    .ends_with(": on a sign, '♿ Restroom' would look like a step-free route")
+}
+
+test "a building's name can't look like a range of rooms" {
+  name = each("4–7", "12-14", "G01 – G09")
+  expect refusal("building '{name}'")
+    == "7: on a sign, '{name}' would look like a room number or a list"
+}
+
+test "other names with digits and dashes are accepted" {
+  expect refusal("building '{each("Hall 4–7", "Annex-2", "12-14 Elm Street")}'") == "accepted"
+  expect refusal("floor -1\nplaces pit\ndoor a east pit ramp\nroom 1 Studio54") == "accepted"
+}

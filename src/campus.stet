@@ -78,3 +78,11 @@ pub data Sign { name: Text, approach: Approach, size: SignSize }
 pub fn Campus.building_at(self, place: PlaceId) -> BuildingId? {
   @floors[try @places[place].floor].building
 }
+
+// A search that goes backward along `ways_in` misses no way.
+pub spec fn Campus.lists_every_way(self) -> Bool {
+  every id, way in @ways {
+    @places.get(Int(way.arrival.place)) is some(place)
+      and any listed in place.ways_in { Int(listed) == id }
+  }
+}

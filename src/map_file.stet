@@ -52,8 +52,11 @@ type Reader {
   sign_names: Set<Text> = Set(),
   sign_size: SignSize = SignSize {},
 }
+  claim @campus.lists_every_way()
 
 pub fn parse(text: Str) -> Campus {
+  claim if succeeds { result.lists_every_way() }
+
   var reader = Reader {}
   for index, line in text.trim_prefix("\u{feff}").lines() {
     reader.line = index + 1

@@ -5,6 +5,8 @@
 // afar, so that one line on a sign can serve them.
 import ./campus { Campus, FloorId, PassageId, PlaceId, Way, WayId }
 
+part routes_rules
+
 pub type Mode = usual | step_free
 
 // The passage that a room lies along, and the floor that it's on.
@@ -24,6 +26,7 @@ fn Mode.allows(self, way: Way) -> Bool { self == :usual or way.kind.is_step_free
 // Returns how far is left at the start of `way`, if `after` is left at its end.
 fn distance_before(campus: Campus, goal: Goal, way: Way, after: Distance) -> Distance {
   claim after < result
+  claim result == measure(campus, goal, way, after)
 
   building = campus.floors[goal.floor].building
   ends = [way.from, way.arrival.place]
@@ -36,36 +39,18 @@ fn distance_before(campus: Campus, goal: Goal, way: Way, after: Distance) -> Dis
   }
 }
 
-// The step starts at `place`, and either reaches the goal or leads to a place that's nearer to it.
-spec fn is_progress(campus: Campus, goal: Goal, routes: Routes, place: Int, step: Step) -> Bool {
-  way = campus.ways.get(Int(step.way)) else return false
-  if Int(way.from) != place { return false }
-  if way.passage == goal.passage { return true }
-  routes.items.get(Int(way.arrival.place)) is some(some(next)) and next.remaining < step.remaining
-}
-
-spec fn always_progresses(campus: Campus, goal: Goal, routes: Routes) -> Bool {
-  every place, entry in routes.items {
-    if entry is some(step) { is_progress(campus, goal, routes, place, step) }
-  }
-}
-
-spec fn avoids_stairs(campus: Campus, routes: Routes) -> Bool {
-  every entry in routes.items {
-    if entry is some(step) {
-      campus.ways.get(Int(step.way)) is some(way) and way.kind != :stairs and way.kind != :steps
-    }
-  }
-}
-
 // This is Dijkstra's search, backward from the goal.
 pub fn find(campus: Campus, goal: Goal, mode: Mode) -> Routes {
   claim always_progresses(campus, goal, result)
   claim if mode == :step_free { avoids_stairs(campus, result) }
+  claim if campus.lists_every_way() { are_best(campus, goal, mode, result) }
 
   var routes = Routes.filled(campus.places, none), queue = Heap<(Distance, PlaceId)>()
   for id: WayId, way in campus.ways {
     invariant if mode == :step_free { avoids_stairs(campus, routes) }
+    invariant never_understates(campus, goal, routes)
+    invariant has_tried_last_steps(campus, goal, mode, routes, Int(id))
+    invariant has_tried_or_queued(campus, goal, mode, routes, queue.items(), none)
 
     if way.passage != goal.passage or not mode.allows(way) { continue }
     step = Step { way: id, remaining: distance_before(campus, goal, way, (0, 0, 0)) }
@@ -75,17 +60,33 @@ pub fn find(campus: Campus, goal: Goal, mode: Mode) -> Routes {
   while queue.pop((a, b) => a < b) is some((distance, place)) {
     // A place's distance only ever falls, so a step that led somewhere nearer still does.
     invariant always_progresses(campus, goal, routes)
+    invariant never_understates(campus, goal, routes)
+    invariant has_tried_last_steps(campus, goal, mode, routes, campus.ways.size)
+    invariant if campus.lists_every_way() {
+      has_tried_or_queued(campus, goal, mode, routes, queue.items(), none)
+    }
 
     best = routes[place] else panic("a place is queued when it's given a step")
     if best.remaining != distance { continue }
-    for id in campus.places[place].ways_in {
-      invariant routes[place] is some(now) and now.remaining <= distance
+    for index, id in campus.places[place].ways_in {
+      invariant routes[place] is some(now) and now.remaining == distance
+      invariant never_understates(campus, goal, routes)
+      invariant has_tried_last_steps(campus, goal, mode, routes, campus.ways.size)
+      invariant if campus.lists_every_way() {
+        has_tried_or_queued(campus, goal, mode, routes, queue.items(), place)
+      }
+
+      invariant every done in campus.places[place].ways_in[..index] {
+        is_no_better(campus, goal, mode, routes, Int(done), distance)
+      }
 
       way = campus.ways[id]
       if way.arrival.place != place { panic("a place's `ways_in` all arrive there") }
       if not mode.allows(way) { continue }
       step = Step { way: id, remaining: distance_before(campus, goal, way, distance) }
+      spec before = routes
       offer(edit routes, edit queue, way.from, step)
+      proof a_better_step_understates_nothing(campus, goal, before, routes, step)
     }
   }
 
@@ -102,36 +103,4 @@ fn offer(edit routes: Routes, edit queue: Heap<(Distance, PlaceId)>, place: Plac
 
   routes[place] = step
   queue.push((step.remaining, place), (a, b) => a < b)
-}
-
-// The step from `from` leads to `to`, and doesn't reach the goal on the way.
-spec fn leads_to(campus: Campus, goal: Goal, routes: Routes, from: Int, to: Int) -> Bool {
-  routes.items.get(from) is some(some(step))
-    and campus.ways.get(Int(step.way)) is some(way)
-    and way.passage != goal.passage
-    and Int(way.arrival.place) == to
-}
-
-spec fn is_walk(campus: Campus, goal: Goal, routes: Routes, walk: [Int]) -> Bool {
-  walk.size >= 2
-    and every i in 1..walk.size { leads_to(campus, goal, routes, walk[i - 1], walk[i]) }
-}
-
-proof fn a_walk_gets_nearer(campus: Campus, goal: Goal, routes: Routes, walk: [Int]) {
-  require always_progresses(campus, goal, routes), is_walk(campus, goal, routes, walk)
-  claim routes.items.get(walk[0]) is some(some(first))
-    and routes.items.get(walk[walk.size - 1]) is some(some(last))
-    and last.remaining < first.remaining
-
-  if walk.size > 2 {
-    a_walk_gets_nearer(campus, goal, routes, walk[..walk.size - 1])
-  }
-}
-
-// However many steps someone follows, they never come back to where they started.
-pub proof fn no_route_is_a_circle(campus: Campus, goal: Goal, routes: Routes, walk: [Int]) {
-  require always_progresses(campus, goal, routes), is_walk(campus, goal, routes, walk)
-  claim walk[0] != walk[walk.size - 1]
-
-  a_walk_gets_nearer(campus, goal, routes, walk)
 }

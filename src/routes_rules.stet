@@ -1,0 +1,218 @@
+// What `find` is proved to return, and what follows from that for a whole route.
+part of routes
+
+// The step starts at `place`, and either reaches the goal or leads to a place that's nearer to it.
+spec fn is_progress(campus: Campus, goal: Goal, routes: Routes, place: Int, step: Step) -> Bool {
+  way = campus.ways.get(Int(step.way)) else return false
+  if Int(way.from) != place { return false }
+  if way.passage == goal.passage { return true }
+  routes.items.get(Int(way.arrival.place)) is some(some(next)) and next.remaining < step.remaining
+}
+
+spec fn always_progresses(campus: Campus, goal: Goal, routes: Routes) -> Bool {
+  every place, entry in routes.items {
+    if entry is some(step) { is_progress(campus, goal, routes, place, step) }
+  }
+}
+
+spec fn avoids_stairs(campus: Campus, routes: Routes) -> Bool {
+  every entry in routes.items {
+    if entry is some(step) {
+      campus.ways.get(Int(step.way)) is some(way) and way.kind != :stairs and way.kind != :steps
+    }
+  }
+}
+
+// The step from `from` leads to `to`, and doesn't reach the goal on the way.
+spec fn leads_to(campus: Campus, goal: Goal, routes: Routes, from: Int, to: Int) -> Bool {
+  routes.items.get(from) is some(some(step))
+    and campus.ways.get(Int(step.way)) is some(way)
+    and way.passage != goal.passage
+    and Int(way.arrival.place) == to
+}
+
+spec fn is_walk(campus: Campus, goal: Goal, routes: Routes, walk: [Int]) -> Bool {
+  walk.size >= 2
+    and every i in 1..walk.size { leads_to(campus, goal, routes, walk[i - 1], walk[i]) }
+}
+
+proof fn a_walk_gets_nearer(campus: Campus, goal: Goal, routes: Routes, walk: [Int]) {
+  require always_progresses(campus, goal, routes), is_walk(campus, goal, routes, walk)
+  claim routes.items.get(walk[0]) is some(some(first))
+    and routes.items.get(walk[walk.size - 1]) is some(some(last))
+    and last.remaining < first.remaining
+
+  if walk.size > 2 {
+    a_walk_gets_nearer(campus, goal, routes, walk[..walk.size - 1])
+  }
+}
+
+// However many steps someone follows, they never come back to where they started.
+pub proof fn no_route_is_a_circle(campus: Campus, goal: Goal, routes: Routes, walk: [Int]) {
+  require always_progresses(campus, goal, routes), is_walk(campus, goal, routes, walk)
+  claim walk[0] != walk[walk.size - 1]
+
+  a_walk_gets_nearer(campus, goal, routes, walk)
+}
+
+// The rule for measuring a route: its length if it starts with `way`, and `after` is left from
+// there.
+spec fn measure(campus: Campus, goal: Goal, way: Way, after: (Int, Int, Int)) -> (Int, Int, Int) {
+  if not is_in_building(campus, goal, way.from)
+      or not is_in_building(campus, goal, way.arrival.place) {
+    return (after.0 + way.length, 0, 0)
+  }
+
+  if not is_on_floor(campus, goal, way.from) or not is_on_floor(campus, goal, way.arrival.place) {
+    return (after.0, after.1 + way.length, 0)
+  }
+
+  (after.0, after.1, after.2 + way.length)
+}
+
+spec fn is_on_floor(campus: Campus, goal: Goal, id: PlaceId) -> Bool {
+  campus.places.get(Int(id)) is some(place) and place.floor == goal.floor
+}
+
+spec fn is_in_building(campus: Campus, goal: Goal, id: PlaceId) -> Bool {
+  place = campus.places.get(Int(id)) else return false
+  floor = place.floor else return false
+  campus.floors.get(Int(floor)) is some(here)
+    and campus.floors.get(Int(goal.floor)) is some(there)
+    and here.building == there.building
+}
+
+spec fn may_take(mode: Mode, way: Way) -> Bool {
+  mode == :usual or (way.kind != :stairs and way.kind != :steps)
+}
+
+// Either this way isn't allowed, or the step from its start is at least as good as taking it with
+// `after` left to go. On a tie, the step's way is no later in the map.
+spec fn is_no_better(
+  campus: Campus,
+  goal: Goal,
+  mode: Mode,
+  routes: Routes,
+  id: Int,
+  after: Distance,
+) -> Bool {
+  way = campus.ways.get(id) else return false
+  if not may_take(mode, way) { return true }
+  length = measure(campus, goal, way, after)
+  routes.items.get(Int(way.from)) is some(some(best))
+    and (best.remaining < length or (best.remaining == length and Int(best.way) <= id))
+}
+
+// What's left of the route after this step, if it goes on to the goal.
+spec fn length_by(campus: Campus, goal: Goal, routes: Routes, step: Step) -> (Int, Int, Int)? {
+  way = try campus.ways.get(Int(step.way))
+  if way.passage == goal.passage { return measure(campus, goal, way, (0, 0, 0)) }
+  some(some(next)) = routes.items.get(Int(way.arrival.place)) else return none
+  measure(campus, goal, way, next.remaining)
+}
+
+// Each step has its route's true length, and no other step would be better.
+pub spec fn are_best(campus: Campus, goal: Goal, mode: Mode, routes: Routes) -> Bool {
+  has_tried_last_steps(campus, goal, mode, routes, campus.ways.size)
+    and has_tried_or_queued(campus, goal, mode, routes, [], none)
+    and every entry in routes.items {
+      if entry is some(step) { length_by(campus, goal, routes, step) == step.remaining }
+    }
+}
+
+spec fn never_understates(campus: Campus, goal: Goal, routes: Routes) -> Bool {
+  every entry in routes.items {
+    if entry is some(step) {
+      length_by(campus, goal, routes, step) is some(length)
+        and (0, 0, 0) < length
+        and length <= step.remaining
+    }
+  }
+}
+
+proof fn a_better_step_understates_nothing(
+  campus: Campus,
+  goal: Goal,
+  before: Routes,
+  after: Routes,
+  step: Step,
+) {
+  require never_understates(campus, goal, before), after.items.size == before.items.size
+  require length_by(campus, goal, before, step) is some(length)
+    and (0, 0, 0) < length
+    and length <= step.remaining
+  require every place, entry in after.items {
+    entry == before.items[place]
+      or (entry == step and if before.items[place] is some(was) { step.remaining <= was.remaining })
+  }
+
+  claim never_understates(campus, goal, after)
+}
+
+// None of the first `count` ways is a better step straight onto the goal's passage.
+spec fn has_tried_last_steps(
+  campus: Campus,
+  goal: Goal,
+  mode: Mode,
+  routes: Routes,
+  count: Int,
+) -> Bool {
+  every id, way in campus.ways {
+    if id < count and way.passage == goal.passage {
+      is_no_better(campus, goal, mode, routes, id, (0, 0, 0))
+    }
+  }
+}
+
+// No way into a place that has a route is a better step, unless that place is queued or `current`.
+spec fn has_tried_or_queued(
+  campus: Campus,
+  goal: Goal,
+  mode: Mode,
+  routes: Routes,
+  queue: [(Distance, PlaceId)],
+  current: PlaceId?,
+) -> Bool {
+  every id, way in campus.ways {
+    if routes.items.get(Int(way.arrival.place)) is some(some(next)) {
+      way.arrival.place == current
+        or queue.has((next.remaining, way.arrival.place))
+        or is_no_better(campus, goal, mode, routes, id, next.remaining)
+    }
+  }
+}
+
+// These ways follow one another, are all allowed, and end along the goal's passage.
+spec fn is_route(campus: Campus, goal: Goal, mode: Mode, ids: [Int]) -> Bool {
+  if ids.size == 0 { return false }
+  way = campus.ways.get(ids[0]) else return false
+  if not may_take(mode, way) { return false }
+  if ids.size == 1 { return way.passage == goal.passage }
+  campus.ways.get(ids[1]) is some(next)
+    and next.from == way.arrival.place
+    and is_route(campus, goal, mode, ids[1..])
+}
+
+spec fn length_of(campus: Campus, goal: Goal, ids: [Int]) -> (Int, Int, Int) {
+  if ids.size == 0 { return (0, 0, 0) }
+  way = campus.ways.get(ids[0]) else return (0, 0, 0)
+  measure(campus, goal, way, length_of(campus, goal, ids[1..]))
+}
+
+// Wherever any route starts, one is found. It's no longer, and on a tie its first way is no later
+// in the map.
+pub proof fn no_route_is_better(
+  campus: Campus,
+  goal: Goal,
+  mode: Mode,
+  routes: Routes,
+  ids: [Int],
+) {
+  require are_best(campus, goal, mode, routes), is_route(campus, goal, mode, ids)
+  claim campus.ways.get(ids[0]) is some(first)
+    and routes.items.get(Int(first.from)) is some(some(found))
+    and found.remaining <= length_of(campus, goal, ids)
+    and (found.remaining < length_of(campus, goal, ids) or Int(found.way) <= ids[0])
+
+  if ids.size > 1 { no_route_is_better(campus, goal, mode, routes, ids[1..]) }
+}

@@ -1,5 +1,6 @@
 import ./map_file
 import ./plan as planning
+import ./ranges
 
 fn drawn(map: Str) -> Text {
   site = map_file.parse(map)
@@ -29,7 +30,9 @@ test "each sign that says something is drawn, with the map's names escaped" {
 test "the step-free symbol is drawn in the columns that a line counts for it" {
   plain = Line {
     pointer: faces.Pointer { arrow: :left, is_step_free: false, via: none },
-    destinations: "1",
+    destinations: [
+      faces.Destination { span: ranges.Span { first: 0, last: 0, form: :room }, words: "1" },
+    ],
   }
 
   var marked = copy plain

@@ -2,17 +2,26 @@
 import unicode
 import ./campus { SignSize }
 import ./compass { Arrow }
+import ./ranges { Span }
 
 pub const step_free_symbol = "♿"
 
 // The part of a line that says where to go. `via` is something like "elevator to floor 2".
 pub data Pointer { arrow: Arrow, is_step_free: Bool, via: Text? }
 
-pub data Line { pointer: Pointer, destinations: Text }
+// Some rooms, and the words that stand for them.
+pub data Destination { span: Span, words: Text }
+
+pub fn listed(destinations: [Destination]) -> Text {
+  destinations.map(destination => destination.words[..]).join(", ")
+}
+
+pub data Line { pointer: Pointer, destinations: List<Destination> }
 
 // The line's words, without its symbols.
 pub fn Line.words(self) -> Text {
-  if @pointer.via is some(via) { "{@destinations} · {via}" } else { @destinations }
+  names = listed(@destinations)
+  if @pointer.via is some(via) { "{names} · {via}" } else { names }
 }
 
 fn Line.after_arrow(self) -> Text {
@@ -23,8 +32,8 @@ pub fn Line.text(self) -> Text { "{@pointer.arrow.symbol} {@after_arrow()}" }
 
 pub fn Line.width(self) -> Int { unicode.display_width(@after_arrow()) }
 
-pub fn Line.with_destination(self, destination: Str) -> Line {
-  Line { ..self, destinations: "{@destinations}, {destination}" }
+fn Line.with_destination(self, destination: Destination) -> Line {
+  Line { ..self, destinations: @destinations + [destination] }
 }
 
 // Lines with the same arrow stay together.
@@ -40,8 +49,19 @@ pub fn Face.blank(size: SignSize) -> Face {
   Face { size, lines: [] }
 }
 
+// One of these lines points this way to this destination.
+pub spec fn says(lines: [Line], pointer: Pointer, destination: Destination) -> Bool {
+  any line in lines {
+    line.pointer == pointer and line.destinations.has(destination)
+  }
+}
+
+pub spec fn shows(faces: [Face], pointer: Pointer, destination: Destination) -> Bool {
+  any face in faces { says(face.lines, pointer, destination) }
+}
+
 // Adds the destination to a line that points the same way, if one has room.
-fn Face.extend_line(edit self, pointer: Pointer, destination: Str) -> Bool {
+fn Face.extend_line(edit self, pointer: Pointer, destination: Destination) -> Bool {
   for index in 0..@lines.size {
     if @lines[index].pointer != pointer { continue }
     longer = @lines[index].with_destination(destination)
@@ -54,8 +74,8 @@ fn Face.extend_line(edit self, pointer: Pointer, destination: Str) -> Bool {
   false
 }
 
-fn Face.start_line(edit self, pointer: Pointer, destination: Str) -> Bool {
-  line = Line { pointer, destinations: destination }
+fn Face.start_line(edit self, pointer: Pointer, destination: Destination) -> Bool {
+  line = Line { pointer, destinations: [destination] }
   if @lines.size >= @size.lines or line.width() > @size.width { return false }
   position = @lines.find_where(other => other.sort_key() > line.sort_key()) else @lines.size
   @lines.insert(position, line)
@@ -63,8 +83,18 @@ fn Face.start_line(edit self, pointer: Pointer, destination: Str) -> Bool {
 }
 
 // Writes the destination on one of the faces that hang together. Returns false if none has room.
-pub fn write(edit faces: [Face], pointer: Pointer, destination: Str) -> Bool {
+pub fn write(edit faces: [Face], pointer: Pointer, destination: Destination) -> Bool {
   claim every index, face in faces { face.size == (old faces)[index].size }
+  claim if result { shows(faces, pointer, destination) } else { faces == old faces }
+
+  // Nothing else is added or lost.
+  claim every way: Pointer {
+    every other: Destination {
+      if way != pointer or other != destination {
+        shows(faces, way, other) == shows(old faces, way, other)
+      }
+    }
+  }
 
   for edit face in faces {
     if face.extend_line(pointer, destination) { return true }

@@ -1,34 +1,38 @@
 const left = Pointer { arrow: :left, is_step_free: false, via: none }
 const right = Pointer { arrow: :right, is_step_free: false, via: none }
 
+fn to(words: Str) -> Destination {
+  Destination { span: Span { first: 0, last: 0, form: :room }, words }
+}
+
 fn texts(face: Face) -> List<Text> { face.lines.map(line => line.text()) }
 
 test "destinations share a line until it's exactly full, and then take another" {
   var faces = [Face.blank(SignSize { lines: 2, width: 8 })]
-  for room in ["101", "103", "105"] { expect write(edit faces, left, room) }
+  for room in ["101", "103", "105"] { expect write(edit faces, left, to(room)) }
   expect texts(faces[0]) == ["← 101, 103", "← 105"]
-  expect not write(edit faces, right, "1") and not write(edit faces, left, "1070")
-  expect write(edit faces, left, "107")
+  expect not write(edit faces, right, to("1")) and not write(edit faces, left, to("1070"))
+  expect write(edit faces, left, to("107"))
 }
 
 test "a second sign takes what the first has no room for" {
   var faces = [Face.blank(SignSize { lines: 1 }), Face.blank(SignSize { lines: 1 })]
-  expect write(edit faces, left, "1") and write(edit faces, right, "2")
-  expect write(edit faces, right, "4")
+  expect write(edit faces, left, to("1")) and write(edit faces, right, to("2"))
+  expect write(edit faces, right, to("4"))
   expect texts(faces[0]) == ["← 1"] and texts(faces[1]) == ["→ 2, 4"]
 }
 
 test "lines go clockwise by arrow, and step-free ones stay separate" {
   var faces = [Face.blank(SignSize {})]
-  expect write(edit faces, Pointer { ..left, is_step_free: true }, "1")
-  expect write(edit faces, left, "2")
-  expect write(edit faces, Pointer { ..right, via: "stairs to floor 2" }, "3")
+  expect write(edit faces, Pointer { ..left, is_step_free: true }, to("1"))
+  expect write(edit faces, left, to("2"))
+  expect write(edit faces, Pointer { ..right, via: "stairs to floor 2" }, to("3"))
   expect texts(faces[0]) == ["→ 3 · stairs to floor 2", "← 2", "← ♿ 1"]
 }
 
 test "wide characters and the step-free symbol count toward the width" {
   var faces = [Face.blank(SignSize { width: 4 })]
-  expect not write(edit faces, left, "北京楼")
-  expect not write(edit faces, Pointer { ..left, is_step_free: true }, "12")
-  expect write(edit faces, left, "Café")
+  expect not write(edit faces, left, to("北京楼"))
+  expect not write(edit faces, Pointer { ..left, is_step_free: true }, to("12"))
+  expect write(edit faces, left, to("Café"))
 }

@@ -1,7 +1,7 @@
 // Decides what each sign says, and what's left unsaid.
 import ./campus { Approach, Campus, Room, SignId, SignSize }
 import ./compass
-import ./faces { Face, Line, Pointer }
+import ./faces { Destination, Face, Line, Pointer }
 import ./ranges { Directory, Span }
 import ./traffic { Barrier, Instruction }
 
@@ -14,13 +14,15 @@ pub data Plan {
 // A spot where people need to be told these lines, and aren't.
 pub data Gap { approach: Approach, has_sign: Bool, lines: List<Line> }
 
-pub data Unreachable { barrier: Barrier, rooms: Text }
+pub data Unreachable { barrier: Barrier, rooms: List<Destination> }
 
 // When space is short, the earlier cases get it.
 type Priority = step_free_fork | turn | reassurance | name
 
 // One destination that's waiting for a place on a sign.
 data Entry { pointer: Pointer, span: Span, words: Text, named: Text? = none, priority: Priority }
+
+fn Entry.destination(self) -> Destination { Destination { span: @span, words: @words } }
 
 pub fn make(campus: Campus) -> Plan {
   directory = Directory.of(campus.rooms)
@@ -42,8 +44,9 @@ pub fn make(campus: Campus) -> Plan {
   }
 
   for (barrier, rooms) in survey.unreachable_rooms() {
-    names = directory.fold(rooms, none).map(span => directory.wording(campus, span, none))
-    plan.unreachable.push(Unreachable { barrier, rooms: names.join(", ") })
+    named = directory.fold(rooms, none)
+      .map(span => Destination { span, words: directory.wording(campus, span, none) })
+    plan.unreachable.push(Unreachable { barrier, rooms: named })
   }
 
   plan
@@ -158,7 +161,10 @@ fn fill(sizes: [SignSize], entries: [Entry]) -> (List<Face>, List<Entry>) {
     // A room's usual line can't go up without its step-free one, or it would be taken for both.
     would_mislead =
       not entry.pointer.is_step_free and unsaid_forks.any(fork => fork.overlaps(entry.span))
-    if not would_mislead and faces.write(edit together, entry.pointer, entry.words) { continue }
+    if not would_mislead and faces.write(edit together, entry.pointer, entry.destination()) {
+      continue
+    }
+
     if entry.priority == :step_free_fork { unsaid_forks.push(entry.span) }
     if entry.priority is :step_free_fork | :turn { missing.push(entry) }
   }
@@ -167,12 +173,12 @@ fn fill(sizes: [SignSize], entries: [Entry]) -> (List<Face>, List<Entry>) {
 }
 
 fn as_lines(entries: [Entry]) -> List<Line> {
-  var destinations = Map<Pointer, List<Text>>()
+  var destinations = Map<Pointer, List<Destination>>()
   for entry in entries {
-    destinations.get_or_insert(entry.pointer, []).push(entry.words)
+    destinations.get_or_insert(entry.pointer, []).push(entry.destination())
   }
 
   destinations
-    .map((pointer, words) => Line { pointer, destinations: words.join(", ") })
+    .map((pointer, listed) => Line { pointer, destinations: listed })
     .sorted_by(line => line.sort_key())
 }

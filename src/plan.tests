@@ -10,7 +10,9 @@ fn planned(map: Str) -> List<Text> {
     out.push("gap at {site.places[gap.approach.place].name}: {joined(gap.lines)}")
   }
 
-  out + plan.unreachable.map(cut_off => "no {cut_off.barrier.mode.name} route: {cut_off.rooms}")
+  out + plan.unreachable.map(
+    cut_off => "no {cut_off.barrier.mode.name} route: {faces.listed(cut_off.rooms)}"
+  )
 }
 
 fn joined(lines: [Line]) -> Text { lines.map(line => line.text()).join(" | ") }

@@ -81,7 +81,7 @@ pub fn unreachable_list(campus: Campus, plan: Plan) -> Text {
       :step_free => "no step-free route"
     })
 
-    sheet.write_cell(cut_off.rooms)
+    sheet.write_cell(faces.listed(cut_off.rooms))
     sheet.end_row()
   }
 

@@ -233,6 +233,6 @@ test "a building that's all connected is only ever named as a whole from outside
   signage = plan.make(site)
   for line in signage.faces.items.flat_map(face => face.lines)
       + signage.gaps.flat_map(gap => gap.lines) {
-    expect not line.destinations.has(':')
+    expect not line.words().has(':')
   }
 }

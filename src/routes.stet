@@ -3,7 +3,7 @@
 // A route gets to the room's building as soon as it can, then to its floor, and then to its door.
 // That isn't always the shortest walk, but it sends all of a building's visitors the same way from
 // afar, so that one line on a sign can serve them.
-import ./campus { Campus, FloorId, PassageId, PlaceId, Way, WayId }
+import ./campus { Approach, Campus, FloorId, PassageId, PlaceId, Room, Way, WayId }
 
 part routes_rules
 
@@ -11,6 +11,8 @@ pub type Mode = usual | step_free
 
 // The passage that a room lies along, and the floor that it's on.
 pub data Goal { passage: PassageId, floor: FloorId }
+
+pub fn Goal.of(room: Room) -> Goal { Goal { passage: room.passage, floor: room.floor } }
 
 // The meters that are left to reach the goal's building, then its floor, and then its door. A part
 // only counts once those before it are 0, so that a tie isn't broken differently for each room.

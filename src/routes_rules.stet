@@ -216,3 +216,47 @@ pub proof fn no_route_is_better(
 
   if ids.size > 1 { no_route_is_better(campus, goal, mode, routes, ids[1..]) }
 }
+
+// What `find` returns, for claims about the code that calls it.
+pub spec fn found(campus: Campus, goal: Goal, mode: Mode) -> Routes {
+  if find(campus, goal, mode) returns _ { find(campus, goal, mode) } else { Routes { items: [] } }
+}
+
+pub spec fn next_way(routes: Routes, place: PlaceId) -> WayId? {
+  if routes.items.get(Int(place)) is some(some(step)) { step.way } else { none }
+}
+
+// Where the step from this approach arrives, unless it reaches the goal.
+pub spec fn next_approach(campus: Campus, goal: Goal, routes: Routes, from: Approach) -> Approach? {
+  way = try campus.ways.get(Int(try next_way(routes, from.place)))
+  if way.passage == goal.passage { none } else { way.arrival }
+}
+
+// Where someone is after following `count` steps, unless their route has ended.
+pub spec fn approach_after(
+  campus: Campus,
+  goal: Goal,
+  routes: Routes,
+  start: Approach,
+  count: Int,
+) -> Approach? {
+  if count <= 0 { return start }
+  next_approach(campus, goal, routes, try approach_after(campus, goal, routes, start, count - 1))
+}
+
+// Unlike an Int, this count has no limit.
+pub spec data Steps { count: Int }
+
+// The route from some entrance passes this approach.
+pub spec fn passes(campus: Campus, goal: Goal, routes: Routes, approach: Approach) -> Bool {
+  any entrance in campus.entrances {
+    any steps: Steps {
+      approach_after(campus, goal, routes, entrance, steps.count) == approach
+    }
+  }
+}
+
+// The way that visitors take from this approach, if any come there.
+pub spec fn way_taken(campus: Campus, goal: Goal, routes: Routes, approach: Approach) -> WayId? {
+  if passes(campus, goal, routes, approach) { next_way(routes, approach.place) } else { none }
+}

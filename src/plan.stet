@@ -1,14 +1,19 @@
 // Decides what each sign says, and what's left unsaid.
-import ./campus { Approach, Campus, Room, SignId, SignSize }
+import ./campus { Approach, Campus, Room, SignId, SignSize, WayId }
 import ./compass
-import ./faces { Destination, Face, Line, Pointer }
+import ./faces { Destination, Face, Line, Pointer, says, shows }
 import ./ranges { Directory, Span }
-import ./traffic { Barrier, Instruction }
+import ./routes { Goal, Mode, found, next_way, passes }
+import ./traffic { Barrier, Instruction, Traffic }
 
-pub data Plan {
-  faces: SideTable<SignId, Face>,
-  gaps: List<Gap> = [],
-  unreachable: List<Unreachable> = [],
+part plan_rules
+
+// Only `make` can build or change one, so its claims hold for whatever is written out.
+pub type Plan {
+  pub readonly directory: Directory,  // A destination's span is of these rooms.
+  pub readonly faces: SideTable<SignId, Face>,
+  pub readonly gaps: List<Gap> = [],
+  pub readonly unreachable: List<Unreachable> = [],
 }
 
 // A spot where people need to be told these lines, and aren't.
@@ -25,31 +30,123 @@ data Entry { pointer: Pointer, span: Span, words: Text, named: Text? = none, pri
 fn Entry.destination(self) -> Destination { Destination { span: @span, words: @words } }
 
 pub fn make(campus: Campus) -> Plan {
+  claim is_permutation(result.directory.rooms, campus.rooms)
+  claim result.fits_the_signs(campus)
+  claim every approach: Approach { result.is_truthful_at(campus, approach) }
+
   directory = Directory.of(campus.rooms)
   survey = traffic.survey(campus, directory)
-  var signs_at = Map<Approach, List<SignId>>()
-  for id: SignId, sign in campus.signs { signs_at.get_or_insert(sign.approach, []).push(id) }
-
-  var plan = Plan { faces: SideTable.filled_by(campus.signs, sign => Face.blank(sign.size)) }
-  for approach in survey.approaches() {
-    signs: List<SignId> = signs_at.get(approach) else []
-    entries = survey.instructions_at(approach).flat_map(
-      ((instruction, rooms)) => entries_for(campus, directory, approach, instruction, rooms)
-    )
-    (together, missing) = compose(signs.map(id => campus.signs[id].size), entries)
-    for index, id in signs { plan.faces[id] = together[index] }
-    if not missing.is_empty() {
-      plan.gaps.push(Gap { approach, has_sign: not signs.is_empty(), lines: as_lines(missing) })
-    }
+  signs_at = signs_by_approach(campus)
+  var plan = Plan {
+    directory,
+    faces: SideTable.filled_by(campus.signs, sign => Face.blank(sign.size)),
+    unreachable: list_unreachable(campus, directory, survey),
   }
 
-  for (barrier, rooms) in survey.unreachable_rooms() {
-    named = directory.fold(rooms, none)
-      .map(span => Destination { span, words: directory.wording(campus, span, none) })
-    plan.unreachable.push(Unreachable { barrier, rooms: named })
+  approaches = survey.approaches()
+  for approach in approaches {
+    invariant plan.directory == directory and plan.fits_the_signs(campus)
+    invariant every each: Approach { plan.is_truthful_at(campus, each) }
+
+    signs: List<SignId> = signs_at.get(approach) else []
+    entries = entries_at(campus, directory, survey, approach)
+    (together, missing) = compose(signs.map(id => campus.signs[id].size), entries)
+    plan.put_up(campus, approach, signs, together, as_lines(missing))
   }
 
   plan
+}
+
+fn signs_by_approach(campus: Campus) -> Map<Approach, List<SignId>> {
+  claim every approach: Approach {
+    are_signs_at(campus, approach, result.get(approach) else [], campus.signs.size)
+  }
+
+  var signs_at = Map<Approach, List<SignId>>()
+  for id: SignId, sign in campus.signs {
+    invariant every approach: Approach {
+      are_signs_at(campus, approach, signs_at.get(approach) else [], Int(id))
+    }
+
+    signs_at.get_or_insert(sign.approach, []).push(id)
+  }
+
+  signs_at
+}
+
+// Gives the signs at one approach their faces, and lists it as a gap if any lines are missing.
+fn Plan.put_up(
+  edit self,
+  campus: Campus,
+  approach: Approach,
+  signs: [SignId],
+  together: [Face],
+  take missing: List<Line>,
+) {
+  proved require are_signs_at(campus, approach, signs, campus.signs.size), @fits_the_signs(campus)
+  proved require together.size == signs.size
+    and every index, id in signs { together[index].size == campus.signs[Int(id)].size }
+  claim @fits_the_signs(campus)
+    and @directory == old @directory
+    and @unreachable == old @unreachable
+  claim every at: Approach, pointer: Pointer, destination: Destination {
+    @is_on_sign(campus, at, pointer, destination)
+      == if at == approach {
+        shows(together, pointer, destination)
+      } else {
+        (old self).is_on_sign(campus, at, pointer, destination)
+      }
+  }
+
+  claim every at: Approach, pointer: Pointer, destination: Destination {
+    @is_in_gap(at, pointer, destination)
+      == ((old self).is_in_gap(at, pointer, destination)
+        or (at == approach and says(old missing, pointer, destination)))
+  }
+
+  for index, id in signs {
+    invariant @faces.items.size == campus.signs.size
+    invariant every done in 0..index { @faces.items[Int(signs[done])] == together[done] }
+    invariant every other, sign in campus.signs {
+      sign.approach == approach or @faces.items[other] == (old @faces).items[other]
+    }
+
+    @faces[id] = together[index]
+  }
+
+  if not missing.is_empty() {
+    @gaps.push(Gap { approach, has_sign: not signs.is_empty(), lines: missing })
+  }
+}
+
+fn list_unreachable(campus: Campus, directory: Directory, survey: Traffic) -> List<Unreachable> {
+  var unreachable = List<Unreachable>()
+  for (barrier, rooms) in survey.unreachable_rooms() {
+    named = directory.fold(rooms, none)
+      .map(span => Destination { span, words: directory.wording(campus, span, none) })
+    unreachable.push(Unreachable { barrier, rooms: named })
+  }
+
+  unreachable
+}
+
+fn entries_at(
+  campus: Campus,
+  directory: Directory,
+  survey: Traffic,
+  approach: Approach,
+) -> List<Entry> {
+  proved require survey.is_survey_of(campus, directory)
+  claim every entry in result { entry.is_truthful(campus, directory, approach) }
+
+  var entries = List<Entry>()
+  for (instruction, rooms) in survey.instructions_at(approach) {
+    invariant every entry in entries { entry.is_truthful(campus, directory, approach) }
+
+    entries.append(entries_for(campus, directory, approach, instruction, rooms))
+  }
+
+  entries
 }
 
 fn entries_for(
@@ -59,14 +156,50 @@ fn entries_for(
   instruction: Instruction,
   rooms: [Int],
 ) -> List<Entry> {
+  claim every entry in result {
+    entry.is_worded(campus, directory, approach)
+      and stands_for(campus, approach, entry.pointer, instruction)
+      and every room in entry.span.first..=entry.span.last { rooms.has(room) }
+  }
+
   pointer = pointer_for(campus, approach, instruction)
   priority = priority_of(instruction.is_required, instruction.is_step_free)
+  spans = spans_for(campus, directory, approach, rooms)
+  var entries = spans.map(span => Entry {
+    pointer,
+    span,
+    words: wording_at(campus, directory, approach, span),
+    priority,
+  })
+
+  floor = campus.places[approach.place].floor
+  for position in rooms {
+    invariant every entry in entries {
+      entry.is_worded(campus, directory, approach)
+        and entry.pointer == pointer
+        and every room in entry.span.first..=entry.span.last { rooms.has(room) }
+    }
+
+    room = directory.rooms[position]
+    if room.floor == floor { add_name(edit entries, room, position) }
+  }
+
+  entries
+}
+
+// This floor's rooms come first and have their own ranges, and other buildings come last.
+fn spans_for(campus: Campus, directory: Directory, approach: Approach, rooms: [Int]) -> List<Span> {
+  claim directory.covers_exactly(result, rooms)
+
   floor = campus.places[approach.place].floor
   here = campus.building_at(approach.place)
-
-  // This floor's rooms come first and have their own ranges, and other buildings come last.
   var on_floor = List<Int>(), in_building = List<Int>(), elsewhere = List<Int>()
-  for position in rooms {
+  for index, position in rooms {
+    invariant every room: Int {
+      rooms[..index].has(room)
+        == (on_floor.has(room) or in_building.has(room) or elsewhere.has(room))
+    }
+
     room = directory.rooms[position]
     if room.floor == floor {
       on_floor.push(position)
@@ -77,18 +210,13 @@ fn entries_for(
     }
   }
 
-  spans = directory.fold(on_floor, here)
+  directory.fold(on_floor, here)
     + directory.fold(in_building, here)
     + directory.fold(elsewhere, here)
-  var entries = spans.map(span => Entry {
-    pointer,
-    span,
-    words: directory.wording(campus, span, here),
-    priority,
-  })
+}
 
-  for position in on_floor { add_name(edit entries, directory.rooms[position], position) }
-  entries
+fn wording_at(campus: Campus, directory: Directory, approach: Approach, span: Span) -> Text {
+  directory.wording(campus, span, campus.building_at(approach.place))
 }
 
 // A named room that stands alone gets its name in place. One inside a range is listed again.
@@ -113,6 +241,8 @@ table priority_of(is_required: Bool, is_step_free: Bool) -> Priority {
 }
 
 fn pointer_for(campus: Campus, approach: Approach, instruction: Instruction) -> Pointer {
+  claim stands_for(campus, approach, result, instruction)
+
   way = campus.ways[instruction.way]
   via: Text? = match way.kind {
     :level => none
@@ -133,6 +263,13 @@ fn pointer_for(campus: Campus, approach: Approach, instruction: Instruction) -> 
 // Returns the faces of the signs that hang together, and the required entries that didn't fit.
 // Rooms' names are left off unless everything that's required fits beside them.
 fn compose(sizes: [SignSize], entries: [Entry]) -> (List<Face>, List<Entry>) {
+  claim result.0.map(face => face.size) == sizes
+  claim every pointer: Pointer, destination: Destination {
+    if shows(result.0, pointer, destination) or lists(result.1, pointer, destination) {
+      any entry in entries { entry.may_say(pointer, destination) }
+    }
+  }
+
   ordered = in_order_of_need(entries)
   with_names =
     fill(sizes, ordered.map(entry => Entry { ..entry, words: entry.named else entry.words }))
@@ -143,6 +280,10 @@ fn compose(sizes: [SignSize], entries: [Entry]) -> (List<Face>, List<Entry>) {
 // Where a room has a step-free line, its usual one is as pressing as a turn, even if it's straight
 // on. Otherwise everyone would take the step-free arrow, and a later sign could send them back.
 fn in_order_of_need(take entries: List<Entry>) -> List<Entry> {
+  claim every entry in result {
+    any given in old entries { entry == Entry { ..given, priority: entry.priority } }
+  }
+
   forks = entries.filter(entry => entry.priority == :step_free_fork).map(entry => entry.span)
   for edit entry in entries {
     if entry.priority == :reassurance and forks.any(fork => fork.overlaps(entry.span)) {
@@ -155,6 +296,13 @@ fn in_order_of_need(take entries: List<Entry>) -> List<Entry> {
 }
 
 fn fill(sizes: [SignSize], entries: [Entry]) -> (List<Face>, List<Entry>) {
+  claim result.0.map(face => face.size) == sizes
+  claim every pointer: Pointer, destination: Destination {
+    if shows(result.0, pointer, destination) or lists(result.1, pointer, destination) {
+      lists(entries, pointer, destination)
+    }
+  }
+
   var together = sizes.map(size => Face.blank(size))
   var missing = List<Entry>(), unsaid_forks = List<Span>()
   for entry in entries {
@@ -173,8 +321,17 @@ fn fill(sizes: [SignSize], entries: [Entry]) -> (List<Face>, List<Entry>) {
 }
 
 fn as_lines(entries: [Entry]) -> List<Line> {
+  claim every pointer: Pointer, destination: Destination {
+    says(result, pointer, destination) == lists(entries, pointer, destination)
+  }
+
   var destinations = Map<Pointer, List<Destination>>()
-  for entry in entries {
+  for index, entry in entries {
+    invariant every pointer: Pointer, destination: Destination {
+      (destinations.get(pointer) is some(listed) and listed.has(destination))
+        == lists(entries[..index], pointer, destination)
+    }
+
     destinations.get_or_insert(entry.pointer, []).push(entry.destination())
   }
 

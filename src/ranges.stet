@@ -17,13 +17,17 @@ pub data Span { first: Int, last: Int, form: Form }
 
 pub fn Span.overlaps(self, other: Span) -> Bool { @first <= other.last and other.first <= @last }
 
+pub spec fn Span.has(self, position: Int) -> Bool { @first <= position <= @last }
+
 pub fn Directory.of(rooms: [Room]) -> Directory {
+  claim is_permutation(result.rooms, rooms)
+
   Directory { rooms: rooms.sorted_by(room => room.sort_key()) }
 }
 
 // Whether a visitor could take the span's words to include this room. It's the widest fair reading,
 // by which 101–105 includes 105A.
-spec fn Directory.seems_to_include(self, span: Span, position: Int) -> Bool {
+pub spec fn Directory.seems_to_include(self, span: Span, position: Int) -> Bool {
   first = @rooms.get(span.first) else return false
   last = @rooms.get(span.last) else return false
   room = @rooms.get(position) else return false
@@ -33,6 +37,18 @@ spec fn Directory.seems_to_include(self, span: Span, position: Int) -> Bool {
     :range => room.building == first.building
       and room.number.series == first.number.series
       and first.number.number <= room.number.number <= last.number.number
+  }
+}
+
+// The span has rooms, and its words could be taken to include those and no others.
+pub spec fn Directory.is_exact(self, span: Span) -> Bool {
+  0 <= span.first <= span.last < @rooms.size
+    and every room in 0..@rooms.size { @seems_to_include(span, room) == span.has(room) }
+}
+
+pub spec fn Directory.covers_exactly(self, spans: [Span], chosen: [Int]) -> Bool {
+  (every span in spans { @is_exact(span) }) and every room: Int {
+    chosen.has(room) == any span in spans { span.has(room) }
   }
 }
 
@@ -48,6 +64,8 @@ pub fn Directory.fold(self, chosen: [Int], here: BuildingId?) -> List<Span> {
   claim every room in chosen {
     any span in result { @seems_to_include(span, room) }
   }
+
+  claim @covers_exactly(result, chosen)
 
   var spans = List<Span>(), at = 0
   while at < chosen.size {
@@ -66,6 +84,7 @@ fn Directory.longest_span(self, chosen: [Int], at: Int, here: BuildingId?) -> Sp
   }
 
   claim every k in at..=at + result.last - result.first { @seems_to_include(result, chosen[k]) }
+  claim @is_exact(result)
 
   first = chosen[at]
   if @rooms[first].building != here and not @is_one_building(first - 1, first) {

@@ -3,10 +3,13 @@ import ./campus { Approach, Campus, Room, SignId, SignSize, WayId }
 import ./compass
 import ./faces { Destination, Face, Line, Pointer, says, shows }
 import ./ranges { Directory, Span }
-import ./routes { Goal, Mode, found, next_way, passes }
-import ./traffic { Barrier, Instruction, Traffic }
+import ./routes { Goal, Mode, found, next_way, passes, way_taken }
+import ./traffic {
+  Barrier, Instruction, Traffic, is_blocked, needs_telling, step_free_instruction,
+  usual_instruction,
+}
 
-part plan_rules
+part plan_rules, plan_proof
 
 // Only `make` can build or change one, so its claims hold for whatever is written out.
 pub type Plan {
@@ -33,6 +36,9 @@ pub fn make(campus: Campus) -> Plan {
   claim is_permutation(result.directory.rooms, campus.rooms)
   claim result.fits_the_signs(campus)
   claim every approach: Approach { result.is_truthful_at(campus, approach) }
+  claim every approach: Approach { result.guides_every_turn_at(campus, approach) }
+  claim every approach: Approach { result.holds_back_at(campus, approach) }
+  claim lists_every_barrier(campus, result.directory, result.unreachable)
 
   directory = Directory.of(campus.rooms)
   survey = traffic.survey(campus, directory)
@@ -44,17 +50,62 @@ pub fn make(campus: Campus) -> Plan {
   }
 
   approaches = survey.approaches()
-  for approach in approaches {
-    invariant plan.directory == directory and plan.fits_the_signs(campus)
+  for index, approach in approaches {
+    invariant is_permutation(plan.directory.rooms, campus.rooms)
+    invariant survey.is_survey_of(campus, plan.directory) and plan.fits_the_signs(campus)
+    invariant lists_every_barrier(campus, plan.directory, plan.unreachable)
     invariant every each: Approach { plan.is_truthful_at(campus, each) }
+    invariant every each: Approach { plan.holds_back_at(campus, each) }
+    invariant every each in approaches[..index] { plan.guides_every_turn_at(campus, each) }
 
     signs: List<SignId> = signs_at.get(approach) else []
-    entries = entries_at(campus, directory, survey, approach)
-    (together, missing) = compose(signs.map(id => campus.signs[id].size), entries)
-    plan.put_up(campus, approach, signs, together, as_lines(missing))
+    plan.add_approach(campus, survey, approach, signs)
   }
 
   plan
+}
+
+fn Plan.add_approach(
+  edit self,
+  campus: Campus,
+  survey: Traffic,
+  approach: Approach,
+  signs: [SignId],
+) {
+  proved require survey.is_survey_of(campus, @directory), @fits_the_signs(campus)
+  proved require are_signs_at(campus, approach, signs, campus.signs.size),
+    @is_truthful_at(campus, approach)
+  claim @fits_the_signs(campus)
+    and @directory == old @directory
+    and @unreachable == old @unreachable
+  claim @is_truthful_at(campus, approach)
+  claim @guides_every_turn_at(campus, approach)
+  claim @holds_back_at(campus, approach)
+  claim every at: Approach, pointer: Pointer, destination: Destination {
+    if at != approach {
+      @is_on_sign(campus, at, pointer, destination)
+          == (old self).is_on_sign(campus, at, pointer, destination)
+        and @is_in_gap(at, pointer, destination) == (old self).is_in_gap(at, pointer, destination)
+    }
+  }
+
+  entries = entries_at(campus, @directory, survey, approach)
+  prove every position, room in @directory.rooms {
+    every mode: Mode {
+      has_entry_if_needed(campus, approach, entries, position, room, mode)
+    }
+  } by {
+    a_turn_has_an_entry(campus, @directory, survey, approach, entries, position, mode)
+  }
+
+  (together, missing) = compose(signs.map(id => campus.signs[id].size), entries)
+  @put_up(campus, approach, signs, together, as_lines(missing))
+  prove every entry in entries {
+    if is_pressing(entries, entry) { @has_placed(campus, approach, entry) }
+  }
+
+  proof every_turn_is_guided(self, campus, approach, entries)
+  proof a_usual_line_is_held_back(self, campus, approach, entries, together)
 }
 
 fn signs_by_approach(campus: Campus) -> Map<Approach, List<SignId>> {
@@ -120,8 +171,18 @@ fn Plan.put_up(
 }
 
 fn list_unreachable(campus: Campus, directory: Directory, survey: Traffic) -> List<Unreachable> {
+  claim every barrier: Barrier, room: Int {
+    is_listed(result, barrier, room) == survey.blocks(barrier, room)
+  }
+
   var unreachable = List<Unreachable>()
-  for (barrier, rooms) in survey.unreachable_rooms() {
+  blocked = survey.unreachable_rooms()
+  for index, (barrier, rooms) in blocked {
+    invariant every listed: Barrier, room: Int {
+      is_listed(unreachable, listed, room)
+        == any done in blocked[..index] { done.0 == listed and done.1.has(room) }
+    }
+
     named = directory.fold(rooms, none)
       .map(span => Destination { span, words: directory.wording(campus, span, none) })
     unreachable.push(Unreachable { barrier, rooms: named })
@@ -138,10 +199,19 @@ fn entries_at(
 ) -> List<Entry> {
   proved require survey.is_survey_of(campus, directory)
   claim every entry in result { entry.is_truthful(campus, directory, approach) }
+  claim every entry in result { entry.is_marked_if_fork() }
+  claim has_every_entry(campus, survey, approach, result)
 
   var entries = List<Entry>()
-  for (instruction, rooms) in survey.instructions_at(approach) {
-    invariant every entry in entries { entry.is_truthful(campus, directory, approach) }
+  instructions = survey.instructions_at(approach)
+  for index, (instruction, rooms) in instructions {
+    invariant every entry in entries {
+      entry.is_truthful(campus, directory, approach) and entry.is_marked_if_fork()
+    }
+
+    invariant every done in instructions[..index] {
+      every room in done.1 { has_entry(campus, approach, entries, done.0, room) }
+    }
 
     entries.append(entries_for(campus, directory, approach, instruction, rooms))
   }
@@ -162,6 +232,9 @@ fn entries_for(
       and every room in entry.span.first..=entry.span.last { rooms.has(room) }
   }
 
+  claim every entry in result { entry.is_marked_if_fork() }
+  claim every room in rooms { has_entry(campus, approach, result, instruction, room) }
+
   pointer = pointer_for(campus, approach, instruction)
   priority = priority_of(instruction.is_required, instruction.is_step_free)
   spans = spans_for(campus, directory, approach, rooms)
@@ -179,6 +252,9 @@ fn entries_for(
         and entry.pointer == pointer
         and every room in entry.span.first..=entry.span.last { rooms.has(room) }
     }
+
+    invariant every entry in entries { entry.is_marked_if_fork() }
+    invariant every room in rooms { has_entry(campus, approach, entries, instruction, room) }
 
     room = directory.rooms[position]
     if room.floor == floor { add_name(edit entries, room, position) }
@@ -270,6 +346,14 @@ fn compose(sizes: [SignSize], entries: [Entry]) -> (List<Face>, List<Entry>) {
     }
   }
 
+  claim every entry in entries {
+    if is_pressing(entries, entry) { is_placed(result.0, result.1, entry) }
+  }
+
+  claim if every entry in entries { entry.is_marked_if_fork() } {
+    never_misleads(result.0, entries)
+  }
+
   ordered = in_order_of_need(entries)
   with_names =
     fill(sizes, ordered.map(entry => Entry { ..entry, words: entry.named else entry.words }))
@@ -283,6 +367,16 @@ fn in_order_of_need(take entries: List<Entry>) -> List<Entry> {
   claim every entry in result {
     any given in old entries { entry == Entry { ..given, priority: entry.priority } }
   }
+
+  claim every given in old entries {
+    any entry in result {
+      entry == Entry { ..given, priority: entry.priority }
+        and (entry.priority == :step_free_fork) == (given.priority == :step_free_fork)
+        and if is_pressing(old entries, given) { entry.priority is :step_free_fork | :turn }
+    }
+  }
+
+  claim if every given in old entries { given.is_marked_if_fork() } { has_forks_first(result) }
 
   forks = entries.filter(entry => entry.priority == :step_free_fork).map(entry => entry.span)
   for edit entry in entries {
@@ -303,9 +397,37 @@ fn fill(sizes: [SignSize], entries: [Entry]) -> (List<Face>, List<Entry>) {
     }
   }
 
+  claim every entry in entries {
+    if entry.priority is :step_free_fork | :turn {
+      shows(result.0, entry.pointer, entry.destination()) or result.1.has(entry)
+    }
+  }
+
+  claim if has_forks_first(entries) { never_misleads(result.0, entries) }
+
   var together = sizes.map(size => Face.blank(size))
   var missing = List<Entry>(), unsaid_forks = List<Span>()
-  for entry in entries {
+  for index, entry in entries {
+    invariant every pointer: Pointer, destination: Destination {
+      if shows(together, pointer, destination) or lists(missing, pointer, destination) {
+        lists(entries[..index], pointer, destination)
+      }
+    }
+
+    invariant every done in entries[..index] {
+      if done.priority is :step_free_fork | :turn {
+        shows(together, done.pointer, done.destination()) or missing.has(done)
+      }
+    }
+
+    invariant every done in entries[..index] {
+      if done.priority == :step_free_fork {
+        shows(together, done.pointer, done.destination()) or unsaid_forks.has(done.span)
+      }
+    }
+
+    invariant if has_forks_first(entries) { never_misleads(together, entries) }
+
     // A room's usual line can't go up without its step-free one, or it would be taken for both.
     would_mislead =
       not entry.pointer.is_step_free and unsaid_forks.any(fork => fork.overlaps(entry.span))

@@ -100,50 +100,76 @@ spec fn leads_to_its_rooms(
   }
 }
 
-// These are the signs at this approach, of the campus's first `count`, each once and in order.
-spec fn are_signs_at(campus: Campus, approach: Approach, signs: [SignId], count: Int) -> Bool {
-  (every id in signs {
-    Int(id) < count and campus.signs.get(Int(id)) is some(sign) and sign.approach == approach
-  })
-    and (every id, sign in campus.signs {
-      if id < count and sign.approach == approach {
-        any each in signs { Int(each) == id }
-      }
-    })
-    and every j in 0..signs.size {
-      every i in 0..j { signs[i] < signs[j] }
-    }
+// The usual and the step-free routes to the room both pass here, and they part.
+spec fn is_fork(campus: Campus, room: Room, approach: Approach) -> Bool {
+  way_for(campus, room, :usual, approach) is some(usual)
+    and way_for(campus, room, :step_free, approach) is some(step_free)
+    and usual != step_free
 }
 
-spec fn stands_for(
+spec fn way_for(campus: Campus, room: Room, mode: Mode, approach: Approach) -> WayId? {
+  way_taken(campus, Goal.of(room), found(campus, Goal.of(room), mode), approach)
+}
+
+// Wherever a route from an entrance turns, takes stairs or an elevator, or parts from the room's
+// other route, its way is on a sign or the list of gaps. It's marked if it isn't the usual way.
+pub spec fn Plan.guides_every_turn_at(self, campus: Campus, approach: Approach) -> Bool {
+  every position, room in @directory.rooms {
+    every mode: Mode {
+      if way_for(campus, room, mode, approach) is some(way)
+          and (needs_telling(campus, approach, way) or is_fork(campus, room, approach)) {
+        any pointer: Pointer, destination: Destination {
+          (@is_on_sign(campus, approach, pointer, destination)
+              or @is_in_gap(approach, pointer, destination))
+            and destination.span.has(position)
+            and points_along(campus, approach, pointer, way)
+            and pointer.is_step_free
+              == (next_way(found(campus, Goal.of(room), :usual), approach.place) != way)
+        }
+      }
+    }
+  }
+}
+
+// Where a room's routes part, no sign has its usual line unless one has its step-free line too.
+pub spec fn Plan.holds_back_at(self, campus: Campus, approach: Approach) -> Bool {
+  every position, room in @directory.rooms {
+    if is_fork(campus, room, approach)
+        and @signs_room(campus, approach, position, is_marked: false) {
+      @signs_room(campus, approach, position, is_marked: true)
+    }
+  }
+}
+
+spec fn Plan.signs_room(
+  self,
   campus: Campus,
   approach: Approach,
-  pointer: Pointer,
-  instruction: Instruction,
+  position: Int,
+  is_marked: Bool,
 ) -> Bool {
-  points_along(campus, approach, pointer, instruction.way)
-    and pointer.is_step_free == instruction.is_step_free
+  any pointer: Pointer, destination: Destination {
+    @is_on_sign(campus, approach, pointer, destination)
+      and destination.span.has(position)
+      and pointer.is_step_free == is_marked
+  }
 }
 
-spec fn Entry.is_worded(self, campus: Campus, directory: Directory, approach: Approach) -> Bool {
-  directory.is_exact(@span)
-    and is_named(campus, directory, approach, @span, @words)
-    and if @named is some(named) { is_named(campus, directory, approach, @span, named) }
+// A room is listed for an entrance exactly if no route, or no step-free one, is found from there.
+pub spec fn lists_every_barrier(
+  campus: Campus,
+  directory: Directory,
+  unreachable: [Unreachable],
+) -> Bool {
+  every position, room in directory.rooms {
+    every barrier: Barrier {
+      is_listed(unreachable, barrier, position) == is_blocked(campus, Goal.of(room), barrier)
+    }
+  }
 }
 
-spec fn Entry.is_truthful(self, campus: Campus, directory: Directory, approach: Approach) -> Bool {
-  @is_worded(campus, directory, approach)
-    and leads_to_its_rooms(campus, directory, approach, @pointer, @span)
-}
-
-spec fn Entry.may_say(self, pointer: Pointer, destination: Destination) -> Bool {
-  @pointer == pointer
-    and @span == destination.span
-    and (@words == destination.words or @named == destination.words)
-}
-
-spec fn lists(entries: [Entry], pointer: Pointer, destination: Destination) -> Bool {
-  any entry in entries {
-    entry.pointer == pointer and entry.destination() == destination
+spec fn is_listed(unreachable: [Unreachable], barrier: Barrier, position: Int) -> Bool {
+  any row in unreachable {
+    row.barrier == barrier and any each in row.rooms { each.span.has(position) }
   }
 }

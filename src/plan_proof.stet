@@ -1,0 +1,213 @@
+// The steps between the code in plan.stet and the rules in plan_rules.stet.
+part of plan
+
+// These are the signs at this approach, of the campus's first `count`, each once and in order.
+spec fn are_signs_at(campus: Campus, approach: Approach, signs: [SignId], count: Int) -> Bool {
+  (every id in signs {
+    Int(id) < count and campus.signs.get(Int(id)) is some(sign) and sign.approach == approach
+  })
+    and (every id, sign in campus.signs {
+      if id < count and sign.approach == approach {
+        any each in signs { Int(each) == id }
+      }
+    })
+    and every j in 0..signs.size {
+      every i in 0..j { signs[i] < signs[j] }
+    }
+}
+
+spec fn stands_for(
+  campus: Campus,
+  approach: Approach,
+  pointer: Pointer,
+  instruction: Instruction,
+) -> Bool {
+  points_along(campus, approach, pointer, instruction.way)
+    and pointer.is_step_free == instruction.is_step_free
+}
+
+spec fn Entry.is_worded(self, campus: Campus, directory: Directory, approach: Approach) -> Bool {
+  directory.is_exact(@span)
+    and is_named(campus, directory, approach, @span, @words)
+    and if @named is some(named) { is_named(campus, directory, approach, @span, named) }
+}
+
+spec fn Entry.is_truthful(self, campus: Campus, directory: Directory, approach: Approach) -> Bool {
+  @is_worded(campus, directory, approach)
+    and leads_to_its_rooms(campus, directory, approach, @pointer, @span)
+}
+
+spec fn Entry.may_say(self, pointer: Pointer, destination: Destination) -> Bool {
+  @pointer == pointer
+    and @span == destination.span
+    and (@words == destination.words or @named == destination.words)
+}
+
+spec fn lists(entries: [Entry], pointer: Pointer, destination: Destination) -> Bool {
+  any entry in entries {
+    entry.pointer == pointer and entry.destination() == destination
+  }
+}
+
+spec fn Entry.is_marked_if_fork(self) -> Bool {
+  @priority != :step_free_fork or @pointer.is_step_free
+}
+
+spec fn has_entry(
+  campus: Campus,
+  approach: Approach,
+  entries: [Entry],
+  instruction: Instruction,
+  room: Int,
+) -> Bool {
+  any entry in entries {
+    entry.span.has(room)
+      and stands_for(campus, approach, entry.pointer, instruction)
+      and entry.priority == priority_of(instruction.is_required, instruction.is_step_free)
+  }
+}
+
+spec fn is_pressing(entries: [Entry], entry: Entry) -> Bool {
+  match entry.priority {
+    :step_free_fork | :turn => true
+    :reassurance => any fork in entries {
+      fork.priority == :step_free_fork and fork.span.overlaps(entry.span)
+    }
+    :name => false
+  }
+}
+
+spec fn is_shown(together: [Face], entry: Entry) -> Bool {
+  any destination: Destination {
+    destination.span == entry.span and shows(together, entry.pointer, destination)
+  }
+}
+
+spec fn is_placed(together: [Face], missing: [Entry], entry: Entry) -> Bool {
+  is_shown(together, entry)
+    or any other in missing { other.pointer == entry.pointer and other.span == entry.span }
+}
+
+spec fn has_forks_first(entries: [Entry]) -> Bool {
+  every j, entry in entries {
+    if entry.priority == :step_free_fork {
+      every i in 0..=j { entries[i].pointer.is_step_free }
+    }
+  }
+}
+
+spec fn never_misleads(together: [Face], entries: [Entry]) -> Bool {
+  every pointer: Pointer, destination: Destination {
+    if shows(together, pointer, destination) and not pointer.is_step_free {
+      every fork in entries {
+        if fork.priority == :step_free_fork and fork.span.overlaps(destination.span) {
+          is_shown(together, fork)
+        }
+      }
+    }
+  }
+}
+
+spec fn has_every_entry(
+  campus: Campus,
+  survey: Traffic,
+  approach: Approach,
+  entries: [Entry],
+) -> Bool {
+  every instruction: Instruction, room: Int {
+    if survey.tells(approach, instruction, room) {
+      has_entry(campus, approach, entries, instruction, room)
+    }
+  }
+}
+
+spec fn has_entry_if_needed(
+  campus: Campus,
+  approach: Approach,
+  entries: [Entry],
+  position: Int,
+  room: Room,
+  mode: Mode,
+) -> Bool {
+  way = way_for(campus, room, mode, approach) else return true
+  if not needs_telling(campus, approach, way) and not is_fork(campus, room, approach) {
+    return true
+  }
+
+  is_marked = next_way(found(campus, Goal.of(room), :usual), approach.place) != way
+  any entry in entries {
+    is_pressing(entries, entry)
+      and entry.span.has(position)
+      and points_along(campus, approach, entry.pointer, way)
+      and entry.pointer.is_step_free == is_marked
+      and (entry.priority == :step_free_fork) == is_marked
+  }
+}
+
+spec fn Plan.has_placed(self, campus: Campus, approach: Approach, entry: Entry) -> Bool {
+  any destination: Destination {
+    destination.span == entry.span
+      and (@is_on_sign(campus, approach, entry.pointer, destination)
+        or @is_in_gap(approach, entry.pointer, destination))
+  }
+}
+
+proof fn a_turn_has_an_entry(
+  campus: Campus,
+  directory: Directory,
+  survey: Traffic,
+  approach: Approach,
+  entries: [Entry],
+  position: Int,
+  mode: Mode,
+) {
+  require survey.is_survey_of(campus, directory), has_every_entry(campus, survey, approach, entries)
+  require 0 <= position < directory.rooms.size
+  claim has_entry_if_needed(campus, approach, entries, position, directory.rooms[position], mode)
+
+  goal = Goal.of(directory.rooms[position])
+  usual = found(campus, goal, :usual)
+  step_free = found(campus, goal, :step_free)
+  if usual_instruction(campus, goal, usual, approach) is some(instruction) {
+    prove survey.tells(approach, instruction, position)
+    prove has_entry(campus, approach, entries, instruction, position)
+  }
+
+  if step_free_instruction(campus, goal, usual, step_free, approach) is some(instruction) {
+    prove survey.tells(approach, instruction, position)
+    prove has_entry(campus, approach, entries, instruction, position)
+  }
+}
+
+proof fn every_turn_is_guided(plan: Plan, campus: Campus, approach: Approach, entries: [Entry]) {
+  require every position, room in plan.directory.rooms {
+    every mode: Mode {
+      has_entry_if_needed(campus, approach, entries, position, room, mode)
+    }
+  }
+
+  require every entry in entries {
+    if is_pressing(entries, entry) { plan.has_placed(campus, approach, entry) }
+  }
+
+  claim plan.guides_every_turn_at(campus, approach)
+}
+
+proof fn a_usual_line_is_held_back(
+  plan: Plan,
+  campus: Campus,
+  approach: Approach,
+  entries: [Entry],
+  together: [Face],
+) {
+  require every position, room in plan.directory.rooms {
+    has_entry_if_needed(campus, approach, entries, position, room, :step_free)
+  }
+
+  require never_misleads(together, entries)
+  require every pointer: Pointer, destination: Destination {
+    plan.is_on_sign(campus, approach, pointer, destination) == shows(together, pointer, destination)
+  }
+
+  claim plan.holds_back_at(campus, approach)
+}

@@ -33,6 +33,7 @@ data Entry { pointer: Pointer, span: Span, words: Text, named: Text? = none, pri
 fn Entry.destination(self) -> Destination { Destination { span: @span, words: @words } }
 
 pub fn make(campus: Campus) -> Plan {
+  proved require campus.lists_every_way()  // Otherwise the routes might not be the best.
   claim is_permutation(result.directory.rooms, campus.rooms)
   claim result.fits_the_signs(campus)
   claim every approach: Approach { result.is_truthful_at(campus, approach) }

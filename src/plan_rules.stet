@@ -45,16 +45,19 @@ spec fn points_along(campus: Campus, approach: Approach, pointer: Pointer, id: W
     and pointer.via == "{way.kind.name} to floor {floor.name}"
 }
 
-// A route to the room passes here, and the pointer shows the next step of the room's step-free
-// route if it's marked, or else of its usual one.
-spec fn is_right_for(campus: Campus, room: Room, approach: Approach, pointer: Pointer) -> Bool {
-  goal = Goal.of(room)
-  usual = found(campus, goal, :usual)
-  step_free = found(campus, goal, :step_free)
-  way = next_way(if pointer.is_step_free { step_free } else { usual }, approach.place)
-    else return false
+// The room's route passes here, and the pointer shows its next step. It's marked exactly if the
+// usual route from this place would go another way.
+spec fn shows_route(
+  campus: Campus,
+  room: Room,
+  mode: Mode,
+  approach: Approach,
+  pointer: Pointer,
+) -> Bool {
+  way = way_for(campus, room, mode, approach) else return false
+  usual = found(campus, Goal.of(room), :usual)
   points_along(campus, approach, pointer, way)
-    and (passes(campus, goal, usual, approach) or passes(campus, goal, step_free, approach))
+    and pointer.is_step_free == (next_way(usual, approach.place) != way)
 }
 
 // The words are the span's wording for a reader here, or the name and number of its one room.
@@ -96,7 +99,10 @@ spec fn leads_to_its_rooms(
   span: Span,
 ) -> Bool {
   directory.is_exact(span) and every position, room in directory.rooms {
-    if span.has(position) { is_right_for(campus, room, approach, pointer) }
+    if span.has(position) {
+      shows_route(campus, room, :usual, approach, pointer)
+        or shows_route(campus, room, :step_free, approach, pointer)
+    }
   }
 }
 
@@ -122,9 +128,7 @@ pub spec fn Plan.guides_every_turn_at(self, campus: Campus, approach: Approach) 
           (@is_on_sign(campus, approach, pointer, destination)
               or @is_in_gap(approach, pointer, destination))
             and destination.span.has(position)
-            and points_along(campus, approach, pointer, way)
-            and pointer.is_step_free
-              == (next_way(found(campus, Goal.of(room), :usual), approach.place) != way)
+            and shows_route(campus, room, mode, approach, pointer)
         }
       }
     }
@@ -171,5 +175,82 @@ pub spec fn lists_every_barrier(
 spec fn is_listed(unreachable: [Unreachable], barrier: Barrier, position: Int) -> Bool {
   any row in unreachable {
     row.barrier == barrier and any each in row.rooms { each.span.has(position) }
+  }
+}
+
+// The rest is about the harm that these rules are there to prevent.
+
+// Rule 4. A marked line points along a way from here that has no steps, and the room's step-free
+// route goes on from there.
+pub proof fn a_marked_line_avoids_steps(
+  plan: Plan,
+  campus: Campus,
+  approach: Approach,
+  pointer: Pointer,
+  destination: Destination,
+  position: Int,
+) {
+  require plan.is_truthful_at(campus, approach),
+    plan.is_on_sign(campus, approach, pointer, destination)
+  require pointer.is_step_free, destination.span.has(position)
+  claim plan.directory.rooms.get(position) is some(room)
+    and way_for(campus, room, :step_free, approach) is some(id)
+    and points_along(campus, approach, pointer, id)
+    and campus.ways.get(Int(id)) is some(way)
+    and way.from == approach.place
+    and way.kind is :level | :elevator
+}
+
+// A line with this pointer takes in the room. At a gap, the missing text is taken to be up.
+spec fn Plan.tells(
+  self,
+  campus: Campus,
+  approach: Approach,
+  position: Int,
+  pointer: Pointer,
+) -> Bool {
+  any destination: Destination {
+    (@is_on_sign(campus, approach, pointer, destination)
+        or @is_in_gap(approach, pointer, destination))
+      and @directory.seems_to_include(destination.span, position)
+  }
+}
+
+// A visitor takes their own kind of line, or the other kind if it's the only one.
+spec fn Plan.may_follow(
+  self,
+  campus: Campus,
+  approach: Approach,
+  position: Int,
+  mode: Mode,
+  pointer: Pointer,
+) -> Bool {
+  @tells(campus, approach, position, pointer)
+    and (pointer.is_step_free == (mode == :step_free) or every other: Pointer {
+      if @tells(campus, approach, position, other) { other.is_step_free == pointer.is_step_free }
+    })
+}
+
+// Rules 1, 2 and 4. A visitor who is on their route stays on it, whether they follow a line or find
+// none and keep straight on. So they never circle, and never meet steps if they're avoiding them.
+pub proof fn a_visitor_stays_on_the_route(
+  plan: Plan,
+  campus: Campus,
+  approach: Approach,
+  position: Int,
+  mode: Mode,
+  way: WayId,
+) {
+  require plan.is_truthful_at(campus, approach), plan.guides_every_turn_at(campus, approach)
+  require plan.directory.rooms.get(position) is some(room)
+    and way_for(campus, room, mode, approach) == way
+  claim every pointer: Pointer {
+    if plan.may_follow(campus, approach, position, mode, pointer) {
+      points_along(campus, approach, pointer, way)
+    }
+  }
+
+  claim if needs_telling(campus, approach, way) {
+    any pointer: Pointer { plan.may_follow(campus, approach, position, mode, pointer) }
   }
 }

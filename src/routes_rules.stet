@@ -9,13 +9,13 @@ spec fn is_progress(campus: Campus, goal: Goal, routes: Routes, place: Int, step
   routes.items.get(Int(way.arrival.place)) is some(some(next)) and next.remaining < step.remaining
 }
 
-spec fn always_progresses(campus: Campus, goal: Goal, routes: Routes) -> Bool {
+pub spec fn always_progresses(campus: Campus, goal: Goal, routes: Routes) -> Bool {
   every place, entry in routes.items {
     if entry is some(step) { is_progress(campus, goal, routes, place, step) }
   }
 }
 
-spec fn avoids_stairs(campus: Campus, routes: Routes) -> Bool {
+pub spec fn avoids_stairs(campus: Campus, routes: Routes) -> Bool {
   every entry in routes.items {
     if entry is some(step) {
       campus.ways.get(Int(step.way)) is some(way) and way.kind != :stairs and way.kind != :steps
@@ -219,6 +219,12 @@ pub proof fn no_route_is_better(
 
 // What `find` returns, for claims about the code that calls it.
 pub spec fn found(campus: Campus, goal: Goal, mode: Mode) -> Routes {
+  claim always_progresses(campus, goal, result)
+  claim if mode == :step_free { avoids_stairs(campus, result) }
+  claim if campus.lists_every_way() and find(campus, goal, mode) returns _ {
+    are_best(campus, goal, mode, result)
+  }
+
   if find(campus, goal, mode) returns _ { find(campus, goal, mode) } else { Routes { items: [] } }
 }
 

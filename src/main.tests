@@ -79,6 +79,23 @@ test "gaps and unreachable rooms are listed until the map is mended" with scenar
   })
 }
 
+test "a gap is only called a bend if there's one way on, with nothing to say about it"
+    with scenarios {
+  (passages, problem) = each(
+    ("door a east b", "bend"),
+    ("door a west c\ndoor a east b", "junction"),
+    ("door a east b steps", "junction"),
+  )
+  with_tool(() => {
+    write_file(
+      "map",
+      "building Hall\nfloor 1\nplaces a b c\nentrance a from south\n{passages}\nroom 1",
+    )
+    expect run_command("map out").exit_code == 1
+    expect written("gaps.csv").contains("Hall,1,a,south,{problem} has no sign,→ 1")
+  })
+}
+
 test "a room that's out of reach is enough to exit with 1" with scenarios {
   with_tool(() => {
     write_file("locked", "{complete}places x\ndoor hub north x staff\nroom 120")

@@ -157,3 +157,21 @@ test "names give way to the numbers that people need" {
   expect planned(named_rooms + "sign A at hub facing south width 12")
     == ["A: ↑ 101–105 | → 111–116 | ← 121"]
 }
+
+test "a range doesn't mix the reader's floor with another, whose rooms aren't named" {
+  expect planned("""
+    building Hall
+    floor 1
+    places a b
+    entrance a from south
+    corridor a east 9 b
+    rooms 101-103
+    floor 2
+    places c
+    corridor b east 9 c ramp
+    rooms 201-202
+    room 203 Aspen
+    sign A at a facing south
+    """)
+    == ["A: → 101–103, 201–203"]
+}

@@ -228,6 +228,20 @@ test "every line leads to every room that it could be taken to include" (seed: u
   }
 }
 
+// A plan that called every spot a gap would keep all of the proved rules, so this rules that out.
+test "a gap is only reported where a sign is needed, and a large sign closes it" (seed: u64) {
+  var world = worlds.make(seed, is_tidy: false)
+  published = publish(world)
+  for (place, side), missing in published.gaps {
+    printed: [Reading] = published.signs.get((place, side)) else []
+    is_fork = (printed + missing).any(line => line.is_marked)
+    expect is_fork or missing.all(line => line.turn != 0 or (line.via else "").contains("to floor"))
+    world.text.add("sign {place}-{side} at {place} facing {side} lines 999 width 99\n")
+  }
+
+  expect plan.make(map_file.parse(world.text)).gaps.is_empty()
+}
+
 test "a building that's all connected is only ever named as a whole from outside" (seed: u64) {
   site = map_file.parse(worlds.make(seed, is_tidy: true).text)
   signage = plan.make(site)

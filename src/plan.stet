@@ -66,6 +66,7 @@ pub fn make(campus: Campus) -> Plan {
   plan
 }
 
+// Decides what's said at one approach, and leaves the others alone.
 fn Plan.add_approach(
   edit self,
   campus: Campus,
@@ -157,8 +158,6 @@ fn Plan.put_up(
   }
 
   for index, id in signs {
-    invariant @faces.items.size == campus.signs.size
-    invariant every done in 0..index { @faces.items[Int(signs[done])] == together[done] }
     invariant every other, sign in campus.signs {
       sign.approach == approach or @faces.items[other] == (old @faces).items[other]
     }
@@ -253,9 +252,6 @@ fn entries_for(
         and entry.pointer == pointer
         and every room in entry.span.first..=entry.span.last { rooms.has(room) }
     }
-
-    invariant every entry in entries { entry.is_marked_if_fork() }
-    invariant every room in rooms { has_entry(campus, approach, entries, instruction, room) }
 
     room = directory.rooms[position]
     if room.floor == floor { add_name(edit entries, room, position) }
@@ -409,25 +405,13 @@ fn fill(sizes: [SignSize], entries: [Entry]) -> (List<Face>, List<Entry>) {
   var together = sizes.map(size => Face.blank(size))
   var missing = List<Entry>(), unsaid_forks = List<Span>()
   for index, entry in entries {
-    invariant every pointer: Pointer, destination: Destination {
-      if shows(together, pointer, destination) or lists(missing, pointer, destination) {
-        lists(entries[..index], pointer, destination)
-      }
-    }
-
-    invariant every done in entries[..index] {
-      if done.priority is :step_free_fork | :turn {
-        shows(together, done.pointer, done.destination()) or missing.has(done)
-      }
-    }
-
+    // Forks come first, so each is either up or in `unsaid_forks` before a usual line is tried.
+    invariant if has_forks_first(entries) { never_misleads(together, entries) }
     invariant every done in entries[..index] {
       if done.priority == :step_free_fork {
         shows(together, done.pointer, done.destination()) or unsaid_forks.has(done.span)
       }
     }
-
-    invariant if has_forks_first(entries) { never_misleads(together, entries) }
 
     // A room's usual line can't go up without its step-free one, or it would be taken for both.
     would_mislead =

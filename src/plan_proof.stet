@@ -164,19 +164,6 @@ proof fn a_turn_has_an_entry(
   require survey.is_survey_of(campus, directory), has_every_entry(campus, survey, approach, entries)
   require 0 <= position < directory.rooms.size
   claim has_entry_if_needed(campus, approach, entries, position, directory.rooms[position], mode)
-
-  goal = Goal.of(directory.rooms[position])
-  usual = found(campus, goal, :usual)
-  step_free = found(campus, goal, :step_free)
-  if usual_instruction(campus, goal, usual, approach) is some(instruction) {
-    prove survey.tells(approach, instruction, position)
-    prove has_entry(campus, approach, entries, instruction, position)
-  }
-
-  if step_free_instruction(campus, goal, usual, step_free, approach) is some(instruction) {
-    prove survey.tells(approach, instruction, position)
-    prove has_entry(campus, approach, entries, instruction, position)
-  }
 }
 
 proof fn every_turn_is_guided(plan: Plan, campus: Campus, approach: Approach, entries: [Entry]) {

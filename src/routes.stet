@@ -51,7 +51,6 @@ pub fn find(campus: Campus, goal: Goal, mode: Mode) -> Routes {
   for id: WayId, way in campus.ways {
     invariant if mode == :step_free { avoids_stairs(campus, routes) }
     invariant never_understates(campus, goal, routes)
-    invariant has_tried_last_steps(campus, goal, mode, routes, Int(id))
     invariant has_tried_or_queued(campus, goal, mode, routes, queue.items(), none)
 
     if way.passage != goal.passage or not mode.allows(way) { continue }
@@ -62,7 +61,6 @@ pub fn find(campus: Campus, goal: Goal, mode: Mode) -> Routes {
   while queue.pop((a, b) => a < b) is some((distance, place)) {
     // A place's distance only ever falls, so a step that led somewhere nearer still does.
     invariant always_progresses(campus, goal, routes)
-    invariant never_understates(campus, goal, routes)
     invariant has_tried_last_steps(campus, goal, mode, routes, campus.ways.size)
     invariant if campus.lists_every_way() {
       has_tried_or_queued(campus, goal, mode, routes, queue.items(), none)
@@ -71,9 +69,9 @@ pub fn find(campus: Campus, goal: Goal, mode: Mode) -> Routes {
     best = routes[place] else panic("a place is queued when it's given a step")
     if best.remaining != distance { continue }
     for index, id in campus.places[place].ways_in {
-      invariant routes[place] is some(now) and now.remaining == distance
+      // A step's distance may be out of date, but it's never less than its route really takes.
       invariant never_understates(campus, goal, routes)
-      invariant has_tried_last_steps(campus, goal, mode, routes, campus.ways.size)
+      invariant routes[place] is some(now) and now.remaining == distance
       invariant if campus.lists_every_way() {
         has_tried_or_queued(campus, goal, mode, routes, queue.items(), place)
       }

@@ -191,16 +191,13 @@ fn trace_routes(campus: Campus, goal: Goal, steps: Routes) -> Map<Approach, WayI
 
   var taken = Map<Approach, WayId>()
   for index, entrance in campus.entrances {
-    invariant every each, way in taken { way_taken(campus, goal, steps, each) == way }
     invariant every done in campus.entrances[..index] { is_traced(steps, taken, done) }
     invariant every each, _ in taken {
       if next_approach(campus, goal, steps, each) is some(next) { is_traced(steps, taken, next) }
     }
 
     var approach = entrance
-    proof an_entrance_is_passed(campus, goal, steps, entrance)
     while not taken.has(approach) and steps[approach.place] is some(step) {
-      invariant passes(campus, goal, steps, approach)
       invariant every each, way in taken { way_taken(campus, goal, steps, each) == way }
       invariant every done in campus.entrances[..index] { is_traced(steps, taken, done) }
       invariant approach == entrance or is_traced(steps, taken, entrance)

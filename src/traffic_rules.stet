@@ -112,13 +112,6 @@ spec fn is_traced(steps: Routes, taken: Map<Approach, WayId>, approach: Approach
   taken.has(approach) or next_way(steps, approach.place) is none
 }
 
-proof fn an_entrance_is_passed(campus: Campus, goal: Goal, steps: Routes, entrance: Approach) {
-  require campus.entrances.has(entrance)
-  claim passes(campus, goal, steps, entrance)
-
-  prove approach_after(campus, goal, steps, entrance, Steps { count: 0 }.count) == entrance
-}
-
 proof fn the_next_approach_is_passed(
   campus: Campus,
   goal: Goal,

@@ -175,3 +175,34 @@ test "a range doesn't mix the reader's floor with another, whose rooms aren't na
     """)
     == ["A: → 101–103, 201–203"]
 }
+
+// Hall's 201–205 are straight on, and the Annex's are to the left.
+const through_to_annex = """
+  building Hall
+  floor 1
+  places hub n
+  entrance hub from south
+  corridor hub north 9 n
+  rooms 201-205
+  building Annex
+  floor 1
+  places front back wing
+  corridor n north 9 front steps
+  corridor front north 9 back
+  rooms 101-105
+  corridor hub east 90 back
+  corridor hub west 9 wing
+  rooms 201-205
+
+  """
+
+test "this building's rooms never follow another building's name, as if they were in it" {
+  expect planned(through_to_annex + "sign A at hub facing south")[0]
+    == "A: ↑ 201–205, Annex: 101–105 | → ♿ Annex: 101–105 | ← Annex: 201–205"
+}
+
+test "nor does a room's name" {
+  annex = "building Annex\nfloor 1\nplaces far\ndoor e east far\nrooms 116\n"
+  expect planned(named_rooms + annex + "sign A at hub facing south")
+    == ["A: ↑ 101–105 | → 111–116, Aspen (116), Annex | ← Old Oak (121)"]
+}

@@ -23,12 +23,13 @@ fn number_in(label: Str) -> (Text, Int) {
   (Text(bare[..start]), bare[start..].to_int() else panic("not a room: {label}"))
 }
 
-// Takes a range as widely as anyone could, so that 101–105 includes 105A.
+// Takes a range as widely as anyone could, so that 101–105 includes 105A. A line is read from left
+// to right, so a room is taken to be in the last building that was named, or else `here`.
 fn doors_named(world: World, destinations: Str, here: Text?) -> Set<Door> {
-  var doors = Set<Door>()
+  var doors = Set<Door>(), building = copy here
   for item in destinations.split_text(", ") {
     (before, after) = item.cut_text(": ")
-    building: Text? = if after is not none { Text(before) } else { here }
+    if world.doors.any(door => door.building == before) { building = Text(before) }
     numbers = after else before.cut('(').1?.trim_suffix(")") else before
     (first, last) = numbers.cut_text("–")
     named = world.doors.filter(door => {

@@ -24,7 +24,7 @@
 - Space goes first to step-free lines that are needed, then to turns, then to straight on, and last to rooms' names. Signs at one place that face the same way share the lines.
 - Where the step-free and usual routes part, both lines are required, even if one is straight on. If the step-free one doesn't fit, the usual one is held back too.
 - An unmarked line doesn't promise a step-free route. For a room that has none, it still leads to the stairs.
-- A building's name alone means all of its rooms. Otherwise they're written as "Maple Hall: 101–120".
+- A building's name alone means all of its rooms. Otherwise they're written as "Maple Hall: 101–120". On each line, the reader's own building's rooms come before any building's name.
 - A range has at least three rooms, and may pass over numbers that no room has. It stays within one prefix, and doesn't mix the reader's floor with others.
 - A room's name is shown only on its own floor, and only if every required line still fits.
 - Text is never shortened. A destination that's wider than the sign is left off, and is a gap if it was required.

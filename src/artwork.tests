@@ -31,7 +31,11 @@ test "the step-free symbol is drawn in the columns that a line counts for it" {
   plain = Line {
     pointer: faces.Pointer { arrow: :left, is_step_free: false, via: none },
     destinations: [
-      faces.Destination { span: ranges.Span { first: 0, last: 0, form: :room }, words: "1" },
+      faces.Destination {
+        span: ranges.Span { first: 0, last: 0, form: :room },
+        words: "1",
+        is_elsewhere: false,
+      },
     ],
   }
 

@@ -9,11 +9,23 @@ pub const step_free_symbol = "♿"
 // The part of a line that says where to go. `via` is something like "elevator to floor 2".
 pub data Pointer { arrow: Arrow, is_step_free: Bool, via: Text? }
 
-// Some rooms, and the words that stand for them.
-pub data Destination { span: Span, words: Text }
+// Some rooms, and the words that stand for them. If they're elsewhere than in the reader's
+// building, the words start with their building's name.
+pub data Destination { span: Span, words: Text, is_elsewhere: Bool }
 
+// The reader's own building comes first, since in "Annex: 1–5, 7" room 7 would seem to be the
+// Annex's.
 pub fn listed(destinations: [Destination]) -> Text {
-  destinations.map(destination => destination.words[..]).join(", ")
+  var here = List<Str>(), elsewhere = List<Str>()
+  for destination in destinations {
+    if destination.is_elsewhere {
+      elsewhere.push(destination.words)
+    } else {
+      here.push(destination.words)
+    }
+  }
+
+  (here + elsewhere).join(", ")
 }
 
 pub data Line { pointer: Pointer, destinations: List<Destination> }

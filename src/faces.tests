@@ -2,7 +2,7 @@ const left = Pointer { arrow: :left, is_step_free: false, via: none }
 const right = Pointer { arrow: :right, is_step_free: false, via: none }
 
 fn to(words: Str) -> Destination {
-  Destination { span: Span { first: 0, last: 0, form: :room }, words }
+  Destination { span: Span { first: 0, last: 0, form: :room }, words, is_elsewhere: false }
 }
 
 fn texts(face: Face) -> List<Text> { face.lines.map(line => line.text()) }

@@ -28,9 +28,18 @@ pub data Unreachable { barrier: Barrier, rooms: List<Destination> }
 type Priority = step_free_fork | turn | reassurance | name
 
 // One destination that's waiting for a place on a sign.
-data Entry { pointer: Pointer, span: Span, words: Text, named: Text? = none, priority: Priority }
+data Entry {
+  pointer: Pointer,
+  span: Span,
+  words: Text,
+  is_elsewhere: Bool,
+  named: Text? = none,
+  priority: Priority,
+}
 
-fn Entry.destination(self) -> Destination { Destination { span: @span, words: @words } }
+fn Entry.destination(self) -> Destination {
+  Destination { span: @span, words: @words, is_elsewhere: @is_elsewhere }
+}
 
 pub fn make(campus: Campus) -> Plan {
   proved require campus.lists_every_way()  // Otherwise the routes might not be the best.
@@ -183,8 +192,12 @@ fn list_unreachable(campus: Campus, directory: Directory, survey: Traffic) -> Li
         == any done in blocked[..index] { done.0 == listed and done.1.has(room) }
     }
 
-    named = directory.fold(rooms, none)
-      .map(span => Destination { span, words: directory.wording(campus, span, none) })
+    named = directory.fold(rooms, none).map(span => Destination {
+      span,
+      words: directory.wording(campus, span, none),
+      is_elsewhere: true,
+    })
+
     unreachable.push(Unreachable { barrier, rooms: named })
   }
 
@@ -242,6 +255,7 @@ fn entries_for(
     pointer,
     span,
     words: wording_at(campus, directory, approach, span),
+    is_elsewhere: directory.rooms[span.first].building != campus.building_at(approach.place),
     priority,
   })
 
@@ -303,7 +317,7 @@ fn add_name(edit entries: List<Entry>, room: Room, position: Int) {
     entry.named = named
   } else {
     pointer = copy entry.pointer
-    entries.push(Entry { pointer, span, words: named, priority: :name })
+    entries.push(Entry { pointer, span, words: named, is_elsewhere: false, priority: :name })
   }
 }
 

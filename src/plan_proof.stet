@@ -84,8 +84,7 @@ spec fn is_shown(together: [Face], entry: Entry) -> Bool {
 }
 
 spec fn is_placed(together: [Face], missing: [Entry], entry: Entry) -> Bool {
-  is_shown(together, entry)
-    or any other in missing { other.pointer == entry.pointer and other.span == entry.span }
+  is_shown(together, entry) or lists(missing, entry.pointer, entry.destination())
 }
 
 spec fn has_forks_first(entries: [Entry]) -> Bool {

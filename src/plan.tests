@@ -206,3 +206,25 @@ test "nor does a room's name" {
   expect planned(named_rooms + annex + "sign A at hub facing south")
     == ["A: ↑ 101–105 | → 111–116, Aspen (116), Annex | ← Old Oak (121)"]
 }
+
+test "a name doesn't take the line that straight on could have had" {
+  map = crossing.replace(
+    "rooms 111-115",
+    "room 111 'Executive Boardroom'\nroom 112 'Training Center'",
+  )
+  expect planned(map + "sign A at hub facing south lines 3")
+    == ["A: ↑ 101–105 | → 112, Executive Boardroom (111) | ← 121–125"]
+}
+
+const long_name = "'Margaret Hamilton Memorial Conference Room'"
+
+test "a room whose name is too long still has its number" {
+  expect planned(
+    crossing.replace("rooms 101-105", "room 101 {long_name}") + "sign A at hub facing south"
+  ) == ["A: ↑ 101 | → 111–115 | ← 121–125"]
+}
+
+test "a name that's too long doesn't keep the others off" {
+  expect planned(named_rooms.replace("'Old Oak'", long_name) + "sign A at hub facing south")
+    == ["A: ↑ 101–105 | → 111–116, Aspen (116) | ← 121"]
+}

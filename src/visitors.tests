@@ -251,3 +251,40 @@ test "a building that's all connected is only ever named as a whole from outside
     expect not line.words().has(':')
   }
 }
+
+// Gives each room that has no name the one in `name`, or with none, takes all the rooms' names
+// away.
+fn World.renamed(self, name: Str?) -> World {
+  lines = @text.lines().map(line => match line.words().list() {
+    ["room", number, ..] if name is none => "room {number}"
+    ["room", number] => "room {number} {name else ""}"
+    else => Text(line)
+  })
+
+  World { ..self, text: lines.join("\n") }
+}
+
+test "rooms' names never cost a sign a room, or make a gap" (seed: u64) {
+  world = worlds.make(seed, is_tidy: false)
+  named = publish(world)
+  numbered = publish(world.renamed(none))
+  expect named.gaps == numbered.gaps
+  for key, lines in numbered.signs {
+    with_names: [Reading] = named.signs.get(key) else []
+    for line in lines {
+      for door in line.doors {
+        expect line_for(with_names, door, line.is_marked) == (line.turn, line.via)
+      }
+    }
+  }
+}
+
+fn faces_of(world: World) -> Text {
+  site = map_file.parse(world.text)
+  reports.faces_text(site, plan.make(site))
+}
+
+test "a name that fits no sign changes none" (seed: u64) {
+  world = worlds.make(seed, is_tidy: false)
+  expect faces_of(world.renamed("x".repeat(41))) == faces_of(world)
+}

@@ -26,7 +26,7 @@
 - An unmarked line doesn't promise a step-free route. For a room that has none, it still leads to the stairs.
 - A building's name alone means all of its rooms. Otherwise they're written as "Maple Hall: 101–120". On each line, the reader's own building's rooms come before any building's name.
 - A range has at least three rooms, and may pass over numbers that no room has. It stays within one prefix, and doesn't mix the reader's floor with others.
-- A room's name is shown only on its own floor, and only if every required line still fits.
+- A room's name is shown only on its own floor, and only if every required line fits. Each name that has no space is left off by itself, and the room keeps its number.
 - Text is never shortened. A destination that's wider than the sign is left off, and is a gap if it was required.
 - A room number is letters, digits and dots, whose last run of digits has at most six. It's printed in capitals, and 7 and 007 are the same room. A corridor is 1 to 1,000,000 whole meters long.
 - A building's name can't be a room number or a range, or have a comma or a colon. Naming a building or a floor again, in any case, returns to it.

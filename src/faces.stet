@@ -72,6 +72,13 @@ pub spec fn shows(faces: [Face], pointer: Pointer, destination: Destination) -> 
   any face in faces { says(face.lines, pointer, destination) }
 }
 
+// These rooms are shown, in whatever words.
+pub spec fn shows_span(faces: [Face], pointer: Pointer, span: Span) -> Bool {
+  any destination: Destination {
+    destination.span == span and shows(faces, pointer, destination)
+  }
+}
+
 // Adds the destination to a line that points the same way, if one has room.
 fn Face.extend_line(edit self, pointer: Pointer, destination: Destination) -> Bool {
   for index in 0..@lines.size {
@@ -92,6 +99,24 @@ fn Face.start_line(edit self, pointer: Pointer, destination: Destination) -> Boo
   position = @lines.find_where(other => other.sort_key() > line.sort_key()) else @lines.size
   @lines.insert(position, line)
   true
+}
+
+// Takes these rooms off the line that points this way to them, and drops the line if that empties
+// it.
+fn Face.erase(edit self, pointer: Pointer, span: Span) {
+  index = @lines.find_where(
+    line => line.pointer == pointer and line.destinations.any(each => each.span == span)
+  ) else return
+  shorter = Line {
+    pointer,
+    destinations: @lines[index].destinations.filter(each => each.span != span),
+  }
+
+  if shorter.destinations.is_empty() {
+    _ = @lines.remove(index)
+  } else if shorter.width() <= @size.width {  // It always is, but the library doesn't promise that.
+    @lines[index] = shorter
+  }
 }
 
 // Writes the destination on one of the faces that hang together. Returns false if none has room.
@@ -117,4 +142,22 @@ pub fn write(edit faces: [Face], pointer: Pointer, destination: Destination) -> 
   }
 
   false
+}
+
+// Writes the destination in place of any other words for the same rooms. If there's no room for it,
+// nothing changes.
+pub fn write_over(edit faces: List<Face>, pointer: Pointer, destination: Destination) {
+  claim faces.map(face => face.size) == (old faces).map(face => face.size)
+  claim faces == old faces or shows(faces, pointer, destination)
+  claim every way: Pointer, other: Destination {
+    if way != pointer or other.span != destination.span {
+      shows(faces, way, other) == shows(old faces, way, other)
+    } else if shows(faces, way, other) {
+      other == destination or shows(old faces, way, other)
+    }
+  }
+
+  var draft = copy faces
+  for edit face in draft { face.erase(pointer, destination.span) }
+  if write(edit draft, pointer, destination) { faces = draft }
 }

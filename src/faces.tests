@@ -36,3 +36,15 @@ test "wide characters and the step-free symbol count toward the width" {
   expect not write(edit faces, Pointer { ..left, is_step_free: true }, to("12"))
   expect write(edit faces, left, to("Café"))
 }
+
+test "new words for a room replace its old ones, on whichever line has space for them" {
+  var faces: List<Face> = [Face.blank(SignSize { lines: 2, width: 8 })]
+  other = Destination { ..to("3"), span: Span { first: 1, last: 1, form: :room } }
+  expect write(edit faces, left, to("1")) and write(edit faces, left, other)
+  write_over(edit faces, left, to("Birch (1)"))
+  expect texts(faces[0]) == ["← 1, 3"]
+  write_over(edit faces, left, to("Oak (1)"))
+  expect texts(faces[0]) == ["← 3", "← Oak (1)"]
+  write_over(edit faces, left, to("A (1)"))
+  expect texts(faces[0]) == ["← 3, A (1)"]
+}

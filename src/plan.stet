@@ -1,7 +1,7 @@
 // Decides what each sign says, and what's left unsaid.
 import ./campus { Approach, Campus, Room, SignId, SignSize, WayId }
 import ./compass
-import ./faces { Destination, Face, Line, Pointer, says, shows }
+import ./faces { Destination, Face, Line, Pointer, says, shows, shows_span }
 import ./ranges { Directory, Span }
 import ./routes { Goal, Mode, found, next_way, passes, way_taken }
 import ./traffic {
@@ -28,14 +28,7 @@ pub data Unreachable { barrier: Barrier, rooms: List<Destination> }
 type Priority = step_free_fork | turn | reassurance | name
 
 // One destination that's waiting for a place on a sign.
-data Entry {
-  pointer: Pointer,
-  span: Span,
-  words: Text,
-  is_elsewhere: Bool,
-  named: Text? = none,
-  priority: Priority,
-}
+data Entry { pointer: Pointer, span: Span, words: Text, is_elsewhere: Bool, priority: Priority }
 
 fn Entry.destination(self) -> Destination {
   Destination { span: @span, words: @words, is_elsewhere: @is_elsewhere }
@@ -268,7 +261,11 @@ fn entries_for(
     }
 
     room = directory.rooms[position]
-    if room.floor == floor { add_name(edit entries, room, position) }
+    if room.floor == floor and room.name is some(name) {
+      span = Span { first: position, last: position, form: :room }
+      words = "{name} ({room.number.label})"
+      entries.push(Entry { pointer, span, words, is_elsewhere: false, priority: :name })
+    }
   }
 
   entries
@@ -306,21 +303,6 @@ fn wording_at(campus: Campus, directory: Directory, approach: Approach, span: Sp
   directory.wording(campus, span, campus.building_at(approach.place))
 }
 
-// A named room that stands alone gets its name in place. One inside a range is listed again.
-fn add_name(edit entries: List<Entry>, room: Room, position: Int) {
-  name = room.name else return
-  named = "{name} ({room.number.label})"
-  span = Span { first: position, last: position, form: :room }
-  edit entry =
-    entries.first_where(each => each.span.overlaps(span)) else panic("folding leaves no room out")
-  if entry.span == span {
-    entry.named = named
-  } else {
-    pointer = copy entry.pointer
-    entries.push(Entry { pointer, span, words: named, is_elsewhere: false, priority: :name })
-  }
-}
-
 table priority_of(is_required: Bool, is_step_free: Bool) -> Priority {
   true  | true  => :step_free_fork
   true  | false => :turn
@@ -348,12 +330,12 @@ fn pointer_for(campus: Campus, approach: Approach, instruction: Instruction) -> 
 }
 
 // Returns the faces of the signs that hang together, and the required entries that didn't fit.
-// Rooms' names are left off unless everything that's required fits beside them.
+// Rooms' names get the space that's left, unless something that's required is missing.
 fn compose(sizes: [SignSize], entries: [Entry]) -> (List<Face>, List<Entry>) {
   claim result.0.map(face => face.size) == sizes
   claim every pointer: Pointer, destination: Destination {
     if shows(result.0, pointer, destination) or lists(result.1, pointer, destination) {
-      any entry in entries { entry.may_say(pointer, destination) }
+      lists(entries, pointer, destination)
     }
   }
 
@@ -366,10 +348,29 @@ fn compose(sizes: [SignSize], entries: [Entry]) -> (List<Face>, List<Entry>) {
   }
 
   ordered = in_order_of_need(entries)
-  with_names =
-    fill(sizes, ordered.map(entry => Entry { ..entry, words: entry.named else entry.words }))
-  if with_names.1.is_empty() { return with_names }
-  fill(sizes, ordered.filter(entry => entry.priority != :name))
+  (numbered, missing) = fill(sizes, ordered.filter(entry => entry.priority != :name))
+  if not missing.is_empty() { return (numbered, missing) }
+  (with_names(numbered, ordered.filter(entry => entry.priority == :name)), missing)
+}
+
+// A room that stands alone has its number replaced. One inside a range is listed again.
+fn with_names(take together: List<Face>, names: [Entry]) -> List<Face> {
+  claim result.map(face => face.size) == (old together).map(face => face.size)
+  claim every pointer: Pointer, destination: Destination {
+    if shows(result, pointer, destination) {
+      shows(old together, pointer, destination) or lists(names, pointer, destination)
+    }
+  }
+
+  claim every pointer: Pointer, span: Span {
+    if shows_span(old together, pointer, span) { shows_span(result, pointer, span) }
+  }
+
+  for name in names {
+    faces.write_over(edit together, name.pointer, name.destination())
+  }
+
+  together
 }
 
 // Where a room has a step-free line, its usual one is as pressing as a turn, even if it's straight

@@ -155,7 +155,7 @@ test "names give way to the numbers that people need" {
   expect planned(named_rooms + "sign A at hub facing south lines 3 width 13")
     == ["A: ↑ 101–105 | → 111–116 | ← Old Oak (121)"]
   expect planned(named_rooms + "sign A at hub facing south width 12")
-    == ["A: ↑ 101–105 | → 111–116 | ← 121"]
+    == ["A: ↑ 101–105 | → 111–116 | → Aspen (116) | ← 121"]
 }
 
 test "a range doesn't mix the reader's floor with another, whose rooms aren't named" {

@@ -27,20 +27,12 @@ spec fn stands_for(
 }
 
 spec fn Entry.is_worded(self, campus: Campus, directory: Directory, approach: Approach) -> Bool {
-  directory.is_exact(@span)
-    and is_named(campus, directory, approach, @span, @words)
-    and if @named is some(named) { is_named(campus, directory, approach, @span, named) }
+  directory.is_exact(@span) and is_named(campus, directory, approach, @span, @words)
 }
 
 spec fn Entry.is_truthful(self, campus: Campus, directory: Directory, approach: Approach) -> Bool {
   @is_worded(campus, directory, approach)
     and leads_to_its_rooms(campus, directory, approach, @pointer, @span)
-}
-
-spec fn Entry.may_say(self, pointer: Pointer, destination: Destination) -> Bool {
-  @pointer == pointer
-    and @span == destination.span
-    and (@words == destination.words or @named == destination.words)
 }
 
 spec fn lists(entries: [Entry], pointer: Pointer, destination: Destination) -> Bool {
@@ -78,9 +70,7 @@ spec fn is_pressing(entries: [Entry], entry: Entry) -> Bool {
 }
 
 spec fn is_shown(together: [Face], entry: Entry) -> Bool {
-  any destination: Destination {
-    destination.span == entry.span and shows(together, entry.pointer, destination)
-  }
+  shows_span(together, entry.pointer, entry.span)
 }
 
 spec fn is_placed(together: [Face], missing: [Entry], entry: Entry) -> Bool {

@@ -228,3 +228,11 @@ test "a name that's too long doesn't keep the others off" {
   expect planned(named_rooms.replace("'Old Oak'", long_name) + "sign A at hub facing south")
     == ["A: ↑ 101–105 | → 111–116, Aspen (116) | ← 121"]
 }
+
+test "a range doesn't pass over an inner room that lies another way" {
+  inner = each("103.1", "103A1")
+  expect planned(
+    crossing.replace("rooms 101-105", "room {inner}").replace("111-115", "101-107")
+      + "sign A at hub facing south lines 2"
+  ) == ["A: → 101, 102, 103, 104–107 | ← 121–125"]
+}

@@ -99,7 +99,7 @@ spec fn leads_to_its_rooms(
   span: Span,
 ) -> Bool {
   directory.is_exact(span) and every position, room in directory.rooms {
-    if span.has(position) {
+    if directory.seems_to_include(span, position) {
       shows_route(campus, room, :usual, approach, pointer)
         or shows_route(campus, room, :step_free, approach, pointer)
     }

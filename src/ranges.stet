@@ -25,9 +25,25 @@ pub fn Directory.of(rooms: [Room]) -> Directory {
   Directory { rooms: rooms.sorted_by(room => room.sort_key()) }
 }
 
-// Whether a visitor could take the span's words to include this room. It's the widest fair reading,
-// by which 101–105 includes 105A.
+// Whether a visitor could take the span's words to include this room. It's the widest fair reading.
 pub spec fn Directory.seems_to_include(self, span: Span, position: Int) -> Bool {
+  @includes(span, position) or @passes_over(span, position)
+}
+
+// 101–105 passes over 103.1. That can't stand in for listing it, since 1–5 also passes over 2.14,
+// which may be room 14 on floor 2.
+spec fn Directory.passes_over(self, span: Span, position: Int) -> Bool {
+  first = @rooms.get(span.first) else return false
+  last = @rooms.get(span.last) else return false
+  room = @rooms.get(position) else return false
+  span.form == :range and room.building == first.building and any outer in room.number.outer {
+    outer.series == first.number.series
+      and first.number.number <= outer.number <= last.number.number
+  }
+}
+
+// Whether the span's words stand for this room, as 101–105 does for 105A.
+spec fn Directory.includes(self, span: Span, position: Int) -> Bool {
   first = @rooms.get(span.first) else return false
   last = @rooms.get(span.last) else return false
   room = @rooms.get(position) else return false
@@ -40,10 +56,10 @@ pub spec fn Directory.seems_to_include(self, span: Span, position: Int) -> Bool 
   }
 }
 
-// The span has rooms, and its words could be taken to include those and no others.
+// The span has rooms, and its words stand for those and no others.
 pub spec fn Directory.is_exact(self, span: Span) -> Bool {
   0 <= span.first <= span.last < @rooms.size
-    and every room in 0..@rooms.size { @seems_to_include(span, room) == span.has(room) }
+    and every room in 0..@rooms.size { @includes(span, room) == span.has(room) }
 }
 
 pub spec fn Directory.covers_exactly(self, spans: [Span], chosen: [Int]) -> Bool {
@@ -62,7 +78,7 @@ pub fn Directory.fold(self, chosen: [Int], here: BuildingId?) -> List<Span> {
   }
 
   claim every room in chosen {
-    any span in result { @seems_to_include(span, room) }
+    any span in result { @includes(span, room) }
   }
 
   claim @covers_exactly(result, chosen)
@@ -83,7 +99,7 @@ fn Directory.longest_span(self, chosen: [Int], at: Int, here: BuildingId?) -> Sp
     if @seems_to_include(result, room) { chosen.has(room) }
   }
 
-  claim every k in at..=at + result.last - result.first { @seems_to_include(result, chosen[k]) }
+  claim every k in at..=at + result.last - result.first { @includes(result, chosen[k]) }
   claim @is_exact(result)
 
   first = chosen[at]

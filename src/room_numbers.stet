@@ -3,7 +3,30 @@
 const max_digits = 6
 
 // B012A has the series B, the number 12 and the suffix A. A range stays within one series.
-pub data RoomNumber { label: Text, series: Text, number: Int, suffix: Text }
+pub data RoomNumber {
+  label: Text,
+  series: Text,
+  number: Int,
+  suffix: Text,
+  outer: List<Outer> = [],
+}
+
+// An earlier number in a label, with its own series. 103.1 and 103A1 could be inner rooms of 103.
+pub data Outer { series: Text, number: Int }
+
+fn numbers_in(series: Str) -> List<Outer> {
+  var numbers = List<Outer>(), start = 0
+  for at, byte in series.bytes {
+    if byte.is_digit() { continue }
+    if series[start..at].to_int() is some(number) {
+      numbers.push(Outer { series: series[..start], number })
+    }
+
+    start = at + 1
+  }
+
+  numbers
+}
 
 pub fn parse(word: Str) -> RoomNumber? {
   if not word.bytes.all(byte => byte.is_letter() or byte.is_digit() or byte == '.') { return none }
@@ -17,6 +40,7 @@ pub fn parse(word: Str) -> RoomNumber? {
     series: label[..start],
     number: Int(try label[start..end].parse_digits(10)),
     suffix: label[end..],
+    outer: numbers_in(label[..start]),
   }
 }
 

@@ -3,7 +3,18 @@ fn labels(word: Str) -> Text? { (try parse_run(word)).map(room => room.label).jo
 test "a room number has a series, a number and a suffix" {
   expect parse("101") == RoomNumber { label: "101", series: "", number: 101, suffix: "" }
   expect parse("b012a") == RoomNumber { label: "B012A", series: "B", number: 12, suffix: "A" }
-  expect parse("2.14") == RoomNumber { label: "2.14", series: "2.", number: 14, suffix: "" }
+  expect parse("2.14") == RoomNumber {
+    label: "2.14",
+    series: "2.",
+    number: 14,
+    suffix: "",
+    outer: [Outer { series: "", number: 2 }],
+  }
+}
+
+test "each earlier number in a label could be an outer room's" {
+  expect parse("b01.12a3")?.outer
+    == [Outer { series: "B", number: 1 }, Outer { series: "B01.", number: 12 }]
 }
 
 test "other words aren't room numbers" {

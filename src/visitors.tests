@@ -7,7 +7,7 @@ import ./route_model
 import ./worlds { Door, Leg, Spot, World, sides }
 
 // A line of a sign, as a visitor understands it. `turn` is in eighths, clockwise.
-data Reading { turn: Int, is_marked: Bool, via: Text?, doors: Set<Door> }
+data Reading { turn: Int, is_marked: Bool, via: Text?, doors: Set<Door>, widest: Set<Door> }
 
 // These are keyed by a place's name and a side.
 data Published {
@@ -23,9 +23,16 @@ fn number_in(label: Str) -> (Text, Int) {
   (Text(bare[..start]), bare[start..].to_int() else panic("not a room: {label}"))
 }
 
-// Takes a range as widely as anyone could, so that 101–105 includes 105A. A line is read from left
-// to right, so a room is taken to be in the last building that was named, or else `here`.
-fn doors_named(world: World, destinations: Str, here: Text?) -> Set<Door> {
+// The number that comes right after this prefix in a label, as 103 does in W103A and W103.1.
+fn number_after(prefix: Str, label: Str) -> Int? {
+  rest = try label.strip_prefix(prefix)
+  rest[..rest.bytes.find_where(byte => not byte.is_digit()) else rest.size].to_int()
+}
+
+// Everyone takes 101–105 to include 105A, and on a wide reading it includes 103.1 too. A line is
+// read from left to right, so a room is taken to be in the last building that was named, or else
+// `here`.
+fn doors_named(world: World, destinations: Str, here: Text?, is_wide: Bool = false) -> Set<Door> {
   var doors = Set<Door>(), building = copy here
   for item in destinations.split_text(", ") {
     (before, after) = item.cut_text(": ")
@@ -39,7 +46,9 @@ fn doors_named(world: World, destinations: Str, here: Text?) -> Set<Door> {
       (prefix, low) = number_in(first)
       (end_prefix, high) = number_in(end)
       expect end_prefix == prefix
-      door.prefix == prefix and low <= door.number <= high
+      (is_wide or door.prefix == prefix)
+        and number_after(prefix, door.label) is some(number)
+        and low <= number <= high
     })
 
     expect not named.is_empty()
@@ -58,6 +67,7 @@ fn read_line(world: World, line: Str, here: Text?) -> Reading {
     is_marked: rest.starts_with("♿"),
     via: via.map(words => Text(words)),
     doors: doors_named(world, destinations, here),
+    widest: doors_named(world, destinations, here, is_wide: true),
   }
 }
 
@@ -132,7 +142,20 @@ fn Published.advice(
   if line_for(missing, door, true) is not none { expect line_for(printed, door, false) is none }
 
   lines = printed + missing
-  line_for(lines, door, needs_step_free) else line_for(lines, door, not needs_step_free)
+  advice = line_for(lines, door, needs_step_free) else line_for(lines, door, not needs_step_free)
+
+  // Someone who reads the ranges widely goes the same way.
+  wide = lines.filter(line => line.widest.has(door))
+  is_marked = if wide.any(line => line.is_marked == needs_step_free) {
+    needs_step_free
+  } else {
+    not needs_step_free
+  }
+
+  expect wide.all(
+    line => line.is_marked != is_marked or (line.turn, line.via) == (advice else (0, line.via))
+  )
+  advice
 }
 
 // Walks from a spot that was entered from `start_side`, and fails the test unless it gets there.
@@ -224,7 +247,7 @@ test "every line leads to every room that it could be taken to include" (seed: u
     lines = published.signs.get((spot.name(), sides[side])) else continue
     for line in lines {
       expect not line.doors.is_empty()
-      for door in line.doors { walk(world, published, spot, side, door, line.is_marked) }
+      for door in line.widest { walk(world, published, spot, side, door, line.is_marked) }
     }
   }
 }

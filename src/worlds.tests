@@ -208,13 +208,19 @@ fn Maker.add_corridor(edit self, from: Spot, side: Int, to: Spot) {
   }
 }
 
-// Most rooms are numbered in order, but some take a letter after a number that's in use elsewhere.
+// Most rooms are numbered in order, but some add a letter or ".1" to a number that's in use
+// elsewhere.
 fn Maker.add_door(edit self, building: Str, floor: Int) -> Door {
   numbering = @numbering_in(building)
   count = @world.doors.count(door => door.building == building and door.floor == floor)
-  lettered = numbering.door(building, floor, @rng.below(count + 1), "A")
-  is_lettered = @chance(15) and not @world.doors.has(lettered)
-  door = if is_lettered { lettered } else { numbering.door(building, floor, count, "") }
+  var extra = numbering.door(building, floor, @rng.below(count + 1), "A")
+  if @varies(30) {
+    prefix = "{extra.label.trim_suffix("A")}."
+    extra = Door { building, floor, prefix, number: 1, label: "{prefix}1" }
+  }
+
+  is_extra = @chance(if @is_varied { 20 } else { 15 }) and not @world.doors.has(extra)
+  door = if is_extra { extra } else { numbering.door(building, floor, count, "") }
   typed = if @varies(20) { door.label.lower_ascii() } else { door.label }
   name = if @varies(30) { `'<R&D> "Lab"'` } else { "Oak" }
   @say(if count % 4 == 0 { "room {typed} {name}" } else { "room {typed}" })

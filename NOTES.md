@@ -5,7 +5,7 @@
 - **Does walking straight on need a sign?** Not here: a visitor keeps straight on until a sign says otherwise. Signs still confirm it where they have room.
 - **Who reads a sign?** Only people who arrive from the side that it faces. Nobody is expected to turn around or look sideways to find one.
 - **What happens past a gap?** Rules 1 and 4 cover a visitor up to a reported gap, and again once its missing text is up. Someone who guesses there can go anywhere, so close the gaps before installing.
-- **Is 103.1 part of 103?** Not here. Its prefix is "103.", as 2.14's is "2.", so 101–105 isn't taken to include it, though it's taken to include 103A. If a campus numbers inner rooms that way, such a range could mislead.
+- **Is 103.1 part of 103?** It may be, or the dot may follow a floor, as in 2.14. So both readings are safe: 101–105 is split if 103.1 or 103A1 lies another way, and they're listed as well if they don't. That takes more space, as where rooms 1–9 are split for 2.14.
 
 ## Rules that must always hold
 1. Following the arrows never leads me in a circle.

@@ -235,7 +235,7 @@ fn entries_for(
   claim every entry in result {
     entry.is_worded(campus, directory, approach)
       and stands_for(campus, approach, entry.pointer, instruction)
-      and every room in entry.span.first..=entry.span.last { rooms.has(room) }
+      and directory.suggests_only(entry.span, rooms)
   }
 
   claim every entry in result { entry.is_marked_if_fork() }
@@ -257,7 +257,7 @@ fn entries_for(
     invariant every entry in entries {
       entry.is_worded(campus, directory, approach)
         and entry.pointer == pointer
-        and every room in entry.span.first..=entry.span.last { rooms.has(room) }
+        and directory.suggests_only(entry.span, rooms)
     }
 
     room = directory.rooms[position]

@@ -1,14 +1,39 @@
 // Folds a set of rooms into ranges and buildings' names that take in no other room.
 import ./campus { BuildingId, Campus, Room }
+import ./room_numbers { Outer }
 
 const min_rooms_in_range = 3
 
 // Every room on the campus, in an order that makes each range and each building an unbroken span.
 // Other modules refer to a room by its position here.
-pub type Directory { pub readonly rooms: List<Room> }
+pub type Directory { pub readonly rooms: List<Room>, inner_rooms: InnerRooms }
+  claim has_inner_rooms(@inner_rooms, @rooms, @rooms.size)
   claim every j in 0..@rooms.size {
     every i in 0..j { @rooms[i].sort_key() <= @rooms[j].sort_key() }
   }
+
+// For each series in a building, the rooms such as 103.1 that begin with one of its numbers.
+type InnerRooms = Map<(BuildingId, Text), List<InnerRoom>>
+
+data InnerRoom { outer_number: Int, position: Int }
+
+spec fn has_inner_rooms(inner_rooms: InnerRooms, rooms: [Room], count: Int) -> Bool {
+  every position, room in rooms {
+    every outer in room.number.outer {
+      if position < count { is_inner_room(inner_rooms, room.building, outer, position) }
+    }
+  }
+}
+
+spec fn is_inner_room(
+  inner_rooms: InnerRooms,
+  building: BuildingId,
+  outer: Outer,
+  position: Int,
+) -> Bool {
+  inner_rooms.get((building, outer.series)) is some(listed)
+    and listed.has(InnerRoom { outer_number: outer.number, position })
+}
 
 pub type Form = room | range | building
 
@@ -22,7 +47,29 @@ pub spec fn Span.has(self, position: Int) -> Bool { @first <= position <= @last 
 pub fn Directory.of(rooms: [Room]) -> Directory {
   claim is_permutation(result.rooms, rooms)
 
-  Directory { rooms: rooms.sorted_by(room => room.sort_key()) }
+  sorted = rooms.sorted_by(room => room.sort_key())
+  Directory { rooms: sorted, inner_rooms: find_inner_rooms(sorted) }
+}
+
+fn find_inner_rooms(rooms: [Room]) -> InnerRooms {
+  claim has_inner_rooms(result, rooms, rooms.size)
+
+  var inner_rooms = InnerRooms()
+  for position, room in rooms {
+    invariant has_inner_rooms(inner_rooms, rooms, position)
+
+    for index, outer in room.number.outer {
+      invariant has_inner_rooms(inner_rooms, rooms, position)
+      invariant every done in room.number.outer[..index] {
+        is_inner_room(inner_rooms, room.building, done, position)
+      }
+
+      inner_rooms.get_or_insert((room.building, outer.series), [])
+        .push(InnerRoom { outer_number: outer.number, position })
+    }
+  }
+
+  inner_rooms
 }
 
 // Whether a visitor could take the span's words to include this room. It's the widest fair reading.
@@ -62,8 +109,14 @@ pub spec fn Directory.is_exact(self, span: Span) -> Bool {
     and every room in 0..@rooms.size { @includes(span, room) == span.has(room) }
 }
 
+pub spec fn Directory.suggests_only(self, span: Span, chosen: [Int]) -> Bool {
+  every room in 0..@rooms.size {
+    if @seems_to_include(span, room) { chosen.has(room) }
+  }
+}
+
 pub spec fn Directory.covers_exactly(self, spans: [Span], chosen: [Int]) -> Bool {
-  (every span in spans { @is_exact(span) }) and every room: Int {
+  (every span in spans { @is_exact(span) and @suggests_only(span, chosen) }) and every room: Int {
     chosen.has(room) == any span in spans { span.has(room) }
   }
 }
@@ -110,13 +163,47 @@ fn Directory.longest_span(self, chosen: [Int], at: Int, here: BuildingId?) -> Sp
 
   // A range can't start or stop among rooms that share a number, such as 105, 105A and 105B.
   if not @is_one_number(first - 1, first) {
-    var last = end_of_run(chosen, at, room => @is_one_series(first, room))
+    limit = @range_limit(chosen, first)
+    var last = end_of_run(
+      chosen,
+      at,
+      room => @is_one_series(first, room) and @rooms[room].number.number < limit,
+    )
     while last > first and @is_one_number(last, last + 1) { last -= 1 }
 
     if last - first + 1 >= min_rooms_in_range { return Span { first, last, form: :range } }
   }
 
   Span { first, last: first, form: :room }
+}
+
+// A range from `first` has to stop short of this number, whose inner room lies another way.
+fn Directory.range_limit(self, chosen: [Int], first: Int) -> Int {
+  claim every position, room in @rooms {
+    every outer in room.number.outer {
+      if room.building == @rooms[first].building
+          and outer.series == @rooms[first].number.series
+          and @rooms[first].number.number <= outer.number < result {
+        chosen.has(position)
+      }
+    }
+  }
+
+  start = @rooms[first]
+  var limit = Int.max_value()
+  candidates = @inner_rooms.get((start.building, start.number.series)) else return limit
+  for index, inner in candidates {
+    invariant every done in candidates[..index] {
+      if start.number.number <= done.outer_number < limit { chosen.has(done.position) }
+    }
+
+    if start.number.number <= inner.outer_number < limit
+        and chosen.get(chosen.partition_point(each => each < inner.position)) != inner.position {
+      limit = inner.outer_number
+    }
+  }
+
+  limit
 }
 
 // Returns the last room of the unbroken run that starts at `chosen[at]` and stays within a group.

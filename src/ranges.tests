@@ -44,6 +44,15 @@ test "a range doesn't touch a number that's shared with a room that lies another
   expect folded("101-105 103A 105A") == "101–105A"
 }
 
+test "a range only passes over an inner room that lies the same way, and that's still listed" {
+  expect folded("101-107", "104.1") == "101–103, 104, 105–107"
+  expect folded("101-103 105-107", "104.1") == "101–103, 105–107"
+  expect folded("101-104", "101.1 104B2") == "101, 102, 103, 104"
+  expect folded("101-105", "100.1 106.1 B103.1") == "101–105"
+  expect folded("101-105 103.1") == "101–105, 103.1"
+  expect folded("2.1-2.7", "2.4.1 3.4.1") == "2.1–2.3, 2.4, 2.5–2.7"
+}
+
 test "a range stays within its series" { expect folded("1-3 A4-A6 B7") == "1–3, A4–A6, B7" }
 
 test "a building's name stands for its rooms only from afar, and only for all of them" {

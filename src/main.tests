@@ -96,6 +96,17 @@ test "a gap is only called a bend if there's one way on, with nothing to say abo
   })
 }
 
+test "a spot where people have to turn around isn't called a bend" with scenarios {
+  with_tool(() => {
+    write_file(
+      "map",
+      "building Hall\nfloor 1\nplaces a b c\nentrance a from south\ndoor a north c\ndoor a south b\nroom 1",
+    )
+    expect run_command("map out").exit_code == 1
+    expect written("gaps.csv") == sheet([gaps_heading, "Hall,1,a,south,junction has no sign,↩ 1"])
+  })
+}
+
 test "a room that's out of reach is enough to exit with 1" with scenarios {
   with_tool(() => {
     write_file("locked", "{complete}places x\ndoor hub north x staff\nroom 120")

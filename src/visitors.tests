@@ -13,6 +13,7 @@ data Reading { turn: Int, is_marked: Bool, via: Text?, doors: Set<Door>, widest:
 data Published {
   signs: Map<(Text, Text), List<Reading>> = Map(),
   gaps: Map<(Text, Text), List<Reading>> = Map(),
+  bends: Set<(Text, Text)> = Set(),
   unreachable: Map<(Text, Text, Text), Set<Door>> = Map(),
 }
 
@@ -71,10 +72,14 @@ fn read_line(world: World, line: Str, here: Text?) -> Reading {
   }
 }
 
-data GapRow { building: Text, place: Text, facing: Text, text: Text }
+data GapRow { building: Text, place: Text, facing: Text, problem: Text, text: Text }
 
 GapRow is csv.Csv {
-  building as "Building", place as "Place", facing as "Facing", text as "Missing text"
+  building as "Building",
+  place as "Place",
+  facing as "Facing",
+  problem as "Problem",
+  text as "Missing text"
 }
 
 data UnreachableRow { place: Text, side: Text, problem: Text, rooms: Text }
@@ -103,6 +108,7 @@ fn publish(world: World) -> Published {
   for row in csv.decode<GapRow>(reports.gap_list(site, signage), ',') {
     published.gaps[(row.place, row.facing)] =
       row.text.lines().map(line => read_line(world, line, row.building))
+    if row.problem == "bend has no sign" { published.bends.add((row.place, row.facing)) }
   }
 
   for row in csv.decode<UnreachableRow>(reports.unreachable_list(site, signage), ',') {
@@ -264,6 +270,32 @@ test "a gap is only reported where a sign is needed, and a large sign closes it"
   }
 
   expect plan.make(map_file.parse(world.text)).gaps.is_empty()
+}
+
+test "at a bend, someone who takes the only way on does what the missing text says" (seed: u64) {
+  var world = worlds.make(seed, is_tidy: false)
+
+  // Only people who start at an entrance ever have to turn around, so this adds some along
+  // passages.
+  for index in 0..world.legs.size by 10 {
+    leg = world.legs[index]
+    world.text.add("entrance {leg.to.name()} from {sides[leg.arrival_side]}\n")
+  }
+
+  published = publish(world)
+  for spot in Set.of(world.legs.map(leg => leg.from)) {
+    for side in 0..8 {
+      if not published.bends.has((spot.name(), sides[side])) { continue }
+      var turns = List<Int>()
+      for turn in 0..8 {
+        if turn != 4 and world.exits.has((spot, (side + 4 + turn) % 8)) { turns.push(turn) }
+      }
+
+      for line in published.gaps[(spot.name(), sides[side])] {
+        expect turns == [line.turn] and line.via is none
+      }
+    }
+  }
 }
 
 test "a building that's all connected is only ever named as a whole from outside" (seed: u64) {

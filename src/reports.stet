@@ -68,7 +68,8 @@ pub fn gap_list(campus: Campus, plan: Plan) -> Text {
 fn problem(campus: Campus, gap: Gap) -> Text {
   if gap.has_sign { return "sign is too small" }
   choices = campus.places[gap.approach.place].open_sides.count(side => side != gap.approach.side)
-  is_bend = choices == 1 and gap.lines.all(line => line.pointer.via is none)
+  is_bend =
+    choices == 1 and gap.lines.all(line => line.pointer.arrow != :back and line.pointer.via is none)
   if is_bend { "bend has no sign" } else { "junction has no sign" }
 }
 

@@ -134,3 +134,16 @@ test "other names with digits and dashes are accepted" {
   expect refusal("building '{each("Hall 4–7", "Annex-2", "12-14 Elm Street")}'") == "accepted"
   expect refusal("floor -1\nplaces pit\ndoor a east pit ramp\nroom 1 Studio54") == "accepted"
 }
+
+// The name that a room gets from these words, or none if they're refused.
+fn room_name(typed: Str) -> Text? {
+  map = parse("{start}door a east b\nroom 1 {typed}") catch _ { return none }
+  map.rooms[0].name else ""
+}
+
+test "a name keeps its backslashes" { expect room_name(each(`R\D`, `"R\D"`, `'R\D'`)) == `R\D` }
+
+test "a name with apostrophes is refused unless it's in quotes" {
+  expect room_name("O'Brien's") is none and room_name("O'Neil # Pat's") is none
+  expect room_name(`"O'Brien's" # Pat's`) == "O'Brien's"
+}

@@ -147,3 +147,29 @@ test "a name with apostrophes is refused unless it's in quotes" {
   expect room_name("O'Brien's") is none and room_name("O'Neil # Pat's") is none
   expect room_name(`"O'Brien's" # Pat's`) == "O'Brien's"
 }
+
+type Piece = letter | accented | space | apostrophe | quote | backslash | hash | dollar
+
+table typed(piece: Piece) -> Str {
+  :letter     => "a"
+  :accented   => "é"
+  :space      => " "
+  :apostrophe => "'"
+  :quote      => `"`
+  :backslash  => `\`
+  :hash       => "#"
+  :dollar     => "$"
+}
+
+test "a name is read exactly as it's typed, or else it's refused" (pieces: List<Piece>) {
+  name = "A{pieces.first_items(5).map(piece => typed(piece)).join("")}z"
+  comment = each("", ` # Pat's "den" \`)
+  for quote in [`"`, "'"] {
+    if not name.contains(quote) { expect room_name("{quote}{name}{quote}{comment}") == name }
+  }
+
+  // Without quotes, a space ends the name.
+  if name.has(' ') { return }
+  needs_quotes = name.has('"') or name.contains("'")
+  expect room_name("{name}{comment}") == if needs_quotes { none } else { some(name) }
+}

@@ -30,6 +30,6 @@
 - Text is never shortened. A destination that's wider than the sign is left off, and is a gap if it was required.
 - A room number is letters, digits and dots, whose last run of digits has at most six. It's printed in capitals, and 7 and 007 are the same room. A corridor is 1 to 1,000,000 whole meters long.
 - A building's name can't be a room number or a range, or have a comma or a colon. Naming a building or a floor again, in any case, returns to it.
-- The name of a building, a floor or a room can't have ♿ in it. Otherwise a room's name is printed as it's given, before its number.
+- The name of a building, a floor or a room can't have ♿ in it. Otherwise a room's name is printed as it's given, before its number. A backslash escapes nothing, so a name can't have both ' and ", though it can have curly ones.
 - Only a map's first mistake is reported, and then nothing is written.
 - Each run replaces all five files, one at a time. After a run that was cut short, run it again.

@@ -62,6 +62,7 @@ test "a line that can't be read says what was expected" {
   expect refusal("stairs a east") == "7: expected a place that's listed above, but the line ends"
   expect refusal("entrance a south") == "7: expected 'from', but found 'south'"
   expect refusal("building \"Annex") == "7: a quote isn't closed"
+  expect refusal("building Pat's") == `7: quotes go around a whole name, as in "Pat's Den"`
   expect refusal("building ' '") == "7: a name can't be blank"
   expect refusal("building 'a\tb'") == "7: a name can't have a control character in it"
 }

@@ -1,5 +1,5 @@
 // Reads the words of one line of a map, from left to right.
-import shlex
+import scan
 import unicode
 import ./compass { Compass }
 
@@ -9,8 +9,7 @@ pub data Mistake { message: Text }
 pub type Words { words: List<Text>, position: Size = 0 }
 
 pub fn Words.of(line: Str) -> Words {
-  words = shlex.split(line, skip_comments: true)
-    else fail Mistake { message: "a quote isn't closed" }
+  words = split(line)
   for word in words {
     if unicode.trim(word).is_empty() { fail Mistake { message: "a name can't be blank" } }
     if word.char_list().any(char => char.is_unsafe_to_print()) {
@@ -19,6 +18,33 @@ pub fn Words.of(line: Str) -> Words {
   }
 
   Words { words }
+}
+
+const blanks = ascii_set(" \t\r")
+const blanks_and_quotes = ascii_set(" \t\r\"'")
+
+// Unlike in a shell, nothing escapes a character, and quotes only go around a whole word.
+fn split(line: Str) -> List<Text> {
+  var scanner = scan.new(line), words = List<Text>()
+  loop {
+    scanner.skip_while(blanks)
+    if scanner.is_at_end() or scanner.eat("#") { return words }
+    words.push(read_word(edit scanner))
+    if scanner.peek_byte() is some(next) and not blanks.has(next) {
+      fail Mistake { message: "quotes go around a whole name, as in \"Pat's Den\"" }
+    }
+  }
+}
+
+fn read_word(edit scanner: scan.Scanner) -> Text {
+  for quote in ["\"", "'"] {
+    if not scanner.eat(quote) { continue }
+    word = Text(scanner.eat_until_text(quote))
+    if not scanner.eat(quote) { fail Mistake { message: "a quote isn't closed" } }
+    return word
+  }
+
+  scanner.eat_until_one_of(blanks_and_quotes)
 }
 
 pub fn Words.is_done(self) -> Bool { @position >= @words.size }

@@ -65,6 +65,11 @@ pub fn make(campus: Campus) -> Plan {
     plan.add_approach(campus, survey, approach, signs)
   }
 
+  // No route passes the other approaches, so they need no guidance.
+  prove every approach: Approach { plan.guides_every_turn_at(campus, approach) } by {
+    if not approaches.has(approach) { an_unused_approach_is_guided(plan, campus, survey, approach) }
+  }
+
   plan
 }
 

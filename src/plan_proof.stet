@@ -169,6 +169,30 @@ proof fn every_turn_is_guided(plan: Plan, campus: Campus, approach: Approach, en
   claim plan.guides_every_turn_at(campus, approach)
 }
 
+proof fn an_unused_approach_is_guided(
+  plan: Plan,
+  campus: Campus,
+  survey: Traffic,
+  approach: Approach,
+) {
+  require survey.is_survey_of(campus, plan.directory)
+  require every instruction: Instruction, room: Int {
+    not survey.tells(approach, instruction, room)
+  }
+
+  claim plan.guides_every_turn_at(campus, approach)
+
+  prove every position, room in plan.directory.rooms {
+    every mode: Mode {
+      has_entry_if_needed(campus, approach, [], position, room, mode)
+    }
+  } by {
+    a_turn_has_an_entry(campus, plan.directory, survey, approach, [], position, mode)
+  }
+
+  every_turn_is_guided(plan, campus, approach, [])
+}
+
 proof fn a_usual_line_is_held_back(
   plan: Plan,
   campus: Campus,

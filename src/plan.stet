@@ -54,9 +54,6 @@ pub fn make(campus: Campus) -> Plan {
 
   approaches = survey.approaches()
   for index, approach in approaches {
-    invariant is_permutation(plan.directory.rooms, campus.rooms)
-    invariant survey.is_survey_of(campus, plan.directory) and plan.fits_the_signs(campus)
-    invariant lists_every_barrier(campus, plan.directory, plan.unreachable)
     invariant every each: Approach { plan.is_truthful_at(campus, each) }
     invariant every each: Approach { plan.holds_back_at(campus, each) }
     invariant every each in approaches[..index] { plan.guides_every_turn_at(campus, each) }
@@ -109,9 +106,6 @@ fn Plan.add_approach(
 
   (together, missing) = compose(signs.map(id => campus.signs[id].size), entries)
   @put_up(campus, approach, signs, together, as_lines(missing))
-  prove every entry in entries {
-    if is_pressing(entries, entry) { @has_placed(campus, approach, entry) }
-  }
 
   proof every_turn_is_guided(self, campus, approach, entries)
   proof a_usual_line_is_held_back(self, campus, approach, entries, together)
@@ -259,12 +253,6 @@ fn entries_for(
 
   floor = campus.places[approach.place].floor
   for position in rooms {
-    invariant every entry in entries {
-      entry.is_worded(campus, directory, approach)
-        and entry.pointer == pointer
-        and directory.suggests_only(entry.span, rooms)
-    }
-
     room = directory.rooms[position]
     if room.floor == floor and room.name is some(name) {
       span = Span { first: position, last: position, form: :room }

@@ -1,11 +1,15 @@
 # Notes
 
 ## Open questions
-- **Is a plain bend a turn?** The spec wants guidance "at every turn", but lists "junctions" that need a sign. A bend with one way on counts as a turn here, and is reported if it has no sign. The list calls it a bend, so that it can be left till last.
+- **Is a plain bend a turn?** The spec wants guidance "at every turn", but lists "junctions" that need a sign. A bend with one way on counts as a turn here, and is reported if it has no sign. The list calls it a bend, so that it can be left till last, unless anyone has to turn around there.
 - **Does walking straight on need a sign?** Not here: a visitor keeps straight on until a sign says otherwise. Signs still confirm it where they have room.
 - **Who reads a sign?** Only people who arrive from the side that it faces. Nobody is expected to turn around or look sideways to find one.
 - **What happens past a gap?** Rules 1 and 4 cover a visitor up to a reported gap, and again once its missing text is up. Someone who guesses there can go anywhere, so close the gaps before installing.
 - **Is 103.1 part of 103?** It may be, or the dot may follow a floor, as in 2.14. So both readings are safe: 101–105 is split if 103.1 or 103A1 lies another way, and they're listed as well if they don't. That takes more space, as where rooms 1–9 are split for 2.14.
+- **Which side of a door are its rooms on?** The map doesn't say, so they count as found by going through the door either way. If the far side has another way in, people who come that way are sent out through the door, and if it has steps, the rooms are listed as having no step-free route. For such a room, list it along a short corridor on the far side.
+- **Should a room's name be refused if it looks like other rooms?** Not here, since "Labs 1, 5" may be its real name. But "← 4–6 (102)" could send room 5's visitors left. Likewise, only ♿ is refused as a look-alike of the step-free mark, and not 🦽, and a building can be called "4—7" with a long dash.
+- **Should a staff room stop its building from being named from afar?** It does here, since the name means all of its rooms. One room that has no route turns "Maple Hall" into "Maple Hall: 101–104, Maple Hall: 106–110".
+- **Should a path from outdoors, or from another building, to an upper floor need `steps` or `ramp`?** Not here, since the map doesn't say which floors are level with it. If `steps` is forgotten, the path counts as step-free.
 
 ## Rules that must always hold
 1. Following the arrows never leads me in a circle.
@@ -21,7 +25,7 @@
 - Signs lead to a room's corridor. The room's own door plate does the rest.
 - Stairs and elevators always need a sign, which names the floor. Their landings are on different floors of one building, so outdoor stairs are a corridor with `steps`.
 - A sign lists only the rooms whose routes from an entrance pass it.
-- Space goes first to step-free lines that are needed, then to turns, then to straight on, and last to rooms' names. Signs at one place that face the same way share the lines.
+- Space goes first to step-free lines that are needed, then to turns, then to straight on, and last to rooms' names. Signs at one place that face the same way share the lines. Each destination takes the first space that fits, so a gap can be reported that another arrangement would avoid. List the narrower sign first.
 - Where the step-free and usual routes part, both lines are required, even if one is straight on. If the step-free one doesn't fit, the usual one is held back too.
 - An unmarked line doesn't promise a step-free route. For a room that has none, it still leads to the stairs.
 - A building's name alone means all of its rooms. Otherwise they're written as "Maple Hall: 101–120". On each line, the reader's own building's rooms come before any building's name.

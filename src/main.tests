@@ -246,3 +246,86 @@ test "a damaged map is either signed or refused" (position: u16, new_byte: u8?) 
     expect (result.exit_code == 2) == (read_file("out/faces.txt") is none)
   })
 }
+
+// Runs the tool on this map, and passes on how that ended.
+fn with_signs_for(map: Str, check: fn(CommandResult)) {
+  with_tool(() => {
+    write_file("map", map)
+    check(run_command("map out"))
+  })
+}
+
+const auditorium = """
+  building Hall
+  floor 1
+  places lobby hub side aud
+  corridor lobby north 10 hub
+  door hub east aud
+  room 101 Auditorium
+  corridor lobby east 5 side
+  corridor side north 10 aud
+  sign D at aud facing south
+
+  """
+
+test "a sign behind a room's door doesn't send its visitors out" with scenarios {
+  with_signs_for(auditorium + "entrance side from south\nsign C at side facing south", result => {
+    expect result == CommandResult { stdout: "1 sign to install: see install.csv\n" }
+    expect written("faces.txt") == "C: Hall, floor 1, at side, facing south\n↑ Auditorium (101)\n"
+  })
+}
+
+test "a ramp to the place behind a door with steps is a step-free route" with scenarios {
+  map = auditorium.replace("east aud", "east aud steps").replace("10 aud", "10 aud ramp") + """
+    entrance lobby from south
+    sign A at lobby facing south
+    sign B at hub facing south
+    sign C at side facing west
+    """
+  with_signs_for(map, result => {
+    expect result == CommandResult { stdout: "3 signs to install: see install.csv\n" }
+    expect written("faces.txt") == """
+      A: Hall, floor 1, at lobby, facing south
+      ↑ Auditorium (101)
+      → ♿ Auditorium (101)
+
+      B: Hall, floor 1, at hub, facing south
+      → Auditorium (101) · steps
+
+      C: Hall, floor 1, at side, facing west
+      ← Auditorium (101)
+
+      """
+  })
+}
+
+test "an entrance behind a room's door has reached it, whatever the door is like" with scenarios {
+  map = """
+    building Hall
+    floor 1
+    places hub shop
+    entrance shop from south
+    door hub east shop {each("staff", "steps", "one-way", "")}
+    room 101 Shop
+    sign A at shop facing south
+    """
+  with_signs_for(map, result => {
+    expect result == CommandResult { stdout: "0 signs to install: see install.csv\n" }
+  })
+}
+
+test "rooms are refused if the place behind their door isn't on their floor" with scenarios {
+  map = """
+    outdoors
+    places court
+    entrance court from south
+    building Hall
+    floor 1
+    places shop
+    door shop south court
+    room 101 Shop
+    """
+  message =
+    "line 8: the rooms are at the door's second place, 'court', which isn't on floor 1 of Hall"
+  with_signs_for(map, result => { expect result == refused(2, message) })
+}

@@ -27,15 +27,16 @@ fn is_in_building(leg: Leg, door: Door) -> Bool {
   leg.from.building() == door.building and leg.to.building() == door.building
 }
 
-// Returns the best route from each spot that has one. It tries every leg until nothing changes.
+// Returns the best route from each spot that has one, and isn't the room's own. It tries every leg
+// until nothing changes.
 pub fn best_routes(world: World, door: Door, needs_step_free: Bool) -> Map<Spot, Route> {
   var best = Map<Spot, Route>()
   loop {
     var next = Map<Spot, Route>()
     for position, leg in world.legs {
-      if needs_step_free and leg.has_steps() { continue }
+      if world.is_at(leg.from, door) or (needs_step_free and leg.has_steps()) { continue }
       var route: Route = [position]
-      if not leg.doors.has(door) { route.extend(best.get(leg.to) else continue) }
+      if not world.arrives(leg, door) { route.extend(best.get(leg.to) else continue) }
 
       // On a tie, the leg that's first in the map stays.
       if next.get(leg.from) is some(other)

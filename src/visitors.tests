@@ -174,7 +174,7 @@ fn walk(
   needs_step_free: Bool,
 ) -> ignorable List<Leg> {
   var spot = start, side = start_side, seen = Set<(Spot, Int)>(), walked = List<Leg>()
-  loop {
+  while not world.is_at(spot, door) {
     expect seen.add((spot, side))
     advice = published.advice(spot, side, door, needs_step_free)
     (turn, via) = advice else (0, none)
@@ -185,15 +185,18 @@ fn walk(
       else panic("{door} isn't told the right passage or floor at {spot}")
     expect not (needs_step_free and leg.has_steps())
     walked.push(leg)
-    if leg.doors.has(door) { return walked }
+    if leg.doors.has(door) { break }
     spot = leg.to
     side = leg.arrival_side
   }
+
+  walked
 }
 
 fn doors_in_reach(world: World, start: Spot, needs_step_free: Bool) -> Set<Door> {
   var doors = Set<Door>(), seen = Set.of([start]), waiting: List<Spot> = [start]
   while waiting.pop() is some(spot) {
+    doors.extend(world.doors.filter(door => world.is_at(spot, door)))
     for side in 0..8 {
       legs = world.exits.get((spot, side)) else continue
       for leg in legs {
@@ -254,6 +257,18 @@ test "every line leads to every room that it could be taken to include" (seed: u
     for line in lines {
       expect not line.doors.is_empty()
       for door in line.widest { walk(world, published, spot, side, door, line.is_marked) }
+    }
+  }
+}
+
+test "nothing at the place behind a room's door points to that room" (seed: u64) {
+  world = worlds.make(seed, is_tidy: false)
+  published = publish(world)
+  for (spot, door) in world.behind {
+    for side in sides {
+      printed: [Reading] = published.signs.get((spot.name(), side)) else []
+      missing: [Reading] = published.gaps.get((spot.name(), side)) else []
+      expect (printed + missing).all(line => not line.widest.has(door))
     }
   }
 }

@@ -41,7 +41,7 @@ pub data Leg {
   arrival_side: Int,
   meters: Int,
   via: Text?,
-  doors: List<Door> = [],
+  doors: List<Door> = [],  // These are along a corridor.
 }
 
 pub fn Leg.has_steps(self) -> Bool { @via is some(via) and not via.starts_with("elevator") }
@@ -56,8 +56,16 @@ pub data World {
   legs: List<Leg> = [],  // These are in the order of the map.
   entrances: List<(Spot, Int)> = [],
   doors: List<Door> = [],
+  // The rooms that are listed after a `door` line, each with the spot behind it.
+  behind: Set<(Spot, Door)> = Set(),
   // Each sign's spot, the side that it faces, and its limits on lines and width.
   signs: Map<Text, (Spot, Int, Int, Int)> = Map(),
+}
+
+pub fn World.is_at(self, spot: Spot, door: Door) -> Bool { @behind.has((spot, door)) }
+
+pub fn World.arrives(self, leg: Leg, door: Door) -> Bool {
+  leg.doors.has(door) or @is_at(leg.to, door)
 }
 
 type Maker {
@@ -166,16 +174,25 @@ fn Maker.far_end(edit self, from: Spot, side: Int) -> Spot {
   if @varies(8) { Spot { ..next, floor: next.floor + 1 } } else { next }
 }
 
-fn Maker.add_corridor(edit self, from: Spot, side: Int, to: Spot) {
-  is_inside = from.building() is not none and from.building() == to.building()
+fn Maker.add_corridor(edit self, near: Spot, outward: Int, far: Spot) {
+  is_inside = near.building() is not none and near.building() == far.building()
   is_plain = @is_tidy and is_inside
-  percent = if side % 2 == 1 { 20 } else if @is_tidy { 100 } else { 85 }
-  if not @spots.has(to) or not @chance(percent) or not @used_sides.add((to, side + 4)) { return }
+  percent = if outward % 2 == 1 { 20 } else if @is_tidy { 100 } else { 85 }
+  if not @spots.has(far) or not @chance(percent) or not @used_sides.add((far, outward + 4)) {
+    return
+  }
 
   has_steps = not is_plain and @chance(20)
   is_one_way = not is_plain and @chance(10)
   is_for_staff = not is_plain and @chance(4)
   is_door = @varies(20)
+  (from, side, to) = if is_door and @chance(50) {
+    (far, outward + 4, near)
+  } else {
+    (near, outward, far)
+  }
+
+  back = (side + 4) % 8
   meters = if is_door { 1 } else { 10 + 10 * @rng.below(3) }
   var line = if is_door {
     "door {from.name()} {sides[side]} {to.name()}"
@@ -191,20 +208,23 @@ fn Maker.add_corridor(edit self, from: Spot, side: Int, to: Spot) {
 
   if is_one_way { line.add(" one-way") }
   if is_for_staff { line.add(" staff") }
-  home = if @varies(30) { to } else { from }
+  home = if is_door or @varies(30) { to } else { from }
   @heading(home)
   @say(line)
 
   var doors = List<Door>()
   if home.building() is some(building) and (is_inside or not @is_tidy) {
-    for _ in 0..@rng.below(4) { doors.push(@add_door(building, home.floor)) }
+    for _ in 0..@rng.below(4) {
+      door = @add_door(building, home.floor)
+      if is_door { @world.behind.add((to, door)) } else { doors.push(door) }
+    }
   }
 
   if is_for_staff { return }
   via: Text? = if has_steps { "steps" } else { none }
-  @add_leg(side, Leg { from, to, arrival_side: side + 4, meters, via, doors })
+  @add_leg(side, Leg { from, to, arrival_side: back, meters, via, doors })
   if not is_one_way {
-    @add_leg(side + 4, Leg { from: to, to: from, arrival_side: side, meters, via, doors })
+    @add_leg(back, Leg { from: to, to: from, arrival_side: side, meters, via, doors })
   }
 }
 

@@ -1,7 +1,6 @@
 # Notes
 
 ## Open questions
-- **Which side of a door are its rooms on?** The map doesn't say, so they count as found by going through the door either way. If the far side has another way in, people who come that way are sent out through the door, and if it has steps, the rooms are listed as having no step-free route. For such a room, list it along a short corridor on the far side.
 - **Should a staff room stop its building from being named from afar?** It does here, since the name means all of its rooms. One room that has no route turns "Maple Hall" into "Maple Hall: 101–104, Maple Hall: 106–110".
 
 ## Rules that must always hold
@@ -11,11 +10,12 @@
 4. A route that's marked step-free never takes me to stairs or steps.
 5. No sign has more lines, or longer ones, than it has room for.
 6. An arrow points the right way as I see it when I face the sign.
+7. Once I've reached the place behind my room's door, no sign sends me on.
 
 ## Other rules
-- A route takes the least walking to reach the room's building, then its floor, then its corridor. It may be longer than the shortest walk. A later part counts only once no earlier one is left, so two doors that are equally near are a tie, wherever the room is. A tie goes to the passage that's first in the map.
+- A route takes the least walking to reach the room's building, then its floor, then its corridor or the place behind its door. It may be longer than the shortest walk. A later part counts only once no earlier one is left, so two doors that are equally near are a tie, wherever the room is. A tie goes to the passage that's first in the map.
 - A door counts as 1 m, stairs as 20 m and 10 m a landing, and an elevator as 20 m and 2 m a landing.
-- Signs lead to a room's corridor. The room's own door plate does the rest.
+- Signs lead to a room's corridor, or the place behind its door. The room's own door plate does the rest.
 - A bend is a turn. Without a sign it's a gap, which the list calls a bend unless anyone has to turn around there.
 - Straight on needs no sign, though signs confirm it where they have room.
 - A sign is read only by people who arrive from the side that it faces.

@@ -55,11 +55,14 @@ pub data Way {
   length: Meters,
 }
 
-// A room's door is somewhere along its passage, so walking that passage counts as finding it.
+// A room that's along a corridor is found by walking that corridor, from either end. One that's
+// behind a door is at a place, and is found by getting there in any way.
+pub type Location = along(PassageId) | at(PlaceId)
+
 pub data Room {
   building: BuildingId,
   floor: FloorId,
-  passage: PassageId,
+  location: Location,
   number: RoomNumber,
   name: Text?,
 }

@@ -19,11 +19,11 @@ const complete = """
   """
 
 const incomplete = complete.replace("facing south", "facing south lines 1") + """
-  places x y
+  places x y z
   door e north x
   door x east y steps
   rooms 120
-  door x north w staff
+  door x north z staff
   rooms 130
   """
 

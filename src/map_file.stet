@@ -1,8 +1,8 @@
 // Reads a map. README.md describes its format.
 import unicode
 import ./campus {
-  Approach, Building, BuildingId, Campus, Floor, FloorId, Limit, Meters, PassageId, Place, PlaceId,
-  Room, Sign, SignSize, Way, WayId, WayKind,
+  Approach, Building, BuildingId, Campus, Floor, FloorId, Limit, Location, Meters, PassageId, Place,
+  PlaceId, Room, Sign, SignSize, Way, WayId, WayKind,
 }
 import ./compass { Compass }
 import ./faces { step_free_symbol }
@@ -37,8 +37,8 @@ type Statement =
 
 type Heading = nothing | outdoors | building(BuildingId) | floor(FloorId)
 
-// The corridor or door that the rooms on the next lines lie along.
-data Corridor { passage: PassageId, ends: [PlaceId; 2] }
+// The corridor or door that the rooms on the next lines belong to, and where that puts them.
+data Corridor { location: Location, ends: [PlaceId; 2] }
 
 type Reader {
   campus: Campus = Campus {},
@@ -82,8 +82,8 @@ fn Reader.read_line(edit self, line: Str) {
     :floor => @read_floor(edit words)
     :outdoors => @heading = :outdoors
     :places => @read_places(edit words)
-    :corridor => @read_corridor(edit words, has_length: true)
-    :door => @read_corridor(edit words, has_length: false)
+    :corridor => @read_corridor(edit words, is_door: false)
+    :door => @read_corridor(edit words, is_door: true)
     :stairs => @read_shaft(edit words, :stairs, flight_length)
     :elevator => @read_shaft(edit words, :elevator, elevator_floor_length)
     :entrance => @read_entrance(edit words)
@@ -167,10 +167,10 @@ fn Reader.read_approach(self, edit words: Words) -> Approach {
   Approach { place, side: words.direction() }
 }
 
-fn Reader.read_corridor(edit self, edit words: Words, has_length: Bool) {
+fn Reader.read_corridor(edit self, edit words: Words, is_door: Bool) {
   start = @read_approach(edit words)
   var length: Meters = door_length
-  if has_length {
+  if not is_door {
     length = words.next_as("whole meters from 1 to 1000000", word => Meters.of(try word.to_int()))
   }
 
@@ -200,7 +200,8 @@ fn Reader.read_corridor(edit self, edit words: Words, has_length: Bool) {
 
   @occupy(start)
   @occupy(end)
-  @corridor = Corridor { passage: PassageId(@line), ends: [start.place, end.place] }
+  location: Location = if is_door { :at(end.place) } else { :along(PassageId(@line)) }
+  @corridor = Corridor { location, ends: [start.place, end.place] }
   if is_for_staff { return }
   kind: WayKind = if has_steps { :steps } else { :level }
   @add_way(kind, start, end, length)
@@ -256,12 +257,19 @@ fn Reader.read_room(edit self, edit words: Words) {
 fn Reader.add_room(edit self, number: RoomNumber, name: Text?) {
   corridor = @corridor else fail mistake("rooms have to come right after their corridor or door")
   :floor(floor) = @heading else fail mistake("rooms have to be on a floor of a building")
+  building = @campus.floors[floor].building
+  if corridor.location is :at(place) and @campus.places[place].floor != floor {
+    fail mistake(
+      "the rooms are at the door's second place, '{@campus.places[place].name}', which isn't on "
+        + "floor {@campus.floors[floor].name} of {@campus.buildings[building].name}"
+    )
+  }
+
   if not corridor.ends.any(end => @campus.places[end].floor == floor) {
     fail mistake("neither end of the rooms' corridor is on floor {@campus.floors[floor].name}")
   }
 
-  building = @campus.floors[floor].building
-  room = Room { building, floor, passage: corridor.passage, number, name }
+  room = Room { building, floor, location: corridor.location, number, name }
   if not @room_keys.add(room.sort_key()) {
     fail mistake("{@campus.buildings[building].name} already has a room {number.label}")
   }

@@ -83,10 +83,14 @@ test "a map that makes no sense is refused" {
   expect parse("") fails InvalidMap { line: none, message: "the map has no entrance" }
 }
 
-test "rooms lie along the corridor above them" {
-  map = parse(start + "door a east b\nrooms B1 10a 9-10\n\ndoor b east c\nroom 2 'Old Oak'")
-  expect map.rooms.map(room => "{room.number.label}@{Int(room.passage)}")
-    == ["B1@7", "10A@7", "9@7", "10@7", "2@10"]
+test "rooms lie along the corridor above them, or behind the door" {
+  map = parse(start + "corridor a east 9 b\nrooms B1 10a 9-10\n\ndoor b east c\nroom 2 'Old Oak'")
+  rooms = map.rooms.map(room => match room.location {
+    :along(passage) => "{room.number.label}@{Int(passage)}"
+    :at(place) => "{room.number.label}@{map.places[place].name}"
+  })
+
+  expect rooms == ["B1@7", "10A@7", "9@7", "10@7", "2@c"]
   expect map.rooms[4].name == "Old Oak" and map.rooms[1].name is none
 }
 
@@ -109,7 +113,7 @@ test "rooms and signs that make no sense are refused" {
     == "9: rooms have to come right after their corridor or door"
   expect refusal("outdoors\ndoor a east b\nrooms 1")
     == "9: rooms have to be on a floor of a building"
-  expect refusal("floor 2\ndoor a east b\nrooms 1")
+  expect refusal("floor 2\ncorridor a east 9 b\nrooms 1")
     == "9: neither end of the rooms' corridor is on floor 2"
   expect refusal("door a east b\nrooms 5-9 007") == "8: North Hall already has a room 007"
   expect refusal("door a east b\nrooms 9-5")
@@ -117,6 +121,12 @@ test "rooms and signs that make no sense are refused" {
   expect refusal("sign A at a facing east\nsign A at b facing east")
     == "8: there's already a sign called 'A'"
   expect refusal("default lines 0") == "7: expected a whole number above 0, but found '0'"
+}
+
+test "a door's second place has to be on its rooms' floor, and its first needn't be" {
+  expect refusal("floor 2\n{each("door a east b", "door up east b ramp")}\nrooms 1")
+    == "9: the rooms are at the door's second place, 'b', which isn't on floor 2 of North Hall"
+  expect refusal("floor 2\ndoor b east up ramp\nrooms 1") == "accepted"
 }
 
 test "a name can't make a line look step-free" {

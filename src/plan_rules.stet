@@ -216,6 +216,19 @@ spec fn Plan.tells(
   }
 }
 
+// Rule 7. At the place behind a room's door, no line could be taken to include that room.
+pub proof fn no_sign_sends_a_visitor_on(
+  plan: Plan,
+  campus: Campus,
+  approach: Approach,
+  position: Int,
+  pointer: Pointer,
+) {
+  require plan.is_truthful_at(campus, approach)
+  require plan.directory.rooms.get(position) is some(room) and room.location == :at(approach.place)
+  claim not plan.tells(campus, approach, position, pointer)
+}
+
 // A visitor takes their own kind of line, or the other kind if it's the only one.
 spec fn Plan.may_follow(
   self,

@@ -7,9 +7,9 @@ fn folded(this_way: Str, other_ways: Str = "Z1", here: BuildingId? = BuildingId(
     floor 1
     places a b
     entrance a from south
-    door a west b
+    corridor a west 9 b
     rooms {this_way}
-    door a east b
+    corridor a east 9 b
     {if other_ways.is_empty() { "" } else { "rooms" }} {other_ways}
     building Annex
     floor 1
@@ -20,7 +20,7 @@ fn folded(this_way: Str, other_ways: Str = "Z1", here: BuildingId? = BuildingId(
   directory = Directory.of(site.rooms)
   var chosen = List<Int>()
   for position, room in directory.rooms {
-    if room.passage == site.rooms[0].passage { chosen.push(position) }
+    if room.location == site.rooms[0].location { chosen.push(position) }
   }
 
   directory.fold(chosen, here).map(span => directory.wording(site, span, here)).join(", ")

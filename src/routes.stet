@@ -3,16 +3,25 @@
 // A route gets to the room's building as soon as it can, then to its floor, and then to its door.
 // That isn't always the shortest walk, but it sends all of a building's visitors the same way from
 // afar, so that one line on a sign can serve them.
-import ./campus { Approach, Campus, FloorId, PassageId, PlaceId, Room, Way, WayId }
+import ./campus { Approach, Campus, FloorId, Location, PlaceId, Room, Way, WayId }
 
 part routes_rules
 
 pub type Mode = usual | step_free
 
-// The passage that a room lies along, and the floor that it's on.
-pub data Goal { passage: PassageId, floor: FloorId }
+// Where a room is, and the floor that it's on.
+pub data Goal { location: Location, floor: FloorId }
 
-pub fn Goal.of(room: Room) -> Goal { Goal { passage: room.passage, floor: room.floor } }
+pub fn Goal.of(room: Room) -> Goal { Goal { location: room.location, floor: room.floor } }
+
+pub fn Goal.is_at(self, place: PlaceId) -> Bool { @location is :at(own) and own == place }
+
+pub fn Goal.is_reached_by(self, way: Way) -> Bool {
+  match @location {
+    :along(passage) => way.passage == passage
+    :at(place) => way.arrival.place == place
+  }
+}
 
 // The meters that are left to reach the goal's building, then its floor, and then its door. A part
 // only counts once those before it are 0, so that a tie isn't broken differently for each room.
@@ -20,10 +29,12 @@ type Distance = (Int, Int, Int)
 
 pub data Step { way: WayId, remaining: Distance }
 
-// The next step from each place, which is none if there's no route from there.
+// The next step from each place, which is none if the goal is there, or there's no route.
 pub type Routes = SideTable<PlaceId, Step?>
 
-fn Mode.allows(self, way: Way) -> Bool { self == :usual or way.kind.is_step_free }
+fn Goal.allows(self, mode: Mode, way: Way) -> Bool {
+  not @is_at(way.from) and (mode == :usual or way.kind.is_step_free)
+}
 
 // Returns how far is left at the start of `way`, if `after` is left at its end.
 fn distance_before(campus: Campus, goal: Goal, way: Way, after: Distance) -> Distance {
@@ -53,7 +64,7 @@ pub fn find(campus: Campus, goal: Goal, mode: Mode) -> Routes {
     invariant never_understates(campus, goal, routes)
     invariant has_tried_or_queued(campus, goal, mode, routes, queue.items(), none)
 
-    if way.passage != goal.passage or not mode.allows(way) { continue }
+    if not goal.is_reached_by(way) or not goal.allows(mode, way) { continue }
     step = Step { way: id, remaining: distance_before(campus, goal, way, (0, 0, 0)) }
     offer(edit routes, edit queue, way.from, step)
   }
@@ -82,7 +93,7 @@ pub fn find(campus: Campus, goal: Goal, mode: Mode) -> Routes {
 
       way = campus.ways[id]
       if way.arrival.place != place { panic("a place's `ways_in` all arrive there") }
-      if not mode.allows(way) { continue }
+      if not goal.allows(mode, way) { continue }
       step = Step { way: id, remaining: distance_before(campus, goal, way, distance) }
       spec before = routes
       offer(edit routes, edit queue, way.from, step)

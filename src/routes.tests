@@ -1,17 +1,17 @@
 import ./map_file
 
-// Names the places on the route from the map's first entrance to the end of a room's corridor.
+// Names the places on the route from the map's first entrance to a room, or its corridor's end.
 fn route(map: Str, label: Str, mode: Mode = :usual) -> Text {
   site = map_file.parse(map)
   room = site.rooms.first_where(room => room.number.label == label) else panic("no such room")
-  routes = find(site, Goal { passage: room.passage, floor: room.floor }, mode)
+  routes = find(site, Goal.of(room), mode)
   var place = site.entrances[0].place, names = copy site.places[place].name
   loop {
     step = routes[place] else return "no route"
     way = site.ways[step.way]
     place = way.arrival.place
     names.add(" {site.places[place].name}")
-    if way.passage == room.passage { return names }
+    if Goal.of(room).is_reached_by(way) { return names }
   }
 }
 
@@ -105,4 +105,19 @@ test "a route gets to the room's floor as soon as it can, however far it then ha
   near_room = "corridor start north 10 top ramp"
   far_from_room = "corridor start east 9 up ramp\ncorridor up east 900 top"
   expect route(two_ways(near_room, far_from_room), "201") == "start up top end"
+}
+
+test "a door's options only apply to going through it" {
+  (option, usual) = each(("steps", "a b"), ("staff", "a c b"))
+  map = """
+    building Hall
+    floor 1
+    places a b c
+    entrance a from south
+    door a east b {option}
+    room 1
+    corridor a north 9 c
+    corridor c southeast 9 b
+    """
+  expect route(map, "1") == usual and route(map, "1", :step_free) == "a c b"
 }

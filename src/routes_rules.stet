@@ -1,11 +1,16 @@
 // What `find` is proved to return, and what follows from that for a whole route.
 part of routes
 
-// The step starts at `place`, and either reaches the goal or leads to a place that's nearer to it.
+spec fn reaches(goal: Goal, way: Way) -> Bool {
+  goal.location == :along(way.passage) or goal.location == :at(way.arrival.place)
+}
+
+// The step starts at `place`, where the goal isn't, and either reaches the goal or leads to a place
+// that's nearer to it.
 spec fn is_progress(campus: Campus, goal: Goal, routes: Routes, place: Int, step: Step) -> Bool {
   way = campus.ways.get(Int(step.way)) else return false
-  if Int(way.from) != place { return false }
-  if way.passage == goal.passage { return true }
+  if Int(way.from) != place or goal.location == :at(way.from) { return false }
+  if reaches(goal, way) { return true }
   routes.items.get(Int(way.arrival.place)) is some(some(next)) and next.remaining < step.remaining
 }
 
@@ -27,7 +32,7 @@ pub spec fn avoids_stairs(campus: Campus, routes: Routes) -> Bool {
 spec fn leads_to(campus: Campus, goal: Goal, routes: Routes, from: Int, to: Int) -> Bool {
   routes.items.get(from) is some(some(step))
     and campus.ways.get(Int(step.way)) is some(way)
-    and way.passage != goal.passage
+    and not reaches(goal, way)
     and Int(way.arrival.place) == to
 }
 
@@ -82,7 +87,8 @@ spec fn is_in_building(campus: Campus, goal: Goal, id: PlaceId) -> Bool {
     and here.building == there.building
 }
 
-spec fn may_take(mode: Mode, way: Way) -> Bool {
+spec fn may_take(goal: Goal, mode: Mode, way: Way) -> Bool {
+  if goal.location == :at(way.from) { return false }  // The route has ended there.
   mode == :usual or (way.kind != :stairs and way.kind != :steps)
 }
 
@@ -97,7 +103,7 @@ spec fn is_no_better(
   after: Distance,
 ) -> Bool {
   way = campus.ways.get(id) else return false
-  if not may_take(mode, way) { return true }
+  if not may_take(goal, mode, way) { return true }
   length = measure(campus, goal, way, after)
   routes.items.get(Int(way.from)) is some(some(best))
     and (best.remaining < length or (best.remaining == length and Int(best.way) <= id))
@@ -106,7 +112,7 @@ spec fn is_no_better(
 // What's left of the route after this step, if it goes on to the goal.
 spec fn length_by(campus: Campus, goal: Goal, routes: Routes, step: Step) -> (Int, Int, Int)? {
   way = try campus.ways.get(Int(step.way))
-  if way.passage == goal.passage { return measure(campus, goal, way, (0, 0, 0)) }
+  if reaches(goal, way) { return measure(campus, goal, way, (0, 0, 0)) }
   some(some(next)) = routes.items.get(Int(way.arrival.place)) else return none
   measure(campus, goal, way, next.remaining)
 }
@@ -149,7 +155,7 @@ proof fn a_better_step_understates_nothing(
   claim never_understates(campus, goal, after)
 }
 
-// None of the first `count` ways is a better step straight onto the goal's passage.
+// None of the first `count` ways is a better step straight to the goal.
 spec fn has_tried_last_steps(
   campus: Campus,
   goal: Goal,
@@ -158,9 +164,7 @@ spec fn has_tried_last_steps(
   count: Int,
 ) -> Bool {
   every id, way in campus.ways {
-    if id < count and way.passage == goal.passage {
-      is_no_better(campus, goal, mode, routes, id, (0, 0, 0))
-    }
+    if id < count and reaches(goal, way) { is_no_better(campus, goal, mode, routes, id, (0, 0, 0)) }
   }
 }
 
@@ -182,12 +186,12 @@ spec fn has_tried_or_queued(
   }
 }
 
-// These ways follow one another, are all allowed, and end along the goal's passage.
+// These ways follow one another, are all allowed, and end by reaching the goal.
 spec fn is_route(campus: Campus, goal: Goal, mode: Mode, ids: [Int]) -> Bool {
   if ids.size == 0 { return false }
   way = campus.ways.get(ids[0]) else return false
-  if not may_take(mode, way) { return false }
-  if ids.size == 1 { return way.passage == goal.passage }
+  if not may_take(goal, mode, way) { return false }
+  if ids.size == 1 { return reaches(goal, way) }
   campus.ways.get(ids[1]) is some(next)
     and next.from == way.arrival.place
     and is_route(campus, goal, mode, ids[1..])
@@ -235,7 +239,7 @@ pub spec fn next_way(routes: Routes, place: PlaceId) -> WayId? {
 // Where the step from this approach arrives, unless it reaches the goal.
 pub spec fn next_approach(campus: Campus, goal: Goal, routes: Routes, from: Approach) -> Approach? {
   way = try campus.ways.get(Int(try next_way(routes, from.place)))
-  if way.passage == goal.passage { none } else { way.arrival }
+  if reaches(goal, way) { none } else { way.arrival }
 }
 
 // Where someone is after following `count` steps, unless their route has ended.

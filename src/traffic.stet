@@ -95,7 +95,7 @@ fn Traffic.add_goal(edit self, campus: Campus, goal: Goal, rooms: [Int]) {
   @neighbors.push(copy rooms)
   usual = routes.find(campus, goal, :usual)
   step_free = routes.find(campus, goal, :step_free)
-  @add_barriers(find_barriers(campus, usual, step_free), neighbors)
+  @add_barriers(find_barriers(campus, goal, usual, step_free), neighbors)
   @add_instructions(find_instructions(campus, goal, usual, step_free), neighbors)
 }
 
@@ -123,14 +123,14 @@ fn Traffic.add_instructions(edit self, given: [(Approach, Instruction)], neighbo
   }
 }
 
-fn find_barriers(campus: Campus, usual: Routes, step_free: Routes) -> List<Barrier> {
+fn find_barriers(campus: Campus, goal: Goal, usual: Routes, step_free: Routes) -> List<Barrier> {
   claim every barrier: Barrier {
-    result.has(barrier) == is_barrier(campus, usual, step_free, barrier)
+    result.has(barrier) == is_barrier(campus, goal, usual, step_free, barrier)
   }
 
   var barriers = List<Barrier>()
   for entrance in campus.entrances {
-    if step_free[entrance.place] is not none { continue }
+    if goal.is_at(entrance.place) or step_free[entrance.place] is not none { continue }
     mode: Mode = if usual[entrance.place] is none { :usual } else { :step_free }
     barriers.push(Barrier { entrance, mode })
   }
@@ -210,7 +210,7 @@ fn trace_routes(campus: Campus, goal: Goal, steps: Routes) -> Map<Approach, WayI
       proof the_next_approach_is_passed(campus, goal, steps, approach)
       taken[approach] = step.way
       way = campus.ways[step.way]
-      if way.passage == goal.passage { break }
+      if goal.is_reached_by(way) { break }
       approach = way.arrival
     }
   }

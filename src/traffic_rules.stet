@@ -45,14 +45,21 @@ pub spec fn is_given(
       == instruction
 }
 
-pub spec fn is_barrier(campus: Campus, usual: Routes, step_free: Routes, barrier: Barrier) -> Bool {
+pub spec fn is_barrier(
+  campus: Campus,
+  goal: Goal,
+  usual: Routes,
+  step_free: Routes,
+  barrier: Barrier,
+) -> Bool {
   campus.entrances.has(barrier.entrance)
+    and goal.location != :at(barrier.entrance.place)
     and next_way(step_free, barrier.entrance.place) is none
     and (next_way(usual, barrier.entrance.place) is none) == (barrier.mode == :usual)
 }
 
 pub spec fn is_blocked(campus: Campus, goal: Goal, barrier: Barrier) -> Bool {
-  is_barrier(campus, found(campus, goal, :usual), found(campus, goal, :step_free), barrier)
+  is_barrier(campus, goal, found(campus, goal, :usual), found(campus, goal, :step_free), barrier)
 }
 
 spec fn is_among(neighbors: [List<Int>], groups: [Neighbors], room: Int) -> Bool {

@@ -329,3 +329,75 @@ test "rooms are refused if the place behind their door isn't on their floor" wit
     "line 8: the rooms are at the door's second place, 'court', which isn't on floor 1 of Hall"
   with_signs_for(map, result => { expect result == refused(2, message) })
 }
+
+const unreachable_notice = "Some rooms have no route, or no step-free one: see unreachable.csv\n"
+const one_gap_notice = "1 spot needs a sign, or a larger one: see gaps.csv\n"
+
+const server_room = """
+  outdoors
+  places gate
+  building "Maple Hall"
+  floor 1
+  places lobby end servers
+  door end east servers staff
+  room 105
+  corridor lobby north 30 end
+  rooms 101-104
+
+  """
+
+test "a staff room doesn't keep its building's name off the signs" with scenarios {
+  map = server_room + """
+    rooms 106-110
+    entrance gate from west
+    corridor gate north 40 lobby
+    sign P at gate facing west lines 1 width 12
+    """
+  with_signs_for(map, result => {
+    stdout = "1 sign to install: see install.csv\n{unreachable_notice}"
+    expect result == CommandResult { exit_code: 1, stdout }
+    expect written("faces.txt") == "P: Outdoors, at gate, facing west\n← Maple Hall\n"
+    expect written("unreachable.csv")
+      == sheet([unreachable_heading, "Outdoors,,gate,west,no route,Maple Hall: 105"])
+  })
+}
+
+test "a building with a staff room is still split if its wings lie different ways" with scenarios {
+  map = server_room + """
+    places wing wing-end
+    corridor wing south 20 wing-end
+    rooms 106-110
+    entrance gate from west
+    corridor gate north 40 lobby
+    corridor gate south 40 wing
+    sign P at gate facing west lines 2 width 12
+    """
+  with_signs_for(map, result => {
+    stdout = "0 signs to install: see install.csv\n{one_gap_notice}{unreachable_notice}"
+    expect result == CommandResult { exit_code: 1, stdout }
+    expect written("gaps.csv").contains("\"→ Maple Hall: 106–110\n← Maple Hall: 101–104\"")
+  })
+}
+
+test "a room that's up some steps keeps its building's name off the step-free line" with scenarios {
+  map = server_room + """
+    places loft
+    door end north loft steps
+    room 106
+    sign A at lobby facing southeast
+    outdoors
+    places foot
+    entrance gate from south
+    corridor gate north 20 lobby steps
+    corridor gate east 20 foot
+    corridor foot northwest 28 lobby ramp
+    sign P at gate facing south lines 4 width 14
+    sign Q at foot facing west
+    """
+  with_signs_for(map, result => {
+    stdout = "2 signs to install: see install.csv\n{one_gap_notice}{unreachable_notice}"
+    expect result == CommandResult { exit_code: 1, stdout }
+    expect written("gaps.csv").contains("\"↑ Maple Hall · steps\n→ ♿ Maple Hall: 101–104\"")
+    expect written("faces.txt").ends_with("at foot, facing west\n↙ Maple Hall: 101–104\n")
+  })
+}

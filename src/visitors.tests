@@ -7,7 +7,14 @@ import ./route_model
 import ./worlds { Door, Leg, Spot, World, sides }
 
 // A line of a sign, as a visitor understands it. `turn` is in eighths, clockwise.
-data Reading { turn: Int, is_marked: Bool, via: Text?, doors: Set<Door>, widest: Set<Door> }
+data Reading {
+  turn: Int,
+  is_marked: Bool,
+  via: Text?,
+  doors: Set<Door>,
+  widest: Set<Door>,
+  items: List<Text>,
+}
 
 // These are keyed by a place's name and a side.
 data Published {
@@ -32,8 +39,14 @@ fn number_after(prefix: Str, label: Str) -> Int? {
 
 // Everyone takes 101–105 to include 105A, and on a wide reading it includes 103.1 too. A line is
 // read from left to right, so a room is taken to be in the last building that was named, or else
-// `here`.
-fn doors_named(world: World, destinations: Str, here: Text?, is_wide: Bool = false) -> Set<Door> {
+// `here`. A building's name alone means those of its rooms that are `counted`.
+fn doors_named(
+  world: World,
+  destinations: Str,
+  here: Text?,
+  counted: Set<Door>,
+  is_wide: Bool = false,
+) -> Set<Door> {
   var doors = Set<Door>(), building = copy here
   for item in destinations.split_text(", ") {
     (before, after) = item.cut_text(": ")
@@ -41,7 +54,7 @@ fn doors_named(world: World, destinations: Str, here: Text?, is_wide: Bool = fal
     numbers = after else before.cut('(').1?.trim_suffix(")") else before
     (first, last) = numbers.cut_text("–")
     named = world.doors.filter(door => {
-      if door.building == item { return true }
+      if door.building == item { return counted.has(door) }
       if door.building != building { return false }
       end = last else return door.label == first
       (prefix, low) = number_in(first)
@@ -59,7 +72,7 @@ fn doors_named(world: World, destinations: Str, here: Text?, is_wide: Bool = fal
   doors
 }
 
-fn read_line(world: World, line: Str, here: Text?) -> Reading {
+fn read_line(world: World, line: Str, here: Text?, open: Set<Door>) -> Reading {
   (arrow, some(rest)) = line.cut(' ') else panic("no arrow in {line}")
   turn = "↑ ↗ → ↘ ↩ ↙ ← ↖".split(' ').list().find_where(each => each == arrow) else panic("{line}")
   (destinations, via) = rest.trim_prefix("♿ ").cut_text(" · ")
@@ -67,8 +80,9 @@ fn read_line(world: World, line: Str, here: Text?) -> Reading {
     turn,
     is_marked: rest.starts_with("♿"),
     via: via.map(words => Text(words)),
-    doors: doors_named(world, destinations, here),
-    widest: doors_named(world, destinations, here, is_wide: true),
+    doors: doors_named(world, destinations, here, open),
+    widest: doors_named(world, destinations, here, open, is_wide: true),
+    items: destinations.split_text(", ").map(item => Text(item)),
   }
 }
 
@@ -92,6 +106,7 @@ UnreachableRow is csv.Csv {
 fn publish(world: World) -> Published {
   site = map_file.parse(world.text)
   signage = plan.make(site)
+  open = open_doors(world)
   var published = Published {}
   for block in reports.faces_text(site, signage).split_text("\n\n") {
     lines = block.lines()
@@ -100,19 +115,20 @@ fn publish(world: World) -> Published {
     expect lines.size - 1 <= max_lines
     for line in lines[1..] {
       expect line.char_count() - 2 + line.count("♿") <= max_width
-      reading = read_line(world, line, spot.building())
+      reading = read_line(world, line, spot.building(), open)
       published.signs.get_or_insert((spot.name(), sides[side]), []).push(reading)
     }
   }
 
   for row in csv.decode<GapRow>(reports.gap_list(site, signage), ',') {
     published.gaps[(row.place, row.facing)] =
-      row.text.lines().map(line => read_line(world, line, row.building))
+      row.text.lines().map(line => read_line(world, line, row.building, open))
     if row.problem == "bend has no sign" { published.bends.add((row.place, row.facing)) }
   }
 
   for row in csv.decode<UnreachableRow>(reports.unreachable_list(site, signage), ',') {
-    published.unreachable[(row.place, row.side, row.problem)] = doors_named(world, row.rooms, none)
+    published.unreachable[(row.place, row.side, row.problem)] =
+      doors_named(world, row.rooms, none, Set.of(world.doors))
   }
 
   published
@@ -208,6 +224,11 @@ fn doors_in_reach(world: World, start: Spot, needs_step_free: Bool) -> Set<Door>
   }
 
   doors
+}
+
+// The rooms that someone can reach from some entrance.
+fn open_doors(world: World) -> Set<Door> {
+  Set.of(world.entrances.flat_map(((spot, _)) => doors_in_reach(world, spot, false).keys()))
 }
 
 fn walk_from_entrances(world: World) {
@@ -320,6 +341,45 @@ test "a building that's all connected is only ever named as a whole from outside
       + signage.gaps.flat_map(gap => gap.lines) {
     expect not line.words().has(':')
   }
+}
+
+// Takes all the other rooms off the map, which has a line for each room, in order.
+fn World.with_only(self, kept: Set<Door>) -> World {
+  var text = "", rooms = 0
+  for line in @text.lines() {
+    is_room = line.starts_with("room ")
+    if not is_room or kept.has(@doors[rooms]) { text.add("{line}\n") }
+    if is_room { rooms += 1 }
+  }
+
+  World { ..self, text, doors: @doors.filter(door => kept.has(door)) }
+}
+
+// Describes each use of a building's name alone, once every spot has a sign with space to spare.
+fn bare_names(take world: World) -> Set<Text> {
+  for (spot, side) in Set.of(world.entrances + world.legs.map(leg => (leg.to, leg.arrival_side))) {
+    name = "{spot.name()}-{side}"
+    world.text.add("sign {name} at {spot.name()} facing {sides[side]} lines 999 width 99\n")
+    world.signs[name] = (spot, side, 999, 99)
+  }
+
+  var uses = Set<Text>()
+  for key, lines in publish(world).signs {
+    for line in lines {
+      for name in line.items.filter(item => world.doors.any(door => door.building == item)) {
+        uses.add("{key} {line.turn} {line.is_marked} {name}")
+      }
+    }
+  }
+
+  uses
+}
+
+test "a building is named wherever it would be without the rooms that nobody can reach" (
+  seed: u64,
+) {
+  world = worlds.make(seed, is_tidy: false)
+  expect bare_names(world) == bare_names(world.with_only(open_doors(world)))
 }
 
 // Gives each room that has no name the one in `name`, or with none, takes all the rooms' names

@@ -1,13 +1,13 @@
 # Notes
 
 ## Open questions
-- **Should a staff room stop its building from being named from afar?** It does here, since the name means all of its rooms. One room that has no route turns "Maple Hall" into "Maple Hall: 101–104, Maple Hall: 106–110".
+None.
 
 ## Rules that must always hold
 1. Following the arrows never leads me in a circle.
 2. At every turn on my way, a sign tells me where to go, or that spot is on the list of gaps.
-3. A range or a building's name on a sign never includes a room that lies another way.
-4. A route that's marked step-free never takes me to stairs or steps.
+3. A range on a sign never includes a room that lies another way. A building's name never includes a room that I could reach and that lies another way.
+4. A route that's marked step-free never takes me to stairs or steps, and its line never includes a room that I can reach only by them.
 5. No sign has more lines, or longer ones, than it has room for.
 6. An arrow points the right way as I see it when I face the sign.
 7. Once I've reached the place behind my room's door, no sign sends me on.
@@ -26,7 +26,7 @@
 - Space goes first to step-free lines that are needed, then to turns, then to straight on, and last to rooms' names. Signs at one place that face the same way share the lines. Each destination takes the first space that fits, so a gap can be reported that another arrangement would avoid. List the narrower sign first.
 - Where the step-free and usual routes part, both lines are required, even if one is straight on. If the step-free one doesn't fit, the usual one is held back too.
 - An unmarked line doesn't promise a step-free route. For a room that has none, it still leads to the stairs.
-- A building's name alone means all of its rooms. Otherwise they're written as "Maple Hall: 101–120". On each line, the reader's own building's rooms come before any building's name.
+- Rooms that aren't all that their building's name stands for are written as "Maple Hall: 101–120". On each line, the reader's own building's rooms come before any building's name.
 - A range has at least three rooms, and may pass over numbers that no room has. It stays within one prefix, and doesn't mix the reader's floor with others.
 - 101–105 is split if 103.1 or 103A1 lies another way, as 1–9 is for 2.14. If they lie the same way, they're listed as well.
 - A room's name is shown only on its own floor, and only if every required line fits. Each name that has no space is left off by itself, and the room keeps its number.

@@ -5,7 +5,7 @@ import ./faces { Destination, Face, Line, Pointer, says, shows, shows_span }
 import ./ranges { Directory, Span }
 import ./routes { Goal, Mode, found, next_way, passes, way_taken }
 import ./traffic {
-  Barrier, Instruction, Traffic, is_blocked, needs_telling, step_free_instruction,
+  Barrier, Instruction, Traffic, is_blocked, is_open, needs_telling, step_free_instruction,
   usual_instruction,
 }
 
@@ -37,6 +37,7 @@ fn Entry.destination(self) -> Destination {
 pub fn make(campus: Campus) -> Plan {
   proved require campus.lists_every_way()  // Otherwise the routes might not be the best.
   claim is_permutation(result.directory.rooms, campus.rooms)
+  claim result.counts_the_open_rooms(campus)
   claim result.fits_the_signs(campus)
   claim every approach: Approach { result.is_truthful_at(campus, approach) }
   claim every approach: Approach { result.guides_every_turn_at(campus, approach) }
@@ -45,11 +46,13 @@ pub fn make(campus: Campus) -> Plan {
 
   directory = Directory.of(campus.rooms)
   survey = traffic.survey(campus, directory)
+  unreachable = list_unreachable(campus, directory, survey)
+  closed = survey.closed_rooms(campus, directory)
   signs_at = signs_by_approach(campus)
   var plan = Plan {
-    directory,
+    directory: directory.not_counting(closed),
     faces: SideTable.filled_by(campus.signs, sign => Face.blank(sign.size)),
-    unreachable: list_unreachable(campus, directory, survey),
+    unreachable,
   }
 
   approaches = survey.approaches()
@@ -172,6 +175,7 @@ fn Plan.put_up(
 }
 
 fn list_unreachable(campus: Campus, directory: Directory, survey: Traffic) -> List<Unreachable> {
+  proved require directory.counts_every_room()  // Here, unlike on a sign, a name means them all.
   claim every barrier: Barrier, room: Int {
     is_listed(result, barrier, room) == survey.blocks(barrier, room)
   }

@@ -236,3 +236,48 @@ test "a range doesn't pass over an inner room that lies another way" {
       + "sign A at hub facing south lines 2"
   ) == ["A: → 101, 102, 103, 104–107 | ← 121–125"]
 }
+
+// Rooms 1, 5 and 9 are for staff.
+const staff_rooms = """
+  outdoors
+  places gate
+  entrance gate from south
+  sign A at gate facing south
+  building Hall
+  floor 1
+  places lobby end store
+  corridor gate east 9 lobby
+  corridor lobby north 9 end
+  rooms 2-4 6-8
+  door end east store staff
+  rooms 1 5 9
+  sign B at lobby facing west
+
+  """
+
+test "a room with no route doesn't count toward its building's name, but still stops a range" {
+  expect planned(staff_rooms)
+    == ["A: → Hall", "B: ← 2–4, 6–8", "no usual route: Hall: 1, Hall: 5, Hall: 9"]
+}
+
+test "a room that's only reached from another entrance still counts" {
+  back_way = each(
+    "entrance store from east",
+    "places dock\nentrance dock from east\ncorridor dock west 9 store steps",
+  )
+  expect planned(staff_rooms + back_way)[0] == "A: → Hall: 2–4, Hall: 6–8"
+}
+
+test "a building with no reachable room is on no sign" {
+  expect planned(staff_rooms.replace("9 lobby", "9 lobby staff"))
+    == ["A: ", "B: ", "no usual route: Hall"]
+}
+
+test "in the list of unreachable rooms, a name alone still means every room" {
+  expect planned(staff_rooms.replace("9 lobby", "9 lobby steps")) == [
+    "A: → Hall · steps",
+    "B: ← 2–4, 6–8",
+    "no usual route: Hall: 1, Hall: 5, Hall: 9",
+    "no step_free route: Hall: 2–4, Hall: 6–8",
+  ]
+}

@@ -7,6 +7,13 @@ pub spec fn Plan.fits_the_signs(self, campus: Campus) -> Bool {
     and every id, sign in campus.signs { @faces.items[id].size == sign.size }
 }
 
+// On a sign or in a gap, a building's name stands for just those of its rooms that can be reached.
+pub spec fn Plan.counts_the_open_rooms(self, campus: Campus) -> Bool {
+  every position, room in @directory.rooms {
+    @directory.counts(position) == is_open(campus, Goal.of(room))
+  }
+}
+
 spec fn Plan.is_on_sign(
   self,
   campus: Campus,
@@ -180,6 +187,28 @@ spec fn is_listed(unreachable: [Unreachable], barrier: Barrier, position: Int) -
 
 // The rest is about the harm that these rules are there to prevent.
 
+// Rule 3. A line with a building's name alone is right for each of that building's rooms that can
+// be reached from any entrance. If it's marked, they all have a step-free route that way.
+pub proof fn a_name_is_right_for_every_open_room(
+  plan: Plan,
+  campus: Campus,
+  approach: Approach,
+  pointer: Pointer,
+  destination: Destination,
+  position: Int,
+  room: Room,
+) {
+  require plan.is_truthful_at(campus, approach), plan.counts_the_open_rooms(campus)
+  require plan.is_on_sign(campus, approach, pointer, destination)
+    or plan.is_in_gap(approach, pointer, destination)
+  require plan.directory.rooms.get(position) == room, is_open(campus, Goal.of(room))
+  require destination.span.form == :building
+    and plan.directory.rooms.get(destination.span.first) is some(first)
+    and first.building == room.building
+  claim shows_route(campus, room, :step_free, approach, pointer)
+    or (not pointer.is_step_free and shows_route(campus, room, :usual, approach, pointer))
+}
+
 // Rule 4. A marked line points along a way from here that has no steps, and the room's step-free
 // route goes on from there.
 pub proof fn a_marked_line_avoids_steps(
@@ -192,7 +221,7 @@ pub proof fn a_marked_line_avoids_steps(
 ) {
   require plan.is_truthful_at(campus, approach),
     plan.is_on_sign(campus, approach, pointer, destination)
-  require pointer.is_step_free, destination.span.has(position)
+  require pointer.is_step_free, plan.directory.seems_to_include(destination.span, position)
   claim plan.directory.rooms.get(position) is some(room)
     and way_for(campus, room, :step_free, approach) is some(id)
     and points_along(campus, approach, pointer, id)
@@ -255,6 +284,7 @@ pub proof fn a_visitor_stays_on_the_route(
   way: WayId,
 ) {
   require plan.is_truthful_at(campus, approach), plan.guides_every_turn_at(campus, approach)
+  require plan.counts_the_open_rooms(campus)
   require plan.directory.rooms.get(position) is some(room)
     and way_for(campus, room, mode, approach) == way
   claim every pointer: Pointer {
@@ -266,4 +296,13 @@ pub proof fn a_visitor_stays_on_the_route(
   claim if needs_telling(campus, approach, way) {
     any pointer: Pointer { plan.may_follow(campus, approach, position, mode, pointer) }
   }
+
+  // The room can be reached, so its building's name takes it in.
+  traffic.a_goal_with_a_route_is_open(
+    campus,
+    Goal.of(plan.directory.rooms[position]),
+    mode,
+    approach,
+  )
+  prove plan.directory.counts(position)
 }

@@ -6,11 +6,31 @@ const min_rooms_in_range = 3
 
 // Every room on the campus, in an order that makes each range and each building an unbroken span.
 // Other modules refer to a room by its position here.
-pub type Directory { pub readonly rooms: List<Room>, inner_rooms: InnerRooms }
+pub type Directory { pub readonly rooms: List<Room>, inner_rooms: InnerRooms, meanings: Meanings }
   claim has_inner_rooms(@inner_rooms, @rooms, @rooms.size)
+  claim are_in_order(@meanings, @rooms, @rooms.size)
   claim every j in 0..@rooms.size {
     every i in 0..j { @rooms[i].sort_key() <= @rooms[j].sort_key() }
   }
+
+// For each building, the positions of the rooms that its name stands for.
+type Meanings = Map<BuildingId, List<Int>>
+
+// Each building has only its own rooms, of the first `count`, and they ascend.
+spec fn are_in_order(meanings: Meanings, rooms: [Room], count: Int) -> Bool {
+  every building, meant in meanings {
+    every j, position in meant {
+      position < count
+        and rooms.get(position) is some(room)
+        and room.building == building
+        and every i in 0..j { meant[i] < position }
+    }
+  }
+}
+
+spec fn is_meant(meanings: Meanings, room: Room, position: Int) -> Bool {
+  meanings.get(room.building) is some(meant) and meant.has(position)
+}
 
 // For each series in a building, the rooms such as 103.1 that begin with one of its numbers.
 type InnerRooms = Map<(BuildingId, Text), List<InnerRoom>>
@@ -37,7 +57,8 @@ spec fn is_inner_room(
 
 pub type Form = room | range | building
 
-// The rooms from `first` to `last`, inclusive, and how a sign names them.
+// The rooms from `first` to `last`, inclusive, and how a sign names them. A building's name stands
+// only for those that count toward it.
 pub data Span { first: Int, last: Int, form: Form }
 
 pub fn Span.overlaps(self, other: Span) -> Bool { @first <= other.last and other.first <= @last }
@@ -45,10 +66,51 @@ pub fn Span.overlaps(self, other: Span) -> Bool { @first <= other.last and other
 pub spec fn Span.has(self, position: Int) -> Bool { @first <= position <= @last }
 
 pub fn Directory.of(rooms: [Room]) -> Directory {
-  claim is_permutation(result.rooms, rooms)
+  claim is_permutation(result.rooms, rooms) and result.counts_every_room()
 
   sorted = rooms.sorted_by(room => room.sort_key())
-  Directory { rooms: sorted, inner_rooms: find_inner_rooms(sorted) }
+  Directory {
+    rooms: sorted,
+    inner_rooms: find_inner_rooms(sorted),
+    meanings: find_meanings(sorted, Set()),
+  }
+}
+
+// Returns a directory in which a building's name stands for all of its rooms but these.
+pub fn Directory.not_counting(take self, left_out: Set<Int>) -> Directory {
+  claim result.rooms == old @rooms
+  claim every room in 0..result.rooms.size { result.counts(room) == not left_out.has(room) }
+
+  @meanings = find_meanings(@rooms, left_out)
+  self
+}
+
+fn find_meanings(rooms: [Room], left_out: Set<Int>) -> Meanings {
+  claim are_in_order(result, rooms, rooms.size)
+  claim every position, room in rooms {
+    is_meant(result, room, position) == not left_out.has(position)
+  }
+
+  var meanings = Meanings()
+  for position, room in rooms {
+    invariant are_in_order(meanings, rooms, position)
+    invariant every done in 0..position {
+      is_meant(meanings, rooms[done], done) == not left_out.has(done)
+    }
+
+    if not left_out.has(position) { meanings.get_or_insert(room.building, []).push(position) }
+  }
+
+  meanings
+}
+
+// Whether its building's name stands for this room.
+pub spec fn Directory.counts(self, position: Int) -> Bool {
+  @rooms.get(position) is some(room) and is_meant(@meanings, room, position)
+}
+
+pub spec fn Directory.counts_every_room(self) -> Bool {
+  every room in 0..@rooms.size { @counts(room) }
 }
 
 fn find_inner_rooms(rooms: [Room]) -> InnerRooms {
@@ -96,17 +158,18 @@ spec fn Directory.includes(self, span: Span, position: Int) -> Bool {
   room = @rooms.get(position) else return false
   match span.form {
     :room => position == span.first
-    :building => room.building == first.building
+    :building => room.building == first.building and @counts(position)
     :range => room.building == first.building
       and room.number.series == first.number.series
       and first.number.number <= room.number.number <= last.number.number
   }
 }
 
-// The span has rooms, and its words stand for those and no others.
+// The span has rooms, and its words stand for those and no others, less any that don't count.
 pub spec fn Directory.is_exact(self, span: Span) -> Bool {
-  0 <= span.first <= span.last < @rooms.size
-    and every room in 0..@rooms.size { @includes(span, room) == span.has(room) }
+  0 <= span.first <= span.last < @rooms.size and every room in 0..@rooms.size {
+    @includes(span, room) == (span.has(room) and (span.form != :building or @counts(room)))
+  }
 }
 
 pub spec fn Directory.suggests_only(self, span: Span, chosen: [Int]) -> Bool {
@@ -117,7 +180,7 @@ pub spec fn Directory.suggests_only(self, span: Span, chosen: [Int]) -> Bool {
 
 pub spec fn Directory.covers_exactly(self, spans: [Span], chosen: [Int]) -> Bool {
   (every span in spans { @is_exact(span) and @suggests_only(span, chosen) }) and every room: Int {
-    chosen.has(room) == any span in spans { span.has(room) }
+    chosen.has(room) == any span in spans { @includes(span, room) }
   }
 }
 
@@ -138,15 +201,29 @@ pub fn Directory.fold(self, chosen: [Int], here: BuildingId?) -> List<Span> {
 
   var spans = List<Span>(), at = 0
   while at < chosen.size {
-    span = @longest_span(chosen, at, here)
-    spans.push(span)
-    at += span.last - span.first + 1
+    if @whole_building(chosen, at, here) is some(count) {
+      spans.push(Span { first: chosen[at], last: chosen[at + count - 1], form: :building })
+      at += count
+    } else {
+      span = @longest_span(chosen, at)
+      spans.push(span)
+      at += span.last - span.first + 1
+    }
   }
 
   spans
 }
 
-fn Directory.longest_span(self, chosen: [Int], at: Int, here: BuildingId?) -> Span {
+// If `chosen` goes on from `at` with all the rooms that another building's name stands for, returns
+// how many those are.
+fn Directory.whole_building(self, chosen: [Int], at: Int, here: BuildingId?) -> Int? {
+  building = @rooms[chosen[at]].building
+  meant = try @meanings.get(building)
+  if building == here or meant.is_empty() { return none }
+  if chosen[at..].first_items(meant.size) == meant { meant.size } else { none }
+}
+
+fn Directory.longest_span(self, chosen: [Int], at: Int) -> Span {
   claim result.first <= result.last and at + result.last - result.first < chosen.size
   claim every room in 0..@rooms.size {
     if @seems_to_include(result, room) { chosen.has(room) }
@@ -156,10 +233,6 @@ fn Directory.longest_span(self, chosen: [Int], at: Int, here: BuildingId?) -> Sp
   claim @is_exact(result)
 
   first = chosen[at]
-  if @rooms[first].building != here and not @is_one_building(first - 1, first) {
-    last = end_of_run(chosen, at, room => @is_one_building(first, room))
-    if not @is_one_building(last, last + 1) { return Span { first, last, form: :building } }
-  }
 
   // A range can't start or stop among rooms that share a number, such as 105, 105A and 105B.
   if not @is_one_number(first - 1, first) {

@@ -250,6 +250,8 @@ pub spec fn approach_after(
   start: Approach,
   count: Int,
 ) -> Approach? {
+  claim if result is not none { result == start or next_way(routes, start.place) is not none }
+
   if count <= 0 { return start }
   next_approach(campus, goal, routes, try approach_after(campus, goal, routes, start, count - 1))
 }

@@ -266,6 +266,29 @@ pub fn Traffic.unreachable_rooms(self) -> List<(Barrier, List<Int>)> {
   @barriers.map((barrier, groups) => (barrier, @rooms_of(groups)))
 }
 
+// The rooms that have no route from any entrance.
+pub fn Traffic.closed_rooms(self, campus: Campus, directory: Directory) -> Set<Int> {
+  proved require @is_survey_of(campus, directory)
+  claim every position, room in directory.rooms {
+    result.has(position) == not is_open(campus, Goal.of(room))
+  }
+
+  var closed = List.filled_by(directory.rooms.size, position => position)
+  for index, entrance in campus.entrances {
+    invariant every room in 0..directory.rooms.size {
+      closed.has(room) == every done in campus.entrances[..index] {
+        @blocks(Barrier { entrance: done, mode: :usual }, room)
+      }
+    }
+
+    groups: [Neighbors] = @barriers.get(Barrier { entrance, mode: :usual }) else []
+    blocked = Set.of(@rooms_of(groups))
+    closed.retain(room => blocked.has(room))
+  }
+
+  Set.of(closed)
+}
+
 fn Traffic.rooms_of(self, groups: [Neighbors]) -> List<Int> {
   claim every room: Int { result.has(room) == is_among(@neighbors, groups, room) }
 

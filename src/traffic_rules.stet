@@ -62,6 +62,25 @@ pub spec fn is_blocked(campus: Campus, goal: Goal, barrier: Barrier) -> Bool {
   is_barrier(campus, goal, found(campus, goal, :usual), found(campus, goal, :step_free), barrier)
 }
 
+// Some entrance is at the goal, or has a route to it of either kind.
+pub spec fn is_open(campus: Campus, goal: Goal) -> Bool {
+  any entrance in campus.entrances {
+    goal.location == :at(entrance.place)
+      or next_way(found(campus, goal, :usual), entrance.place) is not none
+      or next_way(found(campus, goal, :step_free), entrance.place) is not none
+  }
+}
+
+pub proof fn a_goal_with_a_route_is_open(
+  campus: Campus,
+  goal: Goal,
+  mode: Mode,
+  approach: Approach,
+) {
+  require way_taken(campus, goal, found(campus, goal, mode), approach) is not none
+  claim is_open(campus, goal)
+}
+
 spec fn is_among(neighbors: [List<Int>], groups: [Neighbors], room: Int) -> Bool {
   any group in groups { neighbors.get(Int(group)) is some(rooms) and rooms.has(room) }
 }

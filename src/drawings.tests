@@ -27,12 +27,12 @@ table arrow_turned_by(degrees: Int) -> Str {
 // The box around a symbol or some words, and how faces.txt would write them.
 data Mark { left: Int, top: Int, width: Int, height: Int, text: Text }
 
-fn between(text: Str, start: Str, end: Str) -> Text {
+pub fn between(text: Str, start: Str, end: Str) -> Text {
   rest = text.cut_text(start).1 else panic("no {start} in {text}")
   rest.cut_text(end).0
 }
 
-fn number_between(text: Str, start: Str, end: Str) -> Int {
+pub fn number_between(text: Str, start: Str, end: Str) -> Int {
   between(text, start, end).to_int() else panic("no number after {start} in {text}")
 }
 

@@ -2,6 +2,7 @@
 import csv
 import server/scenarios { CommandResult, check_concurrent, read_file, run_command, write_file }
 import ./drawings
+import ./sheets
 import ./worlds { World }
 
 const complete = """
@@ -399,5 +400,22 @@ test "a room that's up some steps keeps its building's name off the step-free li
     expect result == CommandResult { exit_code: 1, stdout }
     expect written("gaps.csv").contains("\"↑ Maple Hall · steps\n→ ♿ Maple Hall: 101–104\"")
     expect written("faces.txt").ends_with("at foot, facing west\n↙ Maple Hall: 101–104\n")
+  })
+}
+
+test "a sign with 20 lines is printed whole on one sheet" with scenarios {
+  var map = "building Tower\n", elevator = "elevator"
+  for floor in 1..=20 {
+    map.add("floor {floor}\nplaces a{floor} b{floor}\ncorridor a{floor} west 10 b{floor}\n")
+    map.add("rooms {floor}01-{floor}09\n")
+    elevator.add(" a{floor} east")
+  }
+
+  map.add("{elevator}\nentrance a1 from south\nsign L at a1 facing south lines 20")
+  with_signs_for(map, result => {
+    expect result == CommandResult { stdout: "1 sign to install: see install.csv\n" }
+    expect written("faces.txt").lines().size == 1 + 20
+    expect drawings.as_text(written("faces.html")) == written("faces.txt")
+    expect sheets.expect_to_fit(written("faces.html")) > 800.0
   })
 }

@@ -1,6 +1,9 @@
+import random
+import ./drawings
 import ./map_file
 import ./plan as planning
 import ./ranges
+import ./sheets
 
 fn drawn(map: Str) -> Text {
   site = map_file.parse(map)
@@ -42,4 +45,33 @@ test "the step-free symbol is drawn in the columns that a line counts for it" {
   var marked = copy plain
   marked.pointer.is_step_free = true
   expect marked.width() - plain.width() == step_free_columns
+}
+
+// Draws a size that's as likely to have few digits as many.
+fn any_size(edit rng: random.Rng, max_digits: Int) -> Int {
+  digits = 1 + rng.below(max_digits)
+  1 + rng.below(10.pow(digits))
+}
+
+test "a face of any size is printed whole on one sheet, with a caption of any length" (seed: u64) {
+  var rng = random.new(seed)
+  word = "w".repeat(any_size(edit rng, 3))
+  name = List.filled(any_size(edit rng, 2), word).join(" ")
+
+  // Each room has its own series and fills the sign's width, so it takes a line.
+  lines = any_size(edit rng, 2)
+  prefix = "W".repeat(any_size(edit rng, 2))
+  rooms = List.filled_by(lines, line => "{prefix}{line.zero_pad(2)}.1")
+  html = drawn("""
+    building Hall
+    floor 1
+    places a b
+    entrance a from south
+    corridor a east 9 b
+    rooms {rooms.join(" ")}
+    sign '{name}' at a facing south lines {lines} width {rooms[0].size}
+    """)
+  _ = sheets.expect_to_fit(html)
+  expect drawings.as_text(html)
+    == "{name}: Hall, floor 1, at a, facing south\n→ {rooms.join("\n→ ")}\n"
 }

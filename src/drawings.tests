@@ -100,7 +100,7 @@ fn read_lines(svg: Str) -> List<Text> {
 pub fn as_text(page: Str) -> Text {
   page.split_text("<figure>")[1..]
     .map(figure => {
-      name = plain(between(figure, "<figcaption><b>", "</b>"))
+      name = plain(between(figure, "<b>", "</b>"))
       location = plain(between(figure, "</b>", "</figcaption>"))
       "{name}{location}\n{read_lines(between(figure, "<svg ", "</svg>")).join("\n")}\n"
     })

@@ -17,6 +17,14 @@ const column_width = 18
 // The symbol and its space take this many of a line's columns.
 const step_free_columns = 3
 
+// At its usual size, a caption this long takes at most about half a sheet, even in the widest
+// letters.
+const caption_font_size = 16
+const max_full_size_caption = 400
+
+// Inside the margins, an upright Letter sheet is 10 inches high and A4 a little more. In print, a
+// figure stays short of that, and its face shrinks into whatever height the caption leaves. The
+// face has a limit of its own too, for PDF converters that have no flex layout.
 pub fn page(campus: Campus, plan: Plan) -> Html {
   var figures = List<Html>()
   for id: SignId, sign in campus.signs {
@@ -24,7 +32,7 @@ pub fn page(campus: Campus, plan: Plan) -> Html {
     if face.lines.is_empty() { continue }
     figures.push("""
       <figure>
-      <figcaption><b>{sign.name}</b>: {reports.location(campus, sign.approach)}</figcaption>
+      {caption(sign.name, reports.location(campus, sign.approach))}
       {draw_face(face)}
       </figure>
 
@@ -40,9 +48,25 @@ pub fn page(campus: Campus, plan: Plan) -> Html {
     figure \{ margin: 2em; break-inside: avoid }
     figure + figure \{ break-before: page }
     svg \{ display: block; margin-top: 0.5em; max-width: 100%; height: auto }
+    @page \{ size: portrait; margin: 0.5in }
+    @media print \{
+      body \{ margin: 0 }
+      figure \{ margin: 0; max-height: 9.5in; display: flex; flex-direction: column; align-items: flex-start }
+      figcaption \{ line-height: 1.25; overflow-wrap: anywhere }
+      svg \{ min-height: 0; max-height: 9.2in }
+    }
     </style>
     {figures}
     """
+}
+
+// A longer caption gets smaller type, so that it covers no more of the sheet.
+fn caption(name: Str, location: Str) -> Html {
+  words: Html = "<b>{name}</b>: {location}"
+  length = name.char_count() + location.char_count()
+  if length <= max_full_size_caption { return "<figcaption>{words}</figcaption>" }
+  size = F64(caption_font_size) * (F64(max_full_size_caption) / F64(length)).sqrt()
+  "<figcaption style=\"font-size: {size}px\">{words}</figcaption>"
 }
 
 fn draw_face(face: Face) -> Html {

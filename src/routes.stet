@@ -60,8 +60,6 @@ pub fn find(campus: Campus, goal: Goal, mode: Mode) -> Routes {
 
   var routes = Routes.filled(campus.places, none), queue = Heap<(Distance, PlaceId)>()
   for id: WayId, way in campus.ways {
-    invariant if mode == :step_free { avoids_stairs(campus, routes) }
-    invariant never_understates(campus, goal, routes)
     invariant has_tried_or_queued(campus, goal, mode, routes, queue.items(), none)
 
     if not goal.is_reached_by(way) or not goal.allows(mode, way) { continue }

@@ -316,6 +316,7 @@ test "at a bend, someone who takes the only way on does what the missing text sa
   for index in 0..world.legs.size by 10 {
     leg = world.legs[index]
     world.text.add("entrance {leg.to.name()} from {sides[leg.arrival_side]}\n")
+    world.entrances.push((leg.to, leg.arrival_side))
   }
 
   published = publish(world)

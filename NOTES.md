@@ -1,7 +1,8 @@
 # Notes
 
 ## Open questions
-None.
+- If a campus-wide name's step-free line doesn't fit, should its building's name be held back from the usual line too? For now it isn't, since that name's reader knows only the name. Someone who also knows the building could follow it to steps until the gap is closed.
+- Should `room 101 campus-wide`, with the name forgotten, be refused? For now it's a room called "campus-wide", as it always was, and `destination campus-wide` is read in the same way.
 
 ## Rules that must always hold
 1. Following the arrows never leads me in a circle.
@@ -11,8 +12,14 @@ None.
 5. No sign has more lines, or longer ones, than it has room for.
 6. An arrow points the right way as I see it when I face the sign.
 7. Once I've reached the place behind my room's door, no sign sends me on.
+8. Knowing only a campus-wide name, or a building-wide one and its building, I get there from any entrance that has a route, without reading a number. Every turn tells me where to go, or is on the list of gaps.
+9. If it has a step-free route, following its name and the step-free mark never takes me to stairs or steps.
+
+Rules 1 to 7 hold for these names as they do for numbers.
 
 ## Other rules
+A *wide* name is a building-wide or campus-wide one, and any other room's name is *plain*. A destination is a room with a wide name and no number.
+
 - A route takes the least walking to reach the room's building, then its floor, then its corridor or the place behind its door. It may be longer than the shortest walk. A later part counts only once no earlier one is left, so two doors that are equally near are a tie, wherever the room is. A tie goes to the passage that's first in the map.
 - A door counts as 1 m, stairs as 20 m and 10 m a landing, and an elevator as 20 m and 2 m a landing.
 - Signs lead to a room's corridor, or the place behind its door. The room's own door plate does the rest.
@@ -23,17 +30,23 @@ None.
 - A passage without `steps` is step-free, even from outdoors or another building to an upper floor.
 - Stairs and elevators always need a sign, which names the floor. Their landings are on different floors of one building, so outdoor stairs are a corridor with `steps`.
 - A sign lists only the rooms whose routes from an entrance pass it.
-- Space goes first to step-free lines that are needed, then to turns, then to straight on, and last to rooms' names. Signs at one place that face the same way share the lines. Each destination takes the first space that fits, so a gap can be reported that another arrangement would avoid. List the narrower sign first.
+- Space goes first to step-free lines that are needed, then to turns, then to straight on, and last to plain names. In each of the first three, wide names come just after the numbers and buildings. Signs at one place that face the same way share the lines. Each item takes the first space that fits, so a gap can be reported that another arrangement would avoid. List the narrower sign first.
 - Where the step-free and usual routes part, both lines are required, even if one is straight on. If the step-free one doesn't fit, the usual one is held back too.
+- A wide name is required wherever its room's number would be, with the same arrow, mark, and steps or floor. Straight on, it's confirmed where there's space.
+- If a required step-free name doesn't fit, that name is held back from the usual line, and for a building-wide one so is its building's name alone. The usual numbers still go up if the step-free ones did. "Everest (205)" is also held back whenever 205 is.
+- A room with a wide name that's outside any range is written once, with its name, on a sign or in a gap. If only its number fits, that goes up, and a required name is a gap.
+- Outside its building, a campus-wide name stands alone, and the room's number or building is still signed as well. A building-wide name is left out where its building's name alone has that arrow and mark, on a sign or in a gap. Otherwise it follows its building, as in "Maple Hall: Everest (205)".
+- A destination counts toward its building's name, is in no range and splits none. Destinations come after their building's numbers, in the map's order. In unreachable.csv even a campus-wide one follows its building, and a numbered room has only its number.
 - An unmarked line doesn't promise a step-free route. For a room that has none, it still leads to the stairs.
-- Rooms that aren't all that their building's name stands for are written as "Maple Hall: 101–120". On each line, the reader's own building's rooms come before any building's name.
+- Rooms that aren't all that their building's name stands for are written as "Maple Hall: 101–120". On each line, the reader's own building's rooms come first, then other buildings' campus-wide names, and then any building's name.
 - A range has at least three rooms, and may pass over numbers that no room has. It stays within one prefix, and doesn't mix the reader's floor with others.
 - 101–105 is split if 103.1 or 103A1 lies another way, as 1–9 is for 2.14. If they lie the same way, they're listed as well.
-- A room's name is shown only on its own floor, and only if every required line fits. Each name that has no space is left off by itself, and the room keeps its number.
-- Text is never shortened. A destination that's wider than the sign is left off, and is a gap if it was required.
+- A plain name is shown only on its own floor, and only if every required line fits. Each name that has no space is left off by itself, and the room keeps its number.
+- Text is never shortened. An item that's wider than the sign is left off, and is a gap if it was required.
 - A room number is letters, digits and dots, whose last run of digits has at most six. It's printed in capitals, and 7 and 007 are the same room. A corridor is 1 to 1,000,000 whole meters long.
-- A building's name can't be a room number or a range, or have a comma or a colon. Naming a building or a floor again, in any case, returns to it.
-- The name of a building, a floor or a room can't have ♿ in it. Otherwise a room's name is printed as it's given, before its number. A backslash escapes nothing, so a name can't have both ' and ", though it can have curly ones.
-- Other look-alikes are accepted: a room named "4–6" or "Labs 1, 5", 🦽 in a name, and a building called "4—7" with a long dash.
+- A building's name or a wide name can't be a room number or a range, or have a comma or a colon. Naming a building or a floor again, in any case, returns to it.
+- Ignoring case, a wide name can't be any building's name, or that of another room in its building. A campus-wide one can't be shared anywhere. A clash is refused at the later line.
+- The name of a building, a floor or a room can't have ♿ in it. Otherwise a plain name is printed as it's given, before its number. A backslash escapes nothing, so a name can't have both ' and ", though it can have curly ones.
+- Other look-alikes are accepted: a plain name such as "4–6" or "Labs 1, 5", a destination called "Everest (205)", 🦽 in a name, and a building called "4—7" with a long dash.
 - Only a map's first mistake is reported, and then nothing is written.
 - Each run replaces all five files, one at a time. After a run that was cut short, run it again.

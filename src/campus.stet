@@ -59,12 +59,21 @@ pub data Way {
 // behind a door is at a place, and is found by getting there in any way.
 pub type Location = along(PassageId) | at(PlaceId)
 
+// How far from its room a name is signed. Beyond the floor it's *wide*, and visitors rely on it.
+pub table Scope | is_wide: Bool {
+  floor         | false
+  building      | true
+  campus        | true
+}
+
+pub data RoomName { text: Text, scope: Scope }
+
 pub data Room {
   building: BuildingId,
   floor: FloorId,
   location: Location,
   number: RoomNumber,
-  name: Text?,
+  name: RoomName?,
 }
 
 // Two rooms with the same key are the same room, as 7 and 007 are.

@@ -2,7 +2,7 @@
 import unicode
 import ./campus {
   Approach, Building, BuildingId, Campus, Floor, FloorId, Limit, Location, Meters, PassageId, Place,
-  PlaceId, Room, Sign, SignSize, Way, WayId, WayKind,
+  PlaceId, Room, RoomName, Scope, Sign, SignSize, Way, WayId, WayKind,
 }
 import ./compass { Compass }
 import ./faces { step_free_symbol }
@@ -40,6 +40,9 @@ type Heading = nothing | outdoors | building(BuildingId) | floor(FloorId)
 // The corridor or door that the rooms on the next lines belong to, and where that puts them.
 data Corridor { location: Location, ends: [PlaceId; 2] }
 
+// What a name belongs to.
+type Owner = building | room(BuildingId, Scope)
+
 type Reader {
   campus: Campus = Campus {},
   line: Int = 0,
@@ -49,6 +52,8 @@ type Reader {
   passages: Map<Approach, PassageId> = Map(),
   corridor: Corridor? = none,
   room_keys: Set<(BuildingId, Text, Int, Text)> = Set(),
+  // For each name's key, its owners and the first line of each.
+  owners: Map<Text, Map<Owner, Int>> = Map(),
   sign_names: Set<Text> = Set(),
   sign_size: SignSize = SignSize {},
 }
@@ -115,12 +120,39 @@ fn looks_like_rooms(name: Str) -> Bool {
   name.replace("–", "-").split('-').all(end => room_numbers.parse(end.trim()) is not none)
 }
 
-fn Reader.read_building(edit self, edit words: Words) {
-  name = read_name(edit words, "the building's name")
+// Checks a name that visitors look for by itself.
+fn check_stands_out(name: Str) {
   if name.has(',') or name.has(':') or looks_like_rooms(name) {
     fail mistake("on a sign, '{name}' would look like a room number or a list")
   }
+}
 
+// A building's name that's given again returns to that building.
+fn can_share_name(first: Owner, second: Owner) -> Bool {
+  match (first, second) {
+    (:building, :building) => true
+    (:building, :room(_, scope)) | (:room(_, scope), :building) => not scope.is_wide
+    (:room(_, :campus), _) | (_, :room(_, :campus)) => false
+    (:room(_, :floor), :room(_, :floor)) => true
+    (:room(one, _), :room(other, _)) => one != other
+  }
+}
+
+fn Reader.use_name(edit self, name: Str, owner: Owner) {
+  edit owners = @owners.get_or_insert(unicode.name_key(name), Map())
+  for other, line in owners {
+    if not can_share_name(owner, other) {
+      fail mistake("line {line} already uses the name '{name}'")
+    }
+  }
+
+  if not owners.has(owner) { owners[owner] = @line }
+}
+
+fn Reader.read_building(edit self, edit words: Words) {
+  name = read_name(edit words, "the building's name")
+  check_stands_out(name)
+  @use_name(name, :building)
   edit buildings = @campus.buildings
   index = buildings.find_where(building => is_same_name(building.name, name)) else buildings.size
   if index == buildings.size { buildings.push(Building { name }) }
@@ -251,10 +283,22 @@ fn Reader.read_rooms(edit self, edit words: Words) {
 
 fn Reader.read_room(edit self, edit words: Words) {
   number = words.next_as("a room number", word => room_numbers.parse(word))
-  @add_room(number, if words.is_done() { none } else { read_name(edit words, "the room's name") })
+  @add_room(number, if words.is_done() { none } else { read_room_name(edit words) })
 }
 
-fn Reader.add_room(edit self, number: RoomNumber, name: Text?) {
+fn read_room_name(edit words: Words) -> RoomName {
+  text = read_name(edit words, "the room's name")
+  scope = read_scope(edit words) else Scope.floor
+  if scope.is_wide { check_stands_out(text) }
+  RoomName { text, scope }
+}
+
+fn read_scope(edit words: Words) -> Scope? {
+  if words.accept("building-wide") { return :building }
+  if words.accept("campus-wide") { :campus } else { none }
+}
+
+fn Reader.add_room(edit self, number: RoomNumber, name: RoomName?) {
   corridor = @corridor else fail mistake("rooms have to come right after their corridor or door")
   :floor(floor) = @heading else fail mistake("rooms have to be on a floor of a building")
   building = @campus.floors[floor].building
@@ -274,6 +318,7 @@ fn Reader.add_room(edit self, number: RoomNumber, name: Text?) {
     fail mistake("{@campus.buildings[building].name} already has a room {number.label}")
   }
 
+  if name is some(given) { @use_name(given.text, :room(building, given.scope)) }
   @campus.rooms.push(room)
 }
 

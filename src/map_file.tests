@@ -91,7 +91,7 @@ test "rooms lie along the corridor above them, or behind the door" {
   })
 
   expect rooms == ["B1@7", "10A@7", "9@7", "10@7", "2@c"]
-  expect map.rooms[4].name == "Old Oak" and map.rooms[1].name is none
+  expect map.rooms[4].name?.text == "Old Oak" and map.rooms[1].name is none
 }
 
 test "a sign has its own size, or the latest default" {
@@ -149,7 +149,7 @@ test "other names with digits and dashes are accepted" {
 // The name that a room gets from these words, or none if they're refused.
 fn room_name(typed: Str) -> Text? {
   map = parse("{start}door a east b\nroom 1 {typed}") catch _ { return none }
-  map.rooms[0].name else ""
+  map.rooms[0].name?.text else ""
 }
 
 test "a name keeps its backslashes" { expect room_name(each(`R\D`, `"R\D"`, `'R\D'`)) == `R\D` }
@@ -183,4 +183,54 @@ test "a name is read exactly as it's typed, or else it's refused" (pieces: List<
   if name.has(' ') { return }
   needs_quotes = name.has('"') or name.contains("'")
   expect room_name("{name}{comment}") == if needs_quotes { none } else { some(name) }
+}
+
+test "a word after a room's name says how far it's signed" {
+  (word, scope) =
+    each(("", Scope.floor), ("building-wide", Scope.building), ("campus-wide", Scope.campus))
+  expect parse("{start}door a east b\nroom 1 Everest {word}").rooms[0].name
+    == RoomName { text: "Everest", scope }
+}
+
+test "only one such word is read, and only after the name" {
+  expect room_name("campus-wide") == "campus-wide"
+  expect room_name(each("Everest campus-wide building-wide", "Everest floor-wide")) is none
+}
+
+test "a wide name has the limits of a building's" {
+  name = each("B7", "4–7", "12-14", "Labs 1, 5", "Lab: East")
+  expect refusal("door a east b\nroom 1 '{name}' {each("building-wide", "campus-wide")}")
+    == "8: on a sign, '{name}' would look like a room number or a list"
+  expect refusal("door a east b\nroom 1 '{name}'") == "accepted"
+}
+
+const scope_words: List<Text> = ["", "building-wide", "campus-wide"]
+
+test "a wide name can't be any building's, whichever comes first" {
+  word = each(scope_words)
+  room = "door a east b\nroom 1 ÉCOLE {word}"
+  (lines, clash) = each(
+    ("{room}\nbuilding école", "9: line 8 already uses the name 'école'"),
+    (
+      "building école\nbuilding 'North Hall'\nfloor 1\n{room}",
+      "11: line 7 already uses the name 'ÉCOLE'",
+    ),
+    ("door a east b\nroom 1 'north hall' {word}", "8: line 1 already uses the name 'north hall'"),
+  )
+  expect refusal(lines) == if word.is_empty() { "accepted" } else { clash }
+}
+
+test "rooms in one building can only share a plain name" {
+  (first, second) = (each(scope_words), each(scope_words))
+  is_plain = first.is_empty() and second.is_empty()
+  expect refusal("door a east b\nroom 1 Oak {first}\nroom 2 OAK {second}")
+    == if is_plain { "accepted" } else { "9: line 8 already uses the name 'OAK'" }
+}
+
+test "rooms in two buildings can share any name but a campus-wide one" {
+  (first, second) = (each(scope_words), each(scope_words))
+  annex = "building Annex\nfloor 1\nplaces x\ndoor b east x"
+  is_clash = first == "campus-wide" or second == "campus-wide"
+  expect refusal("door a east b\nroom 1 Oak {first}\n{annex}\nroom 1 oak {second}")
+    == if is_clash { "13: line 8 already uses the name 'oak'" } else { "accepted" }
 }

@@ -260,7 +260,7 @@ fn entries_for(
     room = directory.rooms[position]
     if room.floor == floor and room.name is some(name) {
       span = Span { first: position, last: position, form: :room }
-      words = "{name} ({room.number.label})"
+      words = "{name.text} ({room.number.label})"
       entries.push(Entry { pointer, span, words, is_elsewhere: false, priority: :name })
     }
   }

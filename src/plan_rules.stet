@@ -78,7 +78,7 @@ spec fn is_named(
   if span.form == :room
       and directory.rooms.get(span.first) is some(room)
       and room.name is some(name)
-      and words == "{name} ({room.number.label})" {
+      and words == "{name.text} ({room.number.label})" {
     return true
   }
 

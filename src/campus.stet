@@ -68,17 +68,22 @@ pub table Scope | is_wide: Bool {
 
 pub data RoomName { text: Text, scope: Scope }
 
+// A room with no number is what the map calls a destination.
 pub data Room {
   building: BuildingId,
   floor: FloorId,
   location: Location,
-  number: RoomNumber,
+  number: RoomNumber?,
   name: RoomName?,
-}
+} where number is not none or (name is some(given) and given.scope.is_wide)
 
-// Two rooms with the same key are the same room, as 7 and 007 are.
-pub fn Room.sort_key(self) -> (BuildingId, Text, Int, Text) {
-  (@building, @number.series, @number.number, @number.suffix)
+pub type RoomKey = (BuildingId, Bool, Text, Int, Text)
+
+// Two numbered rooms with the same key are the same room, as 7 and 007 are. Those with no number
+// come last in their building, where they can't split a range.
+pub fn Room.sort_key(self) -> RoomKey {
+  number = @number else return (@building, true, "", 0, "")
+  (@building, false, number.series, number.number, number.suffix)
 }
 
 // The width counts the characters of a line that come after its arrow.

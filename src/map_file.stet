@@ -2,7 +2,7 @@
 import unicode
 import ./campus {
   Approach, Building, BuildingId, Campus, Floor, FloorId, Limit, Location, Meters, PassageId, Place,
-  PlaceId, Room, RoomName, Scope, Sign, SignSize, Way, WayId, WayKind,
+  PlaceId, Room, RoomKey, RoomName, Scope, Sign, SignSize, Way, WayId, WayKind,
 }
 import ./compass { Compass }
 import ./faces { step_free_symbol }
@@ -32,6 +32,7 @@ type Statement =
   | entrance
   | rooms
   | room
+  | destination
   | sign
   | default
 
@@ -51,7 +52,7 @@ type Reader {
   // An arrow has to single out one passage, so each side of a place has at most one.
   passages: Map<Approach, PassageId> = Map(),
   corridor: Corridor? = none,
-  room_keys: Set<(BuildingId, Text, Int, Text)> = Set(),
+  room_keys: Set<RoomKey> = Set(),
   // For each name's key, its owners and the first line of each.
   owners: Map<Text, Map<Owner, Int>> = Map(),
   sign_names: Set<Text> = Set(),
@@ -81,7 +82,7 @@ fn Reader.read_line(edit self, line: Str) {
   var words = Words.of(line)
   if words.is_done() { return }
   statement = words.next_as("a keyword such as corridor", word => Statement.from_name(word))
-  if statement is not (:rooms | :room) { @corridor = none }
+  if statement is not (:rooms | :room | :destination) { @corridor = none }
   match statement {
     :building => @read_building(edit words)
     :floor => @read_floor(edit words)
@@ -94,6 +95,7 @@ fn Reader.read_line(edit self, line: Str) {
     :entrance => @read_entrance(edit words)
     :rooms => @read_rooms(edit words)
     :room => @read_room(edit words)
+    :destination => @add_room(none, read_room_name(edit words, :building))
     :sign => @read_sign(edit words)
     :default => @sign_size = read_size(edit words, @sign_size)
   }
@@ -283,12 +285,12 @@ fn Reader.read_rooms(edit self, edit words: Words) {
 
 fn Reader.read_room(edit self, edit words: Words) {
   number = words.next_as("a room number", word => room_numbers.parse(word))
-  @add_room(number, if words.is_done() { none } else { read_room_name(edit words) })
+  @add_room(number, if words.is_done() { none } else { read_room_name(edit words, :floor) })
 }
 
-fn read_room_name(edit words: Words) -> RoomName {
+fn read_room_name(edit words: Words, usual: Scope) -> RoomName {
   text = read_name(edit words, "the room's name")
-  scope = read_scope(edit words) else Scope.floor
+  scope = read_scope(edit words) else usual
   if scope.is_wide { check_stands_out(text) }
   RoomName { text, scope }
 }
@@ -298,7 +300,7 @@ fn read_scope(edit words: Words) -> Scope? {
   if words.accept("campus-wide") { :campus } else { none }
 }
 
-fn Reader.add_room(edit self, number: RoomNumber, name: RoomName?) {
+fn Reader.add_room(edit self, number: RoomNumber?, name: RoomName?) {
   corridor = @corridor else fail mistake("rooms have to come right after their corridor or door")
   :floor(floor) = @heading else fail mistake("rooms have to be on a floor of a building")
   building = @campus.floors[floor].building
@@ -314,8 +316,8 @@ fn Reader.add_room(edit self, number: RoomNumber, name: RoomName?) {
   }
 
   room = Room { building, floor, location: corridor.location, number, name }
-  if not @room_keys.add(room.sort_key()) {
-    fail mistake("{@campus.buildings[building].name} already has a room {number.label}")
+  if number is some(given) and not @room_keys.add(room.sort_key()) {
+    fail mistake("{@campus.buildings[building].name} already has a room {given.label}")
   }
 
   if name is some(given) { @use_name(given.text, :room(building, given.scope)) }

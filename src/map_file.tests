@@ -86,8 +86,8 @@ test "a map that makes no sense is refused" {
 test "rooms lie along the corridor above them, or behind the door" {
   map = parse(start + "corridor a east 9 b\nrooms B1 10a 9-10\n\ndoor b east c\nroom 2 'Old Oak'")
   rooms = map.rooms.map(room => match room.location {
-    :along(passage) => "{room.number.label}@{Int(passage)}"
-    :at(place) => "{room.number.label}@{map.places[place].name}"
+    :along(passage) => "{room.number?.label else ""}@{Int(passage)}"
+    :at(place) => "{room.number?.label else ""}@{map.places[place].name}"
   })
 
   expect rooms == ["B1@7", "10A@7", "9@7", "10@7", "2@c"]
@@ -233,4 +233,25 @@ test "rooms in two buildings can share any name but a campus-wide one" {
   is_clash = first == "campus-wide" or second == "campus-wide"
   expect refusal("door a east b\nroom 1 Oak {first}\n{annex}\nroom 1 oak {second}")
     == if is_clash { "13: line 8 already uses the name 'oak'" } else { "accepted" }
+}
+
+test "a destination is a room with no number, which is building-wide unless it says otherwise" {
+  (word, scope) =
+    each(("", Scope.building), ("building-wide", Scope.building), ("campus-wide", Scope.campus))
+  passage = each("door a east b", "corridor a east 9 b")
+  rooms = parse("{start}{passage}\ndestination Gym {word}\ndestination Pool\nroom 1").rooms
+  expect rooms[0] == Room { ..rooms[2], number: none, name: RoomName { text: "Gym", scope } }
+}
+
+test "a destination is refused where a room or its wide name would be" {
+  expect refusal("destination Gym") == "7: rooms have to come right after their corridor or door"
+  expect refusal("outdoors\ndoor a east b\ndestination Gym")
+    == "9: rooms have to be on a floor of a building"
+  expect refusal("door a east b\ndestination") == "8: expected the room's name, but the line ends"
+  expect refusal("door a east b\ndestination 101")
+    == "8: on a sign, '101' would look like a room number or a list"
+  expect refusal("door a east b\ndestination ♿")
+    == "8: on a sign, '♿' would look like a step-free route"
+  expect refusal("door a east b\ndestination Gym\n{each("destination", "room 1", "building")} gym")
+    == "9: line 8 already uses the name 'gym'"
 }

@@ -258,9 +258,9 @@ fn entries_for(
   floor = campus.places[approach.place].floor
   for position in rooms {
     room = directory.rooms[position]
-    if room.floor == floor and room.name is some(name) {
+    if room.floor == floor and room.name is some(name) and room.number is some(number) {
       span = Span { first: position, last: position, form: :room }
-      words = "{name.text} ({room.number.label})"
+      words = "{name.text} ({number.label})"
       entries.push(Entry { pointer, span, words, is_elsewhere: false, priority: :name })
     }
   }

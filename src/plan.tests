@@ -281,3 +281,25 @@ test "in the list of unreachable rooms, a name alone still means every room" {
     "no step_free route: Hall: 2–4, Hall: 6–8",
   ]
 }
+
+test "a destination is in no range, and splits none" {
+  map = crossing
+    .replace("rooms 111-115", "rooms 111-113\ndestination Gym\nrooms 114-115")
+    .replace("rooms 121-125", "destination Pool\ndestination Bar\ndestination Spa")
+  expect planned(map + "sign A at hub facing south")
+    == ["A: ↑ 101–105 | → 111–115, Gym | ← Pool, Bar, Spa"]
+}
+
+test "a destination counts toward its building's name, if it can be reached" {
+  map = staff_rooms.replace("rooms 1 5 9", "destination Vault\nrooms 1")
+  expect planned(map) == ["A: → Hall", "B: ← 2–8", "no usual route: Hall: 1, Hall: Vault"]
+  expect planned(map + "places gym\ndoor gate west gym\ndestination Gym")[0]
+    == "A: → Hall: 2–8 | ← Hall: Gym"
+}
+
+test "an unreachable room is listed by its number, or else by its building and name" {
+  word = each("building-wide", "campus-wide")
+  map = staff_rooms.replace("rooms 1 5 9", "destination Vault {word}\nroom 1 Store {word}")
+  expect planned(map)[2] == "no usual route: Hall: 1, Hall: Vault"
+  expect planned(map.replace("9 lobby", "9 lobby staff"))[2] == "no usual route: Hall"
+}

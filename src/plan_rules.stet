@@ -78,7 +78,8 @@ spec fn is_named(
   if span.form == :room
       and directory.rooms.get(span.first) is some(room)
       and room.name is some(name)
-      and words == "{name.text} ({room.number.label})" {
+      and room.number is some(number)
+      and words == "{name.text} ({number.label})" {
     return true
   }
 

@@ -1,6 +1,6 @@
 // Folds a set of rooms into ranges and buildings' names that take in no other room.
 import ./campus { BuildingId, Campus, Room }
-import ./room_numbers { Outer }
+import ./room_numbers { Outer, RoomNumber }
 
 const min_rooms_in_range = 3
 
@@ -39,8 +39,8 @@ data InnerRoom { outer_number: Int, position: Int }
 
 spec fn has_inner_rooms(inner_rooms: InnerRooms, rooms: [Room], count: Int) -> Bool {
   every position, room in rooms {
-    every outer in room.number.outer {
-      if position < count { is_inner_room(inner_rooms, room.building, outer, position) }
+    if position < count and room.number is some(number) {
+      every outer in number.outer { is_inner_room(inner_rooms, room.building, outer, position) }
     }
   }
 }
@@ -55,7 +55,11 @@ spec fn is_inner_room(
     and listed.has(InnerRoom { outer_number: outer.number, position })
 }
 
-pub type Form = room | range | building
+pub type Form =
+  | room      // 205
+  | range     // 201–205
+  | building  // Maple Hall
+  | name      // Cafeteria
 
 // The rooms from `first` to `last`, inclusive, and how a sign names them. A building's name stands
 // only for those that count toward it.
@@ -120,9 +124,10 @@ fn find_inner_rooms(rooms: [Room]) -> InnerRooms {
   for position, room in rooms {
     invariant has_inner_rooms(inner_rooms, rooms, position)
 
-    for index, outer in room.number.outer {
+    number = room.number else continue
+    for index, outer in number.outer {
       invariant has_inner_rooms(inner_rooms, rooms, position)
-      invariant every done in room.number.outer[..index] {
+      invariant every done in number.outer[..index] {
         is_inner_room(inner_rooms, room.building, done, position)
       }
 
@@ -145,10 +150,16 @@ spec fn Directory.passes_over(self, span: Span, position: Int) -> Bool {
   first = @rooms.get(span.first) else return false
   last = @rooms.get(span.last) else return false
   room = @rooms.get(position) else return false
-  span.form == :range and room.building == first.building and any outer in room.number.outer {
-    outer.series == first.number.series
-      and first.number.number <= outer.number <= last.number.number
-  }
+  number = room.number else return false
+  span.form == :range
+    and room.building == first.building
+    and any outer in number.outer { is_between(first, last, outer.series, outer.number) }
+}
+
+spec fn is_between(first: Room, last: Room, series: Str, number: Int) -> Bool {
+  low = first.number else return false
+  high = last.number else return false
+  series == low.series and low.number <= number <= high.number
 }
 
 // Whether the span's words stand for this room, as 101–105 does for 105A.
@@ -157,11 +168,11 @@ spec fn Directory.includes(self, span: Span, position: Int) -> Bool {
   last = @rooms.get(span.last) else return false
   room = @rooms.get(position) else return false
   match span.form {
-    :room => position == span.first
+    :room | :name => position == span.first
     :building => room.building == first.building and @counts(position)
     :range => room.building == first.building
-      and room.number.series == first.number.series
-      and first.number.number <= room.number.number <= last.number.number
+      and room.number is some(number)
+      and is_between(first, last, number.series, number.number)
   }
 }
 
@@ -233,14 +244,17 @@ fn Directory.longest_span(self, chosen: [Int], at: Int) -> Span {
   claim @is_exact(result)
 
   first = chosen[at]
+  start = @rooms[first].number else return Span { first, last: first, form: :name }
 
   // A range can't start or stop among rooms that share a number, such as 105, 105A and 105B.
   if not @is_one_number(first - 1, first) {
-    limit = @range_limit(chosen, first)
+    limit = @range_limit(chosen, @rooms[first].building, start)
     var last = end_of_run(
       chosen,
       at,
-      room => @is_one_series(first, room) and @rooms[room].number.number < limit,
+      room => @is_one_series(first, room)
+        and @rooms[room].number is some(each)
+        and each.number < limit,
     )
     while last > first and @is_one_number(last, last + 1) { last -= 1 }
 
@@ -250,27 +264,26 @@ fn Directory.longest_span(self, chosen: [Int], at: Int) -> Span {
   Span { first, last: first, form: :room }
 }
 
-// A range from `first` has to stop short of this number, whose inner room lies another way.
-fn Directory.range_limit(self, chosen: [Int], first: Int) -> Int {
+// A range from `start` has to stop short of this number, whose inner room lies another way.
+fn Directory.range_limit(self, chosen: [Int], building: BuildingId, start: RoomNumber) -> Int {
   claim every position, room in @rooms {
-    every outer in room.number.outer {
-      if room.building == @rooms[first].building
-          and outer.series == @rooms[first].number.series
-          and @rooms[first].number.number <= outer.number < result {
-        chosen.has(position)
+    if room.building == building and room.number is some(number) {
+      every outer in number.outer {
+        if outer.series == start.series and start.number <= outer.number < result {
+          chosen.has(position)
+        }
       }
     }
   }
 
-  start = @rooms[first]
   var limit = Int.max_value()
-  candidates = @inner_rooms.get((start.building, start.number.series)) else return limit
+  candidates = @inner_rooms.get((building, start.series)) else return limit
   for index, inner in candidates {
     invariant every done in candidates[..index] {
-      if start.number.number <= done.outer_number < limit { chosen.has(done.position) }
+      if start.number <= done.outer_number < limit { chosen.has(done.position) }
     }
 
-    if start.number.number <= inner.outer_number < limit
+    if start.number <= inner.outer_number < limit
         and chosen.get(chosen.partition_point(each => each < inner.position)) != inner.position {
       limit = inner.outer_number
     }
@@ -301,22 +314,34 @@ fn Directory.is_one_building(self, a: Int, b: Int) -> Bool {
 }
 
 fn Directory.is_one_series(self, a: Int, b: Int) -> Bool {
-  @is_one_building(a, b) and @rooms[a].number.series == @rooms[b].number.series
+  @is_one_building(a, b)
+    and @rooms[a].number is some(one)
+    and @rooms[b].number is some(other)
+    and one.series == other.series
 }
 
 fn Directory.is_one_number(self, a: Int, b: Int) -> Bool {
-  @is_one_series(a, b) and @rooms[a].number.number == @rooms[b].number.number
+  @is_one_series(a, b) and @rooms[a].number?.number == @rooms[b].number?.number
 }
 
 // Two buildings can have the same numbers, so rooms that aren't `here` come with their building.
 pub fn Directory.wording(self, campus: Campus, span: Span, here: BuildingId?) -> Text {
   first = @rooms[span.first]
   building = campus.buildings[first.building].name
-  numbers = match span.form {
+  words = match span.form {
     :building => return building
-    :range => "{first.number.label}–{@rooms[span.last].number.label}"
-    :room => first.number.label
+    :range => "{number_of(first)}–{number_of(@rooms[span.last])}"
+    :room => number_of(first)
+    :name => name_of(first)
   }
 
-  if first.building == here { numbers } else { "{building}: {numbers}" }
+  if first.building == here { words } else { "{building}: {words}" }
+}
+
+fn number_of(room: Room) -> Text {
+  room.number?.label else panic("a room with no number is written by its name")
+}
+
+fn name_of(room: Room) -> Text {
+  room.name?.text else panic("a room with no name is written by its number")
 }

@@ -3,7 +3,7 @@ import ./map_file
 // Names the places on the route from the map's first entrance to a room, or its corridor's end.
 fn route(map: Str, label: Str, mode: Mode = :usual) -> Text {
   site = map_file.parse(map)
-  room = site.rooms.first_where(room => room.number.label == label) else panic("no such room")
+  room = site.rooms.first_where(room => room.number?.label == label) else panic("no such room")
   routes = find(site, Goal.of(room), mode)
   var place = site.entrances[0].place, names = copy site.places[place].name
   loop {

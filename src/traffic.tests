@@ -25,7 +25,7 @@ fn surveyed(map: Str) -> List<Text> {
 }
 
 fn labels(directory: Directory, rooms: [Int]) -> Text {
-  rooms.map(room => directory.rooms[room].number.label).join(" ")
+  rooms.map(room => directory.rooms[room].number?.label else panic("no number")).join(" ")
 }
 
 const hall = """

@@ -72,10 +72,14 @@ pub spec fn shows(faces: [Face], pointer: Pointer, destination: Destination) -> 
   any face in faces { says(face.lines, pointer, destination) }
 }
 
-// These rooms are shown, in whatever words.
+// It has these rooms in this form, and may add a name to the number.
+pub spec fn Destination.covers(self, span: Span) -> Bool {
+  @span == span or @span.without_name() == span
+}
+
 pub spec fn shows_span(faces: [Face], pointer: Pointer, span: Span) -> Bool {
   any destination: Destination {
-    destination.span == span and shows(faces, pointer, destination)
+    destination.covers(span) and shows(faces, pointer, destination)
   }
 }
 
@@ -144,13 +148,17 @@ pub fn write(edit faces: [Face], pointer: Pointer, destination: Destination) -> 
   false
 }
 
-// Writes the destination in place of any other words for the same rooms. If there's no room for it,
-// nothing changes.
-pub fn write_over(edit faces: List<Face>, pointer: Pointer, destination: Destination) {
+// Writes a room's name in place of its number, if that stands alone. If there's no space for it,
+// nothing changes and this returns false.
+pub fn write_over(
+  edit faces: List<Face>,
+  pointer: Pointer,
+  destination: Destination,
+) -> ignorable Bool {
   claim faces.map(face => face.size) == (old faces).map(face => face.size)
-  claim faces == old faces or shows(faces, pointer, destination)
+  claim if result { shows(faces, pointer, destination) } else { faces == old faces }
   claim every way: Pointer, other: Destination {
-    if way != pointer or other.span != destination.span {
+    if way != pointer or not destination.covers(other.span) {
       shows(faces, way, other) == shows(old faces, way, other)
     } else if shows(faces, way, other) {
       other == destination or shows(old faces, way, other)
@@ -158,6 +166,8 @@ pub fn write_over(edit faces: List<Face>, pointer: Pointer, destination: Destina
   }
 
   var draft = copy faces
-  for edit face in draft { face.erase(pointer, destination.span) }
-  if write(edit draft, pointer, destination) { faces = draft }
+  for edit face in draft { face.erase(pointer, destination.span.without_name()) }
+  if not write(edit draft, pointer, destination) { return false }
+  faces = draft
+  true
 }

@@ -247,25 +247,35 @@ fn entries_for(
   pointer = pointer_for(campus, approach, instruction)
   priority = priority_of(instruction.is_required, instruction.is_step_free)
   spans = spans_for(campus, directory, approach, rooms)
-  var entries = spans.map(span => Entry {
+  var entries = spans.map(span => entry_for(campus, directory, approach, pointer, span, priority))
+
+  floor = campus.places[approach.place].floor
+  for position in rooms {
+    room = directory.rooms[position]
+    if room.floor == floor and room.name is not none and room.number is not none {
+      span = Span { first: position, last: position, form: :name }
+      entries.push(entry_for(campus, directory, approach, pointer, span, :name))
+    }
+  }
+
+  entries
+}
+
+fn entry_for(
+  campus: Campus,
+  directory: Directory,
+  approach: Approach,
+  pointer: Pointer,
+  span: Span,
+  priority: Priority,
+) -> Entry {
+  Entry {
     pointer,
     span,
     words: wording_at(campus, directory, approach, span),
     is_elsewhere: directory.rooms[span.first].building != campus.building_at(approach.place),
     priority,
-  })
-
-  floor = campus.places[approach.place].floor
-  for position in rooms {
-    room = directory.rooms[position]
-    if room.floor == floor and room.name is some(name) and room.number is some(number) {
-      span = Span { first: position, last: position, form: :room }
-      words = "{name.text} ({number.label})"
-      entries.push(Entry { pointer, span, words, is_elsewhere: false, priority: :name })
-    }
   }
-
-  entries
 }
 
 // This floor's rooms come first and have their own ranges, and other buildings come last.

@@ -135,7 +135,7 @@ spec fn has_entry_if_needed(
 
 spec fn Plan.has_placed(self, campus: Campus, approach: Approach, entry: Entry) -> Bool {
   any destination: Destination {
-    destination.span == entry.span
+    destination.covers(entry.span)
       and (@is_on_sign(campus, approach, entry.pointer, destination)
         or @is_in_gap(approach, entry.pointer, destination))
   }

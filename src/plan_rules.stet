@@ -67,7 +67,7 @@ spec fn shows_route(
     and pointer.is_step_free == (next_way(usual, approach.place) != way)
 }
 
-// The words are the span's wording for a reader here, or the name and number of its one room.
+// The words are the span's wording for a reader here.
 spec fn is_named(
   campus: Campus,
   directory: Directory,
@@ -75,14 +75,6 @@ spec fn is_named(
   span: Span,
   words: Str,
 ) -> Bool {
-  if span.form == :room
-      and directory.rooms.get(span.first) is some(room)
-      and room.name is some(name)
-      and room.number is some(number)
-      and words == "{name.text} ({number.label})" {
-    return true
-  }
-
   wording_at(campus, directory, approach, span) returns _
     and words == wording_at(campus, directory, approach, span)
 }

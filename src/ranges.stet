@@ -59,13 +59,18 @@ pub type Form =
   | room      // 205
   | range     // 201–205
   | building  // Maple Hall
-  | name      // Cafeteria
+  | name      // Everest (205), or Cafeteria
 
 // The rooms from `first` to `last`, inclusive, and how a sign names them. A building's name stands
 // only for those that count toward it.
 pub data Span { first: Int, last: Int, form: Form }
 
 pub fn Span.overlaps(self, other: Span) -> Bool { @first <= other.last and other.first <= @last }
+
+// The span that this one makes needless, as "Everest (205)" does "205". Most have only themselves.
+pub fn Span.without_name(self) -> Span {
+  if @form == :name { Span { ..self, form: :room } } else { self }
+}
 
 pub spec fn Span.has(self, position: Int) -> Bool { @first <= position <= @last }
 
@@ -332,7 +337,8 @@ pub fn Directory.wording(self, campus: Campus, span: Span, here: BuildingId?) ->
     :building => return building
     :range => "{number_of(first)}–{number_of(@rooms[span.last])}"
     :room => number_of(first)
-    :name => name_of(first)
+    :name if first.number is none => name_of(first)
+    :name => "{name_of(first)} ({number_of(first)})"
   }
 
   if first.building == here { words } else { "{building}: {words}" }

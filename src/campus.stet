@@ -77,6 +77,8 @@ pub data Room {
   name: RoomName?,
 } where number is not none or (name is some(given) and given.scope.is_wide)
 
+pub fn Room.has_scope(self, scope: Scope) -> Bool { @name is some(name) and name.scope == scope }
+
 pub type RoomKey = (BuildingId, Bool, Text, Int, Text)
 
 // Two numbered rooms with the same key are the same room, as 7 and 007 are. Those with no number

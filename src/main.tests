@@ -419,3 +419,128 @@ test "a sign with 20 lines is printed whole on one sheet" with scenarios {
     expect sheets.expect_to_fit(written("faces.html")) > 800.0
   })
 }
+
+const upstairs_name = """
+  building Hall
+  floor 1
+  places lobby
+  entrance lobby from south
+  sign L at lobby facing south lines 2
+  floor 2
+  places top end
+  corridor top north 20 end
+  rooms 201-204
+  room 205 Everest building-wide
+  sign T at top facing east
+  elevator lobby east top east
+  """
+
+test "a lobby names a building-wide room that's upstairs" with scenarios {
+  with_signs_for(upstairs_name, result => {
+    expect result == CommandResult { stdout: "2 signs to install: see install.csv\n" }
+    expect written("faces.txt") == """
+      L: Hall, floor 1, at lobby, facing south
+      → 201–205 · elevator to floor 2
+      → Everest (205) · elevator to floor 2
+
+      T: Hall, floor 2, at top, facing east
+      → 201–205, Everest (205)
+
+      """
+  })
+}
+
+test "a building-wide name that doesn't fit is a gap" with scenarios {
+  with_signs_for(upstairs_name.replace("lines 2", "lines 1"), result => {
+    stdout = "2 signs to install: see install.csv\n{one_gap_notice}"
+    expect result == CommandResult { exit_code: 1, stdout }
+    expect written("faces.txt").contains("facing south\n→ 201–205 · elevator to floor 2\n\n")
+    expect written("gaps.csv") == sheet([
+      gaps_heading,
+      "Hall,1,lobby,south,sign is too small,→ Everest (205) · elevator to floor 2",
+    ])
+  })
+}
+
+test "if only a room's number fits, that goes up and its name is a gap" with scenarios {
+  map = """
+    building Hall
+    floor 1
+    places a b c
+    entrance a from south
+    corridor a east 10 b
+    door b north c
+    room 101 Everest building-wide
+    sign A at a facing south lines 1 width 13
+    sign B at b facing west lines 1 width 12
+    """
+  with_signs_for(map, result => {
+    stdout = "2 signs to install: see install.csv\n{one_gap_notice}"
+    expect result == CommandResult { exit_code: 1, stdout }
+    expect written("faces.txt") == """
+      A: Hall, floor 1, at a, facing south
+      → Everest (101)
+
+      B: Hall, floor 1, at b, facing west
+      ← 101
+
+      """
+    expect written("gaps.csv")
+      == sheet([gaps_heading, "Hall,1,b,west,sign is too small,← Everest (101)"])
+  })
+}
+
+test "a destination with its own way in is written after its building" with scenarios {
+  map = """
+    building "Maple Hall"
+    floor 1
+    places lobby end side cafe
+    corridor lobby north 20 end
+    rooms 101-104
+    door side south cafe
+    destination Cafeteria building-wide
+    outdoors
+    places gate
+    entrance gate from west
+    corridor gate north 30 lobby
+    corridor gate south 30 side
+    sign P at gate facing west lines 2 width 20
+    """
+  with_signs_for(map, result => {
+    stdout = "1 sign to install: see install.csv\n{one_gap_notice}"
+    expect result == CommandResult { exit_code: 1, stdout }
+    expect written("faces.txt") == "P: Outdoors, at gate, facing west\n← Maple Hall: 101–104\n"
+    expect written("gaps.csv")
+      == sheet([gaps_heading, "Outdoors,,gate,west,sign is too small,→ Maple Hall: Cafeteria"])
+  })
+}
+
+test "two buildings can each have a Reception" with scenarios {
+  map = """
+    building Oak
+    floor 1
+    places o1 o2
+    corridor o1 north 10 o2
+    destination Reception
+    building Elm
+    floor 1
+    places e1 e2 e3
+    corridor e1 south 10 e2
+    rooms 101
+    door e2 south e3 staff
+    destination Reception
+    outdoors
+    places gate
+    entrance gate from west
+    corridor gate north 30 o1
+    corridor gate south 30 e1
+    sign P at gate facing west lines 2 width 3
+    """
+  with_signs_for(map, result => {
+    stdout = "1 sign to install: see install.csv\n{unreachable_notice}"
+    expect result == CommandResult { exit_code: 1, stdout }
+    expect written("faces.txt") == "P: Outdoors, at gate, facing west\n→ Elm\n← Oak\n"
+    expect written("unreachable.csv")
+      == sheet([unreachable_heading, "Outdoors,,gate,west,no route,Elm: Reception"])
+  })
+}

@@ -25,7 +25,7 @@ pub data Gap { approach: Approach, has_sign: Bool, lines: List<Line> }
 pub data Unreachable { barrier: Barrier, rooms: List<Destination> }
 
 // When space is short, the earlier cases get it.
-type Priority = step_free_fork | turn | reassurance | name
+type Priority = step_free_fork | turn | reassurance | plain_name
 
 // One destination that's waiting for a place on a sign.
 data Entry { pointer: Pointer, span: Span, words: Text, is_elsewhere: Bool, priority: Priority }
@@ -247,14 +247,15 @@ fn entries_for(
   pointer = pointer_for(campus, approach, instruction)
   priority = priority_of(instruction.is_required, instruction.is_step_free)
   spans = spans_for(campus, directory, approach, rooms)
-  var entries = spans.map(span => entry_for(campus, directory, approach, pointer, span, priority))
+  var entries = with_wide_names(directory, spans, rooms)
+    .map(span => entry_for(campus, directory, approach, pointer, span, priority))
 
   floor = campus.places[approach.place].floor
   for position in rooms {
     room = directory.rooms[position]
-    if room.floor == floor and room.name is not none and room.number is not none {
+    if room.floor == floor and room.has_scope(:floor) {
       span = Span { first: position, last: position, form: :name }
-      entries.push(entry_for(campus, directory, approach, pointer, span, :name))
+      entries.push(entry_for(campus, directory, approach, pointer, span, :plain_name))
     }
   }
 
@@ -306,6 +307,21 @@ fn spans_for(campus: Campus, directory: Directory, approach: Approach, rooms: [I
     + directory.fold(elsewhere, here)
 }
 
+// Returns the numbers and buildings among `spans`, and then the wide names that these rooms need.
+fn with_wide_names(directory: Directory, spans: [Span], rooms: [Int]) -> List<Span> {
+  buildings = spans.filter(span => span.form == :building)
+  var needed = spans.filter(span => span.form != :name)
+  for position in rooms {
+    room = directory.rooms[position]
+    if room.has_scope(:campus)
+        or (room.has_scope(:building) and not buildings.any(span => span.has(position))) {
+      needed.push(Span { first: position, last: position, form: :name })
+    }
+  }
+
+  needed
+}
+
 fn wording_at(campus: Campus, directory: Directory, approach: Approach, span: Span) -> Text {
   directory.wording(campus, span, campus.building_at(approach.place))
 }
@@ -337,7 +353,7 @@ fn pointer_for(campus: Campus, approach: Approach, instruction: Instruction) -> 
 }
 
 // Returns the faces of the signs that hang together, and the required entries that didn't fit.
-// Rooms' names get the space that's left, unless something that's required is missing.
+// Plain names get the space that's left, unless something that's required is missing.
 fn compose(sizes: [SignSize], entries: [Entry]) -> (List<Face>, List<Entry>) {
   claim result.0.map(face => face.size) == sizes
   claim every pointer: Pointer, destination: Destination {
@@ -355,9 +371,22 @@ fn compose(sizes: [SignSize], entries: [Entry]) -> (List<Face>, List<Entry>) {
   }
 
   ordered = in_order_of_need(entries)
-  (numbered, missing) = fill(sizes, ordered.filter(entry => entry.priority != :name))
-  if not missing.is_empty() { return (numbered, missing) }
-  (with_names(numbered, ordered.filter(entry => entry.priority == :name)), missing)
+  (together, left_out) = fill(sizes, ordered.filter(entry => entry.priority != :plain_name))
+  missing = without_repeats(left_out, ordered)
+  if not missing.is_empty() { return (together, missing) }
+  (with_names(together, ordered.filter(entry => entry.priority == :plain_name)), missing)
+}
+
+// A required "Everest (205)" is on a sign or among the missing, so "205" needn't be listed too.
+fn without_repeats(missing: [Entry], entries: [Entry]) -> List<Entry> {
+  var repeats = Set<(Pointer, Span)>()
+  for entry in entries {
+    if entry.span.form == :name and entry.priority is :step_free_fork | :turn {
+      repeats.add((entry.pointer, entry.span.without_name()))
+    }
+  }
+
+  missing.filter(entry => not repeats.has((entry.pointer, entry.span)))
 }
 
 // A room that stands alone has its number replaced. One inside a range is listed again.
@@ -399,12 +428,12 @@ fn in_order_of_need(take entries: List<Entry>) -> List<Entry> {
 
   forks = entries.filter(entry => entry.priority == :step_free_fork).map(entry => entry.span)
   for edit entry in entries {
-    if entry.priority == :reassurance and forks.any(fork => fork.overlaps(entry.span)) {
+    if entry.priority == :reassurance and forks.any(fork => fork.shares_readers(entry.span)) {
       entry.priority = :turn
     }
   }
 
-  entries.sort_by(entry => Int(entry.priority))
+  entries.sort_by(entry => (Int(entry.priority), entry.span.form == :name))
   entries
 }
 
@@ -437,16 +466,23 @@ fn fill(sizes: [SignSize], entries: [Entry]) -> (List<Face>, List<Entry>) {
 
     // A room's usual line can't go up without its step-free one, or it would be taken for both.
     would_mislead =
-      not entry.pointer.is_step_free and unsaid_forks.any(fork => fork.overlaps(entry.span))
-    if not would_mislead and faces.write(edit together, entry.pointer, entry.destination()) {
-      continue
-    }
+      not entry.pointer.is_step_free and unsaid_forks.any(fork => fork.shares_readers(entry.span))
+    if not would_mislead and write_entry(edit together, entry) { continue }
 
     if entry.priority == :step_free_fork { unsaid_forks.push(entry.span) }
     if entry.priority is :step_free_fork | :turn { missing.push(entry) }
   }
 
   (together, missing)
+}
+
+// Returns false if there's no space for it.
+fn write_entry(edit together: List<Face>, entry: Entry) -> Bool {
+  if entry.span.form == :name {
+    faces.write_over(edit together, entry.pointer, entry.destination())
+  } else {
+    faces.write(edit together, entry.pointer, entry.destination())
+  }
 }
 
 fn as_lines(entries: [Entry]) -> List<Line> {

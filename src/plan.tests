@@ -303,3 +303,77 @@ test "an unreachable room is listed by its number, or else by its building and n
   expect planned(map)[2] == "no usual route: Hall: 1, Hall: Vault"
   expect planned(map.replace("9 lobby", "9 lobby staff"))[2] == "no usual route: Hall"
 }
+
+const wide_names = crossing
+  .replace("rooms 101-105", "rooms 101-105\nroom 106 Fuji building-wide")
+  .replace("rooms 111-115", "rooms 111-115\nroom 116 Aspen building-wide")
+  .replace("rooms 121-125", "room 121 Oak building-wide")
+
+test "a wide name at a turn comes after the turns' numbers, and before straight on" {
+  expect planned(wide_names + "sign A at hub facing south")
+    == ["A: ↑ 101–106, Fuji (106) | → 111–116, Aspen (116) | ← Oak (121)"]
+  expect planned(wide_names + "sign A at hub facing south lines 4 width 11")
+    == ["A: ↑ 101–106 | → 111–116 | → Aspen (116) | ← Oak (121)"]
+  expect planned(wide_names + "sign A at hub facing south lines 3 width 11")
+    == ["A: → 111–116 | → Aspen (116) | ← Oak (121)"]
+  expect planned(wide_names + "sign A at hub facing south lines 2 width 11")
+    == ["A: → 111–116 | ← Oak (121)", "gap at hub: → Aspen (116)"]
+}
+
+test "a room outside any range is in a gap once, with its name" {
+  expect planned(wide_names) == ["gap at hub: → 111–116, Aspen (116) | ← Oak (121)"]
+}
+
+test "straight on, a wide name gets the space before a plain one" {
+  map = wide_names.replace("Aspen building-wide", "Aspen")
+  expect planned(map + "sign A at hub facing south lines 4 width 11")
+    == ["A: ↑ 101–106 | ↑ Fuji (106) | → 111–116 | ← Oak (121)"]
+}
+
+// From the gate, the steps are straight on and the ramp is to the right.
+const steps_or_ramp = """
+  outdoors
+  places gate
+  entrance gate from south
+  building Hall
+  floor 1
+  places lobby loft
+  corridor gate east 9 lobby ramp
+  door gate north lobby steps
+  room 1 'Mount Kilimanjaro' building-wide
+
+  """
+
+// This room has no step-free route, so the building's name can't be on the marked line.
+const loft = "door lobby north loft steps\nroom 2\n"
+
+test "a building-wide name is only left off the line that has its building's name alone" {
+  expect planned(steps_or_ramp + "sign A at gate facing south") == ["A: ↑ Hall · steps | → ♿ Hall"]
+  expect planned(steps_or_ramp + loft + "sign A at gate facing south")[0]
+    == "A: ↑ Hall · steps | → ♿ Hall: Mount Kilimanjaro (1)"
+}
+
+test "a building's name is held back if a step-free name in it doesn't fit" {
+  expect planned(steps_or_ramp + loft + "sign A at gate facing south width 15")[..2]
+    == ["A: → ♿ Hall: 1", "gap at gate: ↑ Hall · steps | → ♿ Hall: Mount Kilimanjaro (1)"]
+}
+
+test "a step-free name that doesn't fit holds back the usual name, but not the numbers" {
+  expect planned("""
+    building Hall
+    floor 1
+    places a b c
+    entrance a from south
+    corridor a west 5 b
+    corridor a northwest 50 c
+    door b north c steps
+    rooms 101-104
+    room 105 Fuji building-wide
+    room B1 Denali building-wide
+    sign A at a facing south width 11
+    """)[..2]
+    == [
+      "A: ← 101–105, B1 | ↖ ♿ 101–105 | ↖ ♿ B1",
+      "gap at a: ← Fuji (105), Denali (B1) | ↖ ♿ Fuji (105), Denali (B1)",
+    ]
+}

@@ -63,9 +63,9 @@ spec fn is_pressing(entries: [Entry], entry: Entry) -> Bool {
   match entry.priority {
     :step_free_fork | :turn => true
     :reassurance => any fork in entries {
-      fork.priority == :step_free_fork and fork.span.overlaps(entry.span)
+      fork.priority == :step_free_fork and fork.span.shares_readers(entry.span)
     }
-    :name => false
+    :plain_name => false
   }
 }
 
@@ -89,7 +89,7 @@ spec fn never_misleads(together: [Face], entries: [Entry]) -> Bool {
   every pointer: Pointer, destination: Destination {
     if shows(together, pointer, destination) and not pointer.is_step_free {
       every fork in entries {
-        if fork.priority == :step_free_fork and fork.span.overlaps(destination.span) {
+        if fork.priority == :step_free_fork and fork.span.shares_readers(destination.span) {
           is_shown(together, fork)
         }
       }

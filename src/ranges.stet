@@ -65,14 +65,22 @@ pub type Form =
 // only for those that count toward it.
 pub data Span { first: Int, last: Int, form: Form }
 
-pub fn Span.overlaps(self, other: Span) -> Bool { @first <= other.last and other.first <= @last }
+// Whether someone who needs this span's words would follow the other's in their place.
+pub fn Span.shares_readers(self, other: Span) -> Bool {
+  @first <= other.last and other.first <= @last and would_follow(@form, other.form)
+}
+
+table would_follow(needed: Form, seen: Form) -> Bool {
+  :name | :room or :range => false
+  _     | _               => true
+}
 
 // The span that this one makes needless, as "Everest (205)" does "205". Most have only themselves.
 pub fn Span.without_name(self) -> Span {
   if @form == :name { Span { ..self, form: :room } } else { self }
 }
 
-pub spec fn Span.has(self, position: Int) -> Bool { @first <= position <= @last }
+pub fn Span.has(self, position: Int) -> Bool { @first <= position <= @last }
 
 pub fn Directory.of(rooms: [Room]) -> Directory {
   claim is_permutation(result.rooms, rooms) and result.counts_every_room()

@@ -10,22 +10,24 @@ pub const step_free_symbol = "♿"
 pub data Pointer { arrow: Arrow, is_step_free: Bool, via: Text? }
 
 // Some rooms, and the words that stand for them. If they're elsewhere than in the reader's
-// building, the words start with their building's name.
+// building, the words start with their building's name, unless they're a lone name.
 pub data Destination { span: Span, words: Text, is_elsewhere: Bool }
 
 // The reader's own building comes first, since in "Annex: 1–5, 7" room 7 would seem to be the
-// Annex's.
+// Annex's. So would a lone name.
 pub fn listed(destinations: [Destination]) -> Text {
-  var here = List<Str>(), elsewhere = List<Str>()
+  var here = List<Str>(), lone = List<Str>(), elsewhere = List<Str>()
   for destination in destinations {
-    if destination.is_elsewhere {
+    if destination.span.form == :lone_name {
+      lone.push(destination.words)
+    } else if destination.is_elsewhere {
       elsewhere.push(destination.words)
     } else {
       here.push(destination.words)
     }
   }
 
-  (here + elsewhere).join(", ")
+  (here + lone + elsewhere).join(", ")
 }
 
 pub data Line { pointer: Pointer, destinations: List<Destination> }

@@ -544,3 +544,73 @@ test "two buildings can each have a Reception" with scenarios {
       == sheet([unreachable_heading, "Outdoors,,gate,west,no route,Elm: Reception"])
   })
 }
+
+test "a building's name stands in for its building-wide names, but not a campus-wide one"
+    with scenarios {
+  map = """
+    building "Maple Hall"
+    floor 1
+    places lobby end
+    corridor lobby north 20 end
+    room 101 Auditorium campus-wide
+    room 102 Everest building-wide
+    destination Cafeteria
+    outdoors
+    places gate
+    entrance gate from west
+    corridor gate north 30 lobby
+    sign P at gate facing west lines 1 width 22
+    """
+  with_signs_for(map, result => {
+    expect result == CommandResult { stdout: "1 sign to install: see install.csv\n" }
+    expect written("faces.txt") == "P: Outdoors, at gate, facing west\n← Auditorium, Maple Hall\n"
+  })
+}
+
+test "a name doesn't lead to steps when its step-free line doesn't fit" with scenarios {
+  map = """
+    building Hall
+    floor 1
+    places lobby hub side cafe
+    entrance lobby from south
+    corridor lobby north 10 hub
+    door hub east cafe steps
+    destination Cafeteria campus-wide
+    corridor lobby east 5 side
+    corridor side north 10 cafe ramp
+    sign A at lobby facing south width 9
+    sign B at hub facing south
+    sign C at side facing west
+    sign D at cafe facing south
+    """
+  with_signs_for(map, result => {
+    stdout = "2 signs to install: see install.csv\n{one_gap_notice}"
+    expect result == CommandResult { exit_code: 1, stdout }
+    expect written("faces.txt").starts_with("B: ")
+    expect written("gaps.csv") == sheet([
+      gaps_heading,
+      "Hall,1,lobby,south,sign is too small,\"↑ Cafeteria\n→ ♿ Cafeteria\"",
+    ])
+  })
+}
+
+test "a campus-wide name can't be a plain one in another building" with scenarios {
+  map = """
+    building Oak
+    floor 1
+    places o1 o2
+    entrance o1 from south
+    corridor o1 north 10 o2
+    room 101 Everest campus-wide
+    building Elm
+    floor 1
+    places e1 e2
+    corridor o2 north 10 e1
+    corridor e1 north 10 e2
+    room 7 everest
+    """
+  with_signs_for(map, result => {
+    expect result == refused(2, "line 12: line 6 already uses the name 'everest'")
+    expect read_file("out/faces.txt") is none
+  })
+}

@@ -1,8 +1,8 @@
 // Decides what each sign says, and what's left unsaid.
-import ./campus { Approach, Campus, Room, SignId, SignSize, WayId }
+import ./campus { Approach, BuildingId, Campus, Room, SignId, SignSize, WayId }
 import ./compass
 import ./faces { Destination, Face, Line, Pointer, says, shows, shows_span }
-import ./ranges { Directory, Span }
+import ./ranges { Directory, Form, Span }
 import ./routes { Goal, Mode, found, next_way, passes, way_taken }
 import ./traffic {
   Barrier, Instruction, Traffic, is_blocked, is_open, needs_telling, step_free_instruction,
@@ -247,7 +247,7 @@ fn entries_for(
   pointer = pointer_for(campus, approach, instruction)
   priority = priority_of(instruction.is_required, instruction.is_step_free)
   spans = spans_for(campus, directory, approach, rooms)
-  var entries = with_wide_names(directory, spans, rooms)
+  var entries = with_wide_names(directory, spans, rooms, campus.building_at(approach.place))
     .map(span => entry_for(campus, directory, approach, pointer, span, priority))
 
   floor = campus.places[approach.place].floor
@@ -308,14 +308,25 @@ fn spans_for(campus: Campus, directory: Directory, approach: Approach, rooms: [I
 }
 
 // Returns the numbers and buildings among `spans`, and then the wide names that these rooms need.
-fn with_wide_names(directory: Directory, spans: [Span], rooms: [Int]) -> List<Span> {
+fn with_wide_names(
+  directory: Directory,
+  spans: [Span],
+  rooms: [Int],
+  here: BuildingId?,
+) -> List<Span> {
   buildings = spans.filter(span => span.form == :building)
   var needed = spans.filter(span => span.form != :name)
   for position in rooms {
     room = directory.rooms[position]
     if room.has_scope(:campus)
         or (room.has_scope(:building) and not buildings.any(span => span.has(position))) {
-      needed.push(Span { first: position, last: position, form: :name })
+      form: Form = if room.has_scope(:campus) and room.building != here {
+        :lone_name
+      } else {
+        :name
+      }
+
+      needed.push(Span { first: position, last: position, form })
     }
   }
 
@@ -433,7 +444,7 @@ fn in_order_of_need(take entries: List<Entry>) -> List<Entry> {
     }
   }
 
-  entries.sort_by(entry => (Int(entry.priority), entry.span.form == :name))
+  entries.sort_by(entry => (Int(entry.priority), entry.span.form.has_name))
   entries
 }
 

@@ -377,3 +377,25 @@ test "a step-free name that doesn't fit holds back the usual name, but not the n
       "gap at a: ← Fuji (105), Denali (B1) | ↖ ♿ Fuji (105), Denali (B1)",
     ]
 }
+
+test "a campus-wide name stands alone, between this building's rooms and any building's name" {
+  annex = "building Annex\nfloor 1\nplaces far\ndoor e east far\nroom 7 Gym campus-wide\n"
+  signs = "sign A at hub facing south\nsign B at e facing west"
+  expect planned(named_rooms + annex + signs)
+    == ["A: ↑ 101–105 | → 111–116, Aspen (116), Gym, Annex | ← Old Oak (121)", "B: ↑ Gym, Annex"]
+}
+
+test "a campus-wide name that doesn't fit the step-free line holds back only itself" {
+  map = steps_or_ramp.replace("building-wide", "campus-wide")
+  expect planned(map + "sign A at gate facing south width 19") == [
+    "A: ↑ Hall · steps | → ♿ Hall",
+    "gap at gate: ↑ Mount Kilimanjaro · steps | → ♿ Mount Kilimanjaro",
+  ]
+}
+
+test "nor is it held back with its building's name" {
+  map = steps_or_ramp
+    .replace("'Mount Kilimanjaro' building-wide", "Gym campus-wide")
+    .replace("Hall", "'Mount Kilimanjaro'")
+  expect planned(map + "sign A at gate facing south width 19")[0] == "A: ↑ Gym · steps | → ♿ Gym"
+}

@@ -55,11 +55,13 @@ spec fn is_inner_room(
     and listed.has(InnerRoom { outer_number: outer.number, position })
 }
 
-pub type Form =
-  | room      // 205
-  | range     // 201–205
-  | building  // Maple Hall
-  | name      // Everest (205), or Cafeteria
+pub table Form | has_name: Bool {
+  room         | false  // 205
+  range        | false  // 201–205
+  building     | false  // Maple Hall
+  name         | true   // Everest (205), or Cafeteria
+  lone_name    | true   // Auditorium, which is campus-wide, from outside its building
+}
 
 // The rooms from `first` to `last`, inclusive, and how a sign names them. A building's name stands
 // only for those that count toward it.
@@ -71,8 +73,11 @@ pub fn Span.shares_readers(self, other: Span) -> Bool {
 }
 
 table would_follow(needed: Form, seen: Form) -> Bool {
-  :name | :room or :range => false
-  _     | _               => true
+  :lone_name | :lone_name      => true
+  :lone_name | _               => false
+  _          | :lone_name      => false
+  :name      | :room or :range => false
+  _          | _               => true
 }
 
 // The span that this one makes needless, as "Everest (205)" does "205". Most have only themselves.
@@ -181,7 +186,7 @@ spec fn Directory.includes(self, span: Span, position: Int) -> Bool {
   last = @rooms.get(span.last) else return false
   room = @rooms.get(position) else return false
   match span.form {
-    :room | :name => position == span.first
+    :room | :name | :lone_name => position == span.first
     :building => room.building == first.building and @counts(position)
     :range => room.building == first.building
       and room.number is some(number)
@@ -343,6 +348,7 @@ pub fn Directory.wording(self, campus: Campus, span: Span, here: BuildingId?) ->
   building = campus.buildings[first.building].name
   words = match span.form {
     :building => return building
+    :lone_name => return name_of(first)
     :range => "{number_of(first)}–{number_of(@rooms[span.last])}"
     :room => number_of(first)
     :name if first.number is none => name_of(first)

@@ -4,7 +4,7 @@ import ./map_file
 import ./plan
 import ./reports
 import ./route_model
-import ./worlds { Door, Leg, Spot, World, sides }
+import ./worlds { Door, Leg, Spot, WideName, World, sides }
 
 // A line of a sign, as a visitor understands it. `turn` is in eighths, clockwise.
 data Reading {
@@ -13,6 +13,7 @@ data Reading {
   via: Text?,
   doors: Set<Door>,
   widest: Set<Door>,
+  by_name: Set<Door>,
   items: List<Text>,
 }
 
@@ -49,13 +50,20 @@ fn doors_named(
 ) -> Set<Door> {
   var doors = Set<Door>(), building = copy here
   for item in destinations.split_text(", ") {
+    if is_lone_name(world, item, here) {
+      expect building == here
+      continue
+    }
+
     (before, after) = item.cut_text(": ")
     if world.doors.any(door => door.building == before) { building = Text(before) }
-    numbers = after else before.cut('(').1?.trim_suffix(")") else before
+    words = after else before
+    numbers = words.cut('(').1?.trim_suffix(")") else words
     (first, last) = numbers.cut_text("–")
     named = world.doors.filter(door => {
       if door.building == item { return counted.has(door) }
       if door.building != building { return false }
+      if not world.has_number(door) { return world.names[door].text == numbers }
       end = last else return door.label == first
       (prefix, low) = number_in(first)
       (end_prefix, high) = number_in(end)
@@ -72,6 +80,32 @@ fn doors_named(
   doors
 }
 
+fn is_lone_name(world: World, item: Str, here: Text?) -> Bool {
+  world.names.any(
+    (door, name) => name.is_campus_wide and name.text == item and door.building != here
+  )
+}
+
+// How a sign in the building `here` has to write a door's wide name.
+fn written_name(door: Door, name: WideName, here: Text?) -> Text {
+  inside = if name.has_number { "{name.text} ({door.label})" } else { name.text }
+  if door.building == here { return inside }
+  if name.is_campus_wide { name.text } else { "{door.building}: {inside}" }
+}
+
+// The doors that these words lead to for people who read no numbers. Only those who look for a
+// building-wide name know its building.
+fn doors_by_name(world: World, destinations: Str, here: Text?, counted: Set<Door>) -> Set<Door> {
+  items = destinations.split_text(", ")
+  var doors = Set<Door>()
+  for door, name in world.names {
+    is_by_building = not name.is_campus_wide and counted.has(door) and items.has(door.building)
+    if is_by_building or items.has(written_name(door, name, here)) { doors.add(door) }
+  }
+
+  doors
+}
+
 fn read_line(world: World, line: Str, here: Text?, open: Set<Door>) -> Reading {
   (arrow, some(rest)) = line.cut(' ') else panic("no arrow in {line}")
   turn = "↑ ↗ → ↘ ↩ ↙ ← ↖".split(' ').list().find_where(each => each == arrow) else panic("{line}")
@@ -82,6 +116,7 @@ fn read_line(world: World, line: Str, here: Text?, open: Set<Door>) -> Reading {
     via: via.map(words => Text(words)),
     doors: doors_named(world, destinations, here, open),
     widest: doors_named(world, destinations, here, open, is_wide: true),
+    by_name: doors_by_name(world, destinations, here, open),
     items: destinations.split_text(", ").map(item => Text(item)),
   }
 }
@@ -161,7 +196,11 @@ fn Published.advice(
   key = (spot.name(), sides[side])
   printed: [Reading] = @signs.get(key) else []
   missing: [Reading] = @gaps.get(key) else []
-  if line_for(missing, door, true) is not none { expect line_for(printed, door, false) is none }
+
+  // A marked number may be up while the same number, with its name, is missing.
+  if line_for(missing, door, true) is not none and line_for(printed, door, true) is none {
+    expect line_for(printed, door, false) is none
+  }
 
   lines = printed + missing
   advice = line_for(lines, door, needs_step_free) else line_for(lines, door, not needs_step_free)
@@ -231,13 +270,32 @@ fn open_doors(world: World) -> Set<Door> {
   Set.of(world.entrances.flat_map(((spot, _)) => doors_in_reach(world, spot, false).keys()))
 }
 
+// What the signs and gaps tell people who read no numbers.
+fn Published.read_by_name(take self) -> Published {
+  for _, edit lines in @signs { forget_numbers(edit lines) }
+  for _, edit lines in @gaps { forget_numbers(edit lines) }
+  self
+}
+
+fn forget_numbers(edit lines: [Reading]) {
+  for edit line in lines {
+    line.doors = line.by_name
+    line.widest = line.by_name
+  }
+}
+
 fn walk_from_entrances(world: World) {
   published = publish(world)
+  by_name = published.read_by_name()
   for (spot, side) in world.entrances {
     reachable = doors_in_reach(world, spot, false)
     step_free = doors_in_reach(world, spot, true)
-    for door in reachable { walk(world, published, spot, side, door, false) }
-    for door in step_free { walk(world, published, spot, side, door, true) }
+    for (doors, needs_step_free) in [(reachable, false), (step_free, true)] {
+      for door in doors {
+        if world.has_number(door) { walk(world, published, spot, side, door, needs_step_free) }
+        if world.names.has(door) { walk(world, by_name, spot, side, door, needs_step_free) }
+      }
+    }
 
     cut_off = published.unreachable.get((spot.name(), sides[side], "no route"))
     stairs_only = published.unreachable.get((spot.name(), sides[side], "no step-free route"))
@@ -248,6 +306,10 @@ fn walk_from_entrances(world: World) {
 
 test "every visitor finds their room from every entrance, or it's truly out of reach" (seed: u64) {
   walk_from_entrances(worlds.make(seed, is_tidy: false))
+}
+
+test "so does a visitor who knows a wide name, and reads no numbers" (seed: u64, is_tidy: Bool) {
+  walk_from_entrances(worlds.make_with_names(seed, is_tidy))
 }
 
 test "the signs lead along exactly the route that the rule chooses" (seed: u64) {
@@ -296,7 +358,14 @@ test "nothing at the place behind a room's door points to that room" (seed: u64)
 
 // A plan that called every spot a gap would keep all of the proved rules, so this rules that out.
 test "a gap is only reported where a sign is needed, and a large sign closes it" (seed: u64) {
-  var world = worlds.make(seed, is_tidy: false)
+  expect_only_needed_gaps(worlds.make(seed, is_tidy: false))
+}
+
+test "so is a gap for a wide name" (seed: u64) {
+  expect_only_needed_gaps(worlds.make_with_names(seed, is_tidy: false))
+}
+
+fn expect_only_needed_gaps(take world: World) {
   published = publish(world)
   for (place, side), missing in published.gaps {
     printed: [Reading] = published.signs.get((place, side)) else []
@@ -356,16 +425,21 @@ fn World.with_only(self, kept: Set<Door>) -> World {
   World { ..self, text, doors: @doors.filter(door => kept.has(door)) }
 }
 
-// Describes each use of a building's name alone, once every spot has a sign with space to spare.
-fn bare_names(take world: World) -> Set<Text> {
+// Gives every spot a sign with space to spare.
+fn with_large_signs(take world: World) -> World {
   for (spot, side) in Set.of(world.entrances + world.legs.map(leg => (leg.to, leg.arrival_side))) {
     name = "{spot.name()}-{side}"
     world.text.add("sign {name} at {spot.name()} facing {sides[side]} lines 999 width 99\n")
     world.signs[name] = (spot, side, 999, 99)
   }
 
+  world
+}
+
+// Describes each use of a building's name alone, when there's no lack of space.
+fn bare_names(world: World) -> Set<Text> {
   var uses = Set<Text>()
-  for key, lines in publish(world).signs {
+  for key, lines in publish(with_large_signs(world)).signs {
     for line in lines {
       for name in line.items.filter(item => world.doors.any(door => door.building == item)) {
         uses.add("{key} {line.turn} {line.is_marked} {name}")
@@ -381,6 +455,30 @@ test "a building is named wherever it would be without the rooms that nobody can
 ) {
   world = worlds.make(seed, is_tidy: false)
   expect bare_names(world) == bare_names(world.with_only(open_doors(world)))
+}
+
+test "given space, a wide name goes once with its number, unless its building's name stands in" (
+  seed: u64,
+) {
+  world = with_large_signs(worlds.make_with_names(seed, is_tidy: false))
+  published = publish(world)
+  for (spot, side) in Set.of(world.signs.values().map(sign => (sign.0, sign.1))) {
+    lines = published.signs.get((spot.name(), sides[side])) else continue
+    for _, alike in lines.group_by(line => (line.turn, line.is_marked, line.via)) {
+      items = alike.flat_map(line => line.items)
+      for door, name in world.names {
+        if not alike.any(line => line.doors.has(door)) { continue }
+        is_left_out = not name.is_campus_wide and items.has(door.building)
+        words = written_name(door, name, spot.building())
+        expect items.count(item => item == words) == if is_left_out { 0 } else { 1 }
+
+        // A lone name has no number, so those who know only the number still need theirs.
+        if is_lone_name(world, words, spot.building()) { continue }
+        prefix = if door.building == spot.building() { "" } else { "{door.building}: " }
+        expect not items.has("{prefix}{door.label}")
+      }
+    }
+  }
 }
 
 // Gives each room that has no name the one in `name`, or with none, takes all the rooms' names

@@ -34,6 +34,9 @@ fn Spot.neighbor(self, side: Int) -> Spot {
 
 pub data Door { building: Text, floor: Int, prefix: Text, number: Int, label: Text }
 
+// A name that visitors look for. A destination has no number, so its door's label is on no map.
+pub data WideName { text: Text, is_campus_wide: Bool, has_number: Bool }
+
 // One passage, taken in one direction. `via` is what a sign should say about it.
 pub data Leg {
   from: Spot,
@@ -56,6 +59,7 @@ pub data World {
   legs: List<Leg> = [],  // These are in the order of the map.
   entrances: List<(Spot, Int)> = [],
   doors: List<Door> = [],
+  names: Map<Door, WideName> = Map(),
   // The rooms that are listed after a `door` line, each with the spot behind it.
   behind: Set<(Spot, Door)> = Set(),
   // Each sign's spot, the side that it faces, and its limits on lines and width.
@@ -63,6 +67,8 @@ pub data World {
 }
 
 pub fn World.is_at(self, spot: Spot, door: Door) -> Bool { @behind.has((spot, door)) }
+
+pub fn World.has_number(self, door: Door) -> Bool { @names.get(door)?.has_number else true }
 
 pub fn World.arrives(self, leg: Leg, door: Door) -> Bool {
   leg.doors.has(door) or @is_at(leg.to, door)
@@ -113,6 +119,32 @@ pub fn make(seed: u64, is_tidy: Bool, is_varied: Bool = true) -> World {
   percent_signed = [30, 100, 200][maker.rng.below(3)]
   for _ in 0..spots.size * 8 * percent_signed / 100 { maker.add_sign() }
   maker.world
+}
+
+// Makes a campus in which some rooms have wide names, and some of those have no number. The two
+// buildings use the same building-wide names.
+pub fn make_with_names(seed: u64, is_tidy: Bool) -> World {
+  var world = make(seed, is_tidy), rng = random.new(seed), text = "", rooms = 0
+  percent_named = [3, 15, 50][rng.below(3)]
+  for line in (copy world.text).lines() {
+    if line.starts_with("room ") { rooms += 1 }
+    if not line.starts_with("room ") or rng.below(100) >= percent_named {
+      text.add("{line}\n")
+      continue
+    }
+
+    door = world.doors[rooms - 1]
+    is_campus_wide = rng.below(2) == 0
+    has_number = rng.below(2) == 0
+    stem = ["K", "Mount Everest"][rng.below(2)]
+    count = world.names.count((other, _) => other.building == door.building)
+    name = if is_campus_wide { "{stem} C{rooms}" } else { "{stem} {count}" }
+    text.add(if has_number { "room {door.label}" } else { "destination" })
+    text.add(" '{name}' {if is_campus_wide { "campus-wide" } else { "building-wide" }}\n")
+    world.names[door] = WideName { text: name, is_campus_wide, has_number }
+  }
+
+  World { ..world, text }
 }
 
 fn Maker.chance(edit self, percent: Int) -> Bool { @rng.below(100) < percent }

@@ -209,7 +209,7 @@ fn entries_at(
   proved require survey.is_survey_of(campus, directory)
   claim every entry in result { entry.is_truthful(campus, directory, approach) }
   claim every entry in result { entry.is_marked_if_fork() }
-  claim has_every_entry(campus, survey, approach, result)
+  claim has_every_entry(campus, directory, survey, approach, result)
 
   var entries = List<Entry>()
   instructions = survey.instructions_at(approach)
@@ -219,7 +219,9 @@ fn entries_at(
     }
 
     invariant every done in instructions[..index] {
-      every room in done.1 { has_entry(campus, approach, entries, done.0, room) }
+      every room in done.1 {
+        has_entry(campus, directory, approach, entries, done.0, room)
+      }
     }
 
     entries.append(entries_for(campus, directory, approach, instruction, rooms))
@@ -242,13 +244,14 @@ fn entries_for(
   }
 
   claim every entry in result { entry.is_marked_if_fork() }
-  claim every room in rooms { has_entry(campus, approach, result, instruction, room) }
+  claim every room in rooms {
+    has_entry(campus, directory, approach, result, instruction, room)
+  }
 
   pointer = pointer_for(campus, approach, instruction)
   priority = priority_of(instruction.is_required, instruction.is_step_free)
-  spans = spans_for(campus, directory, approach, rooms)
-  var entries = with_wide_names(directory, spans, rooms, campus.building_at(approach.place))
-    .map(span => entry_for(campus, directory, approach, pointer, span, priority))
+  spans = spans_and_wide_names(campus, directory, approach, rooms)
+  var entries = spans.map(span => entry_for(campus, directory, approach, pointer, span, priority))
 
   floor = campus.places[approach.place].floor
   for position in rooms {
@@ -282,6 +285,7 @@ fn entry_for(
 // This floor's rooms come first and have their own ranges, and other buildings come last.
 fn spans_for(campus: Campus, directory: Directory, approach: Approach, rooms: [Int]) -> List<Span> {
   claim directory.covers_exactly(result, rooms)
+  claim every span in result { directory.prefers_numbers(span) }
 
   floor = campus.places[approach.place].floor
   here = campus.building_at(approach.place)
@@ -307,16 +311,34 @@ fn spans_for(campus: Campus, directory: Directory, approach: Approach, rooms: [I
     + directory.fold(elsewhere, here)
 }
 
-// Returns the numbers and buildings among `spans`, and then the wide names that these rooms need.
-fn with_wide_names(
+// Returns these rooms' numbers and buildings, and then their wide names. A building's name alone
+// stands in for the building-wide ones.
+fn spans_and_wide_names(
+  campus: Campus,
   directory: Directory,
-  spans: [Span],
+  approach: Approach,
   rooms: [Int],
-  here: BuildingId?,
 ) -> List<Span> {
+  claim every span in result {
+    directory.is_exact(span) and directory.suggests_only(span, rooms)
+  }
+
+  claim every room in rooms { serves_every_clue(campus, directory, approach, result, room) }
+
+  here = campus.building_at(approach.place)
+  spans = spans_for(campus, directory, approach, rooms)
   buildings = spans.filter(span => span.form == :building)
   var needed = spans.filter(span => span.form != :name)
-  for position in rooms {
+  for index, position in rooms {
+    invariant every span in needed {
+      directory.is_exact(span) and directory.suggests_only(span, rooms)
+    }
+
+    invariant every span in spans { span.form == :name or needed.has(span) }
+    invariant every done in rooms[..index] {
+      serves_every_clue(campus, directory, approach, needed, done)
+    }
+
     room = directory.rooms[position]
     if room.has_scope(:campus)
         or (room.has_scope(:building) and not buildings.any(span => span.has(position))) {
@@ -384,14 +406,33 @@ fn compose(sizes: [SignSize], entries: [Entry]) -> (List<Face>, List<Entry>) {
   ordered = in_order_of_need(entries)
   (together, left_out) = fill(sizes, ordered.filter(entry => entry.priority != :plain_name))
   missing = without_repeats(left_out, ordered)
+  prove every entry in ordered {
+    if entry.priority is :step_free_fork | :turn {
+      is_shown(together, entry) or left_out.has(entry)
+    }
+  }
+
+  prove every entry in ordered {
+    if entry.priority is :step_free_fork | :turn { is_placed(together, missing, entry) }
+  }
+
   if not missing.is_empty() { return (together, missing) }
   (with_names(together, ordered.filter(entry => entry.priority == :plain_name)), missing)
 }
 
 // A required "Everest (205)" is on a sign or among the missing, so "205" needn't be listed too.
 fn without_repeats(missing: [Entry], entries: [Entry]) -> List<Entry> {
+  claim every entry in result { missing.has(entry) }
+  claim every entry in missing {
+    result.has(entry) or is_repeated(entries, entry.pointer, entry.span)
+  }
+
   var repeats = Set<(Pointer, Span)>()
   for entry in entries {
+    invariant every pointer: Pointer, span: Span {
+      if repeats.has((pointer, span)) { is_repeated(entries, pointer, span) }
+    }
+
     if entry.span.form == :name and entry.priority is :step_free_fork | :turn {
       repeats.add((entry.pointer, entry.span.without_name()))
     }
@@ -458,7 +499,7 @@ fn fill(sizes: [SignSize], entries: [Entry]) -> (List<Face>, List<Entry>) {
 
   claim every entry in entries {
     if entry.priority is :step_free_fork | :turn {
-      shows(result.0, entry.pointer, entry.destination()) or result.1.has(entry)
+      is_shown(result.0, entry) or result.1.has(entry)
     }
   }
 
@@ -471,7 +512,7 @@ fn fill(sizes: [SignSize], entries: [Entry]) -> (List<Face>, List<Entry>) {
     invariant if has_forks_first(entries) { never_misleads(together, entries) }
     invariant every done in entries[..index] {
       if done.priority == :step_free_fork {
-        shows(together, done.pointer, done.destination()) or unsaid_forks.has(done.span)
+        is_shown(together, done) or unsaid_forks.has(done.span)
       }
     }
 

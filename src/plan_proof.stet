@@ -45,17 +45,52 @@ spec fn Entry.is_marked_if_fork(self) -> Bool {
   @priority != :step_free_fork or @pointer.is_step_free
 }
 
+// The span is there for those who have this clue. A number never has to wait for its name to fit.
+spec fn is_meant_for(
+  campus: Campus,
+  approach: Approach,
+  span: Span,
+  position: Int,
+  room: Room,
+  clue: Clue,
+) -> Bool {
+  span.has(position)
+    and can_read(campus, approach, room, clue, span.form)
+    and (clue == :name or span.form != :name)
+}
+
+spec fn serves_every_clue(
+  campus: Campus,
+  directory: Directory,
+  approach: Approach,
+  spans: [Span],
+  position: Int,
+) -> Bool {
+  room = directory.rooms.get(position) else return false
+  every clue: Clue {
+    if is_known_by(room, clue) {
+      any span in spans { is_meant_for(campus, approach, span, position, room, clue) }
+    }
+  }
+}
+
 spec fn has_entry(
   campus: Campus,
+  directory: Directory,
   approach: Approach,
   entries: [Entry],
   instruction: Instruction,
-  room: Int,
+  position: Int,
 ) -> Bool {
-  any entry in entries {
-    entry.span.has(room)
-      and stands_for(campus, approach, entry.pointer, instruction)
-      and entry.priority == priority_of(instruction.is_required, instruction.is_step_free)
+  room = directory.rooms.get(position) else return false
+  every clue: Clue {
+    if is_known_by(room, clue) {
+      any entry in entries {
+        is_meant_for(campus, approach, entry.span, position, room, clue)
+          and stands_for(campus, approach, entry.pointer, instruction)
+          and entry.priority == priority_of(instruction.is_required, instruction.is_step_free)
+      }
+    }
   }
 }
 
@@ -74,7 +109,18 @@ spec fn is_shown(together: [Face], entry: Entry) -> Bool {
 }
 
 spec fn is_placed(together: [Face], missing: [Entry], entry: Entry) -> Bool {
-  is_shown(together, entry) or lists(missing, entry.pointer, entry.destination())
+  is_shown(together, entry) or any other in missing {
+    other.pointer == entry.pointer and other.destination().covers(entry.span)
+  }
+}
+
+// The span is one room's number, which a required entry has too, after the room's name.
+spec fn is_repeated(entries: [Entry], pointer: Pointer, span: Span) -> Bool {
+  span.form == :room and any entry in entries {
+    entry.pointer == pointer
+      and entry.span == Span { ..span, form: :name }
+      and entry.priority is :step_free_fork | :turn
+  }
 }
 
 spec fn has_forks_first(entries: [Entry]) -> Bool {
@@ -99,13 +145,14 @@ spec fn never_misleads(together: [Face], entries: [Entry]) -> Bool {
 
 spec fn has_every_entry(
   campus: Campus,
+  directory: Directory,
   survey: Traffic,
   approach: Approach,
   entries: [Entry],
 ) -> Bool {
   every instruction: Instruction, room: Int {
     if survey.tells(approach, instruction, room) {
-      has_entry(campus, approach, entries, instruction, room)
+      has_entry(campus, directory, approach, entries, instruction, room)
     }
   }
 }
@@ -124,12 +171,16 @@ spec fn has_entry_if_needed(
   }
 
   is_marked = next_way(found(campus, Goal.of(room), :usual), approach.place) != way
-  any entry in entries {
-    is_pressing(entries, entry)
-      and entry.span.has(position)
-      and points_along(campus, approach, entry.pointer, way)
-      and entry.pointer.is_step_free == is_marked
-      and (entry.priority == :step_free_fork) == is_marked
+  every clue: Clue {
+    if is_known_by(room, clue) {
+      any entry in entries {
+        is_pressing(entries, entry)
+          and is_meant_for(campus, approach, entry.span, position, room, clue)
+          and points_along(campus, approach, entry.pointer, way)
+          and entry.pointer.is_step_free == is_marked
+          and (entry.priority == :step_free_fork) == is_marked
+      }
+    }
   }
 }
 
@@ -150,9 +201,30 @@ proof fn a_turn_has_an_entry(
   position: Int,
   mode: Mode,
 ) {
-  require survey.is_survey_of(campus, directory), has_every_entry(campus, survey, approach, entries)
+  require survey.is_survey_of(campus, directory),
+    has_every_entry(campus, directory, survey, approach, entries)
   require 0 <= position < directory.rooms.size
   claim has_entry_if_needed(campus, approach, entries, position, directory.rooms[position], mode)
+
+  // At a fork, the step-free entry for each clue makes the usual one pressing.
+  room = directory.rooms[position]
+  prove every clue: Clue, one: Span, other: Span {
+    if is_meant_for(campus, approach, one, position, room, clue)
+        and is_meant_for(campus, approach, other, position, room, clue) {
+      one.shares_readers(other)
+    }
+  }
+
+  goal = Goal.of(room)
+  usual = found(campus, goal, :usual)
+  prove if usual_instruction(campus, goal, usual, approach) is some(given) {
+    has_entry(campus, directory, approach, entries, given, position)
+  }
+
+  step_free = found(campus, goal, :step_free)
+  prove if step_free_instruction(campus, goal, usual, step_free, approach) is some(given) {
+    has_entry(campus, directory, approach, entries, given, position)
+  }
 }
 
 proof fn every_turn_is_guided(plan: Plan, campus: Campus, approach: Approach, entries: [Entry]) {

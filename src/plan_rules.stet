@@ -117,17 +117,42 @@ spec fn way_for(campus: Campus, room: Room, mode: Mode, approach: Approach) -> W
   way_taken(campus, Goal.of(room), found(campus, Goal.of(room), mode), approach)
 }
 
+// What a visitor knows of their room. With a number or a building-wide name, they know its
+// building.
+pub type Clue = number | name
+
+spec fn is_known_by(room: Room, clue: Clue) -> Bool {
+  match clue {
+    :number => room.number is not none
+    :name => room.name is some(name) and name.scope is :building | :campus
+  }
+}
+
+// A visitor who has only this clue can tell that words in this form are for their room.
+spec fn can_read(campus: Campus, approach: Approach, room: Room, clue: Clue, form: Form) -> Bool {
+  if clue == :number { return form != :lone_name }
+  if room.name?.scope != :campus { return form is :name | :building }
+  is_inside = campus.places.get(Int(approach.place)) is some(place)
+    and place.floor is some(id)
+    and campus.floors.get(Int(id)) is some(floor)
+    and floor.building == room.building
+  if is_inside { form == :name } else { form == :lone_name }
+}
+
 // Wherever a route from an entrance turns, takes stairs or an elevator, or parts from the room's
 // other route, its way is on a sign or the list of gaps. It's marked if it isn't the usual way.
+// That holds for those who know only the room's number, and for those who know only its wide name.
 pub spec fn Plan.guides_every_turn_at(self, campus: Campus, approach: Approach) -> Bool {
   every position, room in @directory.rooms {
-    every mode: Mode {
-      if way_for(campus, room, mode, approach) is some(way)
+    every mode: Mode, clue: Clue {
+      if is_known_by(room, clue)
+          and way_for(campus, room, mode, approach) is some(way)
           and (needs_telling(campus, approach, way) or is_fork(campus, room, approach)) {
         any pointer: Pointer, destination: Destination {
           (@is_on_sign(campus, approach, pointer, destination)
               or @is_in_gap(approach, pointer, destination))
             and destination.span.has(position)
+            and can_read(campus, approach, room, clue, destination.span.form)
             and shows_route(campus, room, mode, approach, pointer)
         }
       }
@@ -135,12 +160,16 @@ pub spec fn Plan.guides_every_turn_at(self, campus: Campus, approach: Approach) 
   }
 }
 
-// Where a room's routes part, no sign has its usual line unless one has its step-free line too.
+// Where a room's routes part, nobody can read its usual line on a sign unless they can read its
+// step-free line too.
 pub spec fn Plan.holds_back_at(self, campus: Campus, approach: Approach) -> Bool {
   every position, room in @directory.rooms {
-    if is_fork(campus, room, approach)
-        and @signs_room(campus, approach, position, is_marked: false) {
-      @signs_room(campus, approach, position, is_marked: true)
+    every clue: Clue {
+      if is_known_by(room, clue)
+          and is_fork(campus, room, approach)
+          and @signs_room(campus, approach, position, room, clue, is_marked: false) {
+        @signs_room(campus, approach, position, room, clue, is_marked: true)
+      }
     }
   }
 }
@@ -150,11 +179,14 @@ spec fn Plan.signs_room(
   campus: Campus,
   approach: Approach,
   position: Int,
+  room: Room,
+  clue: Clue,
   is_marked: Bool,
 ) -> Bool {
   any pointer: Pointer, destination: Destination {
     @is_on_sign(campus, approach, pointer, destination)
       and destination.span.has(position)
+      and can_read(campus, approach, room, clue, destination.span.form)
       and pointer.is_step_free == is_marked
   }
 }
@@ -223,18 +255,22 @@ pub proof fn a_marked_line_avoids_steps(
     and way.kind is :level | :elevator
 }
 
-// A line with this pointer takes in the room. At a gap, the missing text is taken to be up.
+// A line with this pointer takes in the room, for a visitor who has this clue. At a gap, the
+// missing text is taken to be up.
 spec fn Plan.tells(
   self,
   campus: Campus,
   approach: Approach,
   position: Int,
+  clue: Clue,
   pointer: Pointer,
 ) -> Bool {
+  room = @directory.rooms.get(position) else return false
   any destination: Destination {
     (@is_on_sign(campus, approach, pointer, destination)
         or @is_in_gap(approach, pointer, destination))
       and @directory.seems_to_include(destination.span, position)
+      and can_read(campus, approach, room, clue, destination.span.form)
   }
 }
 
@@ -245,10 +281,13 @@ pub proof fn no_sign_sends_a_visitor_on(
   approach: Approach,
   position: Int,
   pointer: Pointer,
+  destination: Destination,
 ) {
   require plan.is_truthful_at(campus, approach)
+  require plan.is_on_sign(campus, approach, pointer, destination)
+    or plan.is_in_gap(approach, pointer, destination)
   require plan.directory.rooms.get(position) is some(room) and room.location == :at(approach.place)
-  claim not plan.tells(campus, approach, position, pointer)
+  claim not plan.directory.seems_to_include(destination.span, position)
 }
 
 // A visitor takes their own kind of line, or the other kind if it's the only one.
@@ -257,37 +296,45 @@ spec fn Plan.may_follow(
   campus: Campus,
   approach: Approach,
   position: Int,
+  clue: Clue,
   mode: Mode,
   pointer: Pointer,
 ) -> Bool {
-  @tells(campus, approach, position, pointer)
+  @tells(campus, approach, position, clue, pointer)
     and (pointer.is_step_free == (mode == :step_free) or every other: Pointer {
-      if @tells(campus, approach, position, other) { other.is_step_free == pointer.is_step_free }
+      if @tells(campus, approach, position, clue, other) {
+        other.is_step_free == pointer.is_step_free
+      }
     })
 }
 
-// Rules 1, 2 and 4. A visitor who is on their route stays on it, whether they follow a line or find
-// none and keep straight on. So they never circle, and never meet steps if they're avoiding them.
+// Rules 1, 2, 4, 8 and 9. A visitor who is on their route stays on it, whether they follow a line
+// or find none that they can read and keep straight on. So they never circle, and never meet steps
+// if they're avoiding them.
 pub proof fn a_visitor_stays_on_the_route(
   plan: Plan,
   campus: Campus,
   approach: Approach,
   position: Int,
+  clue: Clue,
   mode: Mode,
   way: WayId,
 ) {
   require plan.is_truthful_at(campus, approach), plan.guides_every_turn_at(campus, approach)
   require plan.counts_the_open_rooms(campus)
   require plan.directory.rooms.get(position) is some(room)
+    and is_known_by(room, clue)
     and way_for(campus, room, mode, approach) == way
   claim every pointer: Pointer {
-    if plan.may_follow(campus, approach, position, mode, pointer) {
+    if plan.may_follow(campus, approach, position, clue, mode, pointer) {
       points_along(campus, approach, pointer, way)
     }
   }
 
   claim if needs_telling(campus, approach, way) {
-    any pointer: Pointer { plan.may_follow(campus, approach, position, mode, pointer) }
+    any pointer: Pointer {
+      plan.may_follow(campus, approach, position, clue, mode, pointer)
+    }
   }
 
   // The room can be reached, so its building's name takes it in.

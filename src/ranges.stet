@@ -207,6 +207,12 @@ pub spec fn Directory.suggests_only(self, span: Span, chosen: [Int]) -> Bool {
   }
 }
 
+// It only has a name if its room has no number.
+pub spec fn Directory.prefers_numbers(self, span: Span) -> Bool {
+  not span.form.has_name
+    or (span.form == :name and @rooms.get(span.first) is some(room) and room.number is none)
+}
+
 pub spec fn Directory.covers_exactly(self, spans: [Span], chosen: [Int]) -> Bool {
   (every span in spans { @is_exact(span) and @suggests_only(span, chosen) }) and every room: Int {
     chosen.has(room) == any span in spans { @includes(span, room) }
@@ -227,9 +233,12 @@ pub fn Directory.fold(self, chosen: [Int], here: BuildingId?) -> List<Span> {
   }
 
   claim @covers_exactly(result, chosen)
+  claim every span in result { @prefers_numbers(span) }
 
   var spans = List<Span>(), at = 0
   while at < chosen.size {
+    invariant every span in spans { @is_exact(span) }
+
     if @whole_building(chosen, at, here) is some(count) {
       spans.push(Span { first: chosen[at], last: chosen[at + count - 1], form: :building })
       at += count
@@ -259,7 +268,7 @@ fn Directory.longest_span(self, chosen: [Int], at: Int) -> Span {
   }
 
   claim every k in at..=at + result.last - result.first { @includes(result, chosen[k]) }
-  claim @is_exact(result)
+  claim @is_exact(result) and @prefers_numbers(result)
 
   first = chosen[at]
   start = @rooms[first].number else return Span { first, last: first, form: :name }

@@ -34,3 +34,15 @@ awk -v buildings="${1:-10}" 'BEGIN {
 grep -qxF '← Hall 1' signs/faces.txt
 grep -qxF '→ 7190–7199' signs/faces.txt
 grep -qxF '↑ ♿ 2000–10199' signs/faces.txt
+
+# With a campus-wide name on every room, the signs far from them run out of space.
+awk '$1 != "rooms" { print; next } {
+  split($2, ends, "-")
+  for (room = ends[1]; room <= ends[2]; room++) print "room " room " \"Peak " ++count "\" campus-wide"
+}' large.map > named.map
+code=0
+"$PROGRAM" named.map named || code=$?
+[ "$code" = 1 ]
+grep -qxF '← Peak 1, Peak 2, Peak 3, Peak 4, Hall 1' named/faces.txt
+grep -qxF '→ 7190–7199, Peak 1391 (7190)' named/faces.txt
+grep -qF 'Peak 1999, Peak 2000' named/gaps.csv

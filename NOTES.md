@@ -35,7 +35,7 @@ A *wide* name is a building-wide or campus-wide one, and any other room's name i
 - A wide name is required wherever its room's number would be, with the same arrow, mark, and steps or floor. Straight on, it's confirmed where there's space.
 - If a required step-free name doesn't fit, that name is held back from the usual line, and for a building-wide one so is its building's name alone. The usual numbers still go up if the step-free ones did. "Everest (205)" is also held back whenever 205 is.
 - A room with a wide name that's outside any range is written once, with its name, on a sign or in a gap. If only its number fits, that goes up, and a required name is a gap.
-- Outside its building, a campus-wide name stands alone, and the room's number or building is still signed as well. A building-wide name is left out where its building's name alone has that arrow and mark, on a sign or in a gap. Otherwise it follows its building, as in "Maple Hall: Everest (205)".
+- A building-wide name is only left out where its building's name alone has that arrow and mark, on a sign or in a gap. Like a number, one with no building before it is in the reader's building.
 - A destination counts toward its building's name, is in no range and splits none. Destinations come after their building's numbers, in the map's order. In unreachable.csv even a campus-wide one follows its building, and a numbered room has only its number.
 - An unmarked line doesn't promise a step-free route. For a room that has none, it still leads to the stairs.
 - Rooms that aren't all that their building's name stands for are written as "Maple Hall: 101–120". On each line, the reader's own building's rooms come first, then other buildings' campus-wide names, and then any building's name.

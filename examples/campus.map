@@ -8,6 +8,7 @@ places m1-lobby m1-hub m1-west m1-east m1-north
 corridor m1-lobby north 12 m1-hub
 corridor m1-hub west 30 m1-west
   rooms 101-108
+  destination "Cafeteria"  # It has no number, and is building-wide.
 corridor m1-hub east 30 m1-east
   rooms 111-115 115A 116-118
   room 120 "Aspen"
@@ -23,7 +24,7 @@ corridor m2-lobby north 12 m2-hub
 corridor m2-hub north 15 m2-north
 corridor m2-hub west 30 m2-west
   rooms 201-208
-  room 209 "Birch"
+  room 209 "Birch" building-wide  # Invitations say "Birch, Maple Hall".
 corridor m2-hub east 30 m2-east
   rooms 210-218
   room 220 "Boardroom"
@@ -40,7 +41,8 @@ building "Cedar Lab"
 floor G
 places c-lobby c-end c-north c-dock
 corridor c-lobby east 25 c-end
-  rooms G01-G06
+  rooms G01-G05
+  room G06 "Auditorium" campus-wide  # Invitations say just "Auditorium".
 corridor c-end north 20 c-north
   rooms G07-G11
   room G12 "Willow"

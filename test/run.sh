@@ -22,6 +22,9 @@ example="$(dirname "$0")/../examples/campus.map"
 expect_exit 1 "$PROGRAM" "$example" new/signs
 expect_text out '1 spot needs a sign'
 expect_text new/signs/gaps.csv 'Outdoors,,ramp-foot,west,bend has no sign'
+expect_text new/signs/faces.txt '→ ♿ Auditorium, Cedar Lab'
+expect_text new/signs/faces.txt '↑ 109, 110, 201–220, Birch (209)'
+expect_text new/signs/faces.txt '← 101–108, Cafeteria'
 
 # With a sign at that spot, nothing is left to report.
 { cat "$example"; echo 'sign P3 at ramp-foot facing west'; } > mended.map

@@ -1,5 +1,5 @@
 // Decides what each sign says, and what's left unsaid.
-import ./campus { Approach, BuildingId, Campus, Room, SignId, SignSize, WayId }
+import ./campus { Approach, Campus, Room, SignId, SignSize, WayId }
 import ./compass
 import ./faces { Destination, Face, Line, Pointer, says, shows, shows_span }
 import ./ranges { Directory, Form, Span }
@@ -463,6 +463,7 @@ fn with_names(take together: List<Face>, names: [Entry]) -> List<Face> {
 
 // Where a room has a step-free line, its usual one is as pressing as a turn, even if it's straight
 // on. Otherwise everyone would take the step-free arrow, and a later sign could send them back.
+// Within each priority, names come after numbers.
 fn in_order_of_need(take entries: List<Entry>) -> List<Entry> {
   claim every entry in result {
     any given in old entries { entry == Entry { ..given, priority: entry.priority } }

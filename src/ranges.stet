@@ -72,6 +72,8 @@ pub fn Span.shares_readers(self, other: Span) -> Bool {
   @first <= other.last and other.first <= @last and would_follow(@form, other.form)
 }
 
+// Those who look for a name read no numbers, and those who look for a lone one know no building.
+// But "Everest (205)" does lead someone who looks for 205.
 table would_follow(needed: Form, seen: Form) -> Bool {
   :lone_name | :lone_name      => true
   :lone_name | _               => false

@@ -330,10 +330,6 @@ fn spans_and_wide_names(
   buildings = spans.filter(span => span.form == :building)
   var needed = spans.filter(span => span.form != :name)
   for index, position in rooms {
-    invariant every span in needed {
-      directory.is_exact(span) and directory.suggests_only(span, rooms)
-    }
-
     invariant every span in spans { span.form == :name or needed.has(span) }
     invariant every done in rooms[..index] {
       serves_every_clue(campus, directory, approach, needed, done)

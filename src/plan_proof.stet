@@ -206,8 +206,9 @@ proof fn a_turn_has_an_entry(
   require 0 <= position < directory.rooms.size
   claim has_entry_if_needed(campus, approach, entries, position, directory.rooms[position], mode)
 
-  // At a fork, the step-free entry for each clue makes the usual one pressing.
   room = directory.rooms[position]
+
+  // At a fork, the step-free entry for each clue makes the usual one pressing.
   prove every clue: Clue, one: Span, other: Span {
     if is_meant_for(campus, approach, one, position, room, clue)
         and is_meant_for(campus, approach, other, position, room, clue) {
@@ -262,6 +263,7 @@ proof fn an_unused_approach_is_guided(
     a_turn_has_an_entry(campus, plan.directory, survey, approach, [], position, mode)
   }
 
+  // No entry is needed here, so none is left to place.
   every_turn_is_guided(plan, campus, approach, [])
 }
 

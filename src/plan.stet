@@ -336,8 +336,8 @@ fn spans_and_wide_names(
     }
 
     room = directory.rooms[position]
-    if room.has_scope(:campus)
-        or (room.has_scope(:building) and not buildings.any(span => span.has(position))) {
+    is_building_named = buildings.any(span => span.first <= position <= span.last)
+    if room.has_scope(:campus) or (room.has_scope(:building) and not is_building_named) {
       form: Form = if room.has_scope(:campus) and room.building != here {
         :lone_name
       } else {

@@ -87,7 +87,7 @@ pub fn Span.without_name(self) -> Span {
   if @form == :name { Span { ..self, form: :room } } else { self }
 }
 
-pub fn Span.has(self, position: Int) -> Bool { @first <= position <= @last }
+pub spec fn Span.has(self, position: Int) -> Bool { @first <= position <= @last }
 
 pub fn Directory.of(rooms: [Room]) -> Directory {
   claim is_permutation(result.rooms, rooms) and result.counts_every_room()

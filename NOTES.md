@@ -1,8 +1,8 @@
 # Notes
 
 ## Open questions
-- If a campus-wide name's step-free line doesn't fit, should its building's name be held back from the usual line too? For now it isn't, since that name's reader knows only the name. Someone who also knows the building could follow it to steps until the gap is closed.
-- Should `room 101 campus-wide`, with the name forgotten, be refused? For now it's a room called "campus-wide", as it always was, and `destination campus-wide` is read in the same way.
+- Should "Everest (205)" share a `by-number` elevator's line? For now it keeps "elevator to floor 2", since rule 8 says that its visitors needn't read a number. That costs a line for each floor that has a wide name.
+- Should `by-number` be trusted for a number that doesn't show its floor, such as 7 or 305 on floor 2? For now that room keeps "elevator to floor 2", since its visitors would otherwise get off at the wrong floor (rules 1 and 2).
 
 ## Rules that must always hold
 1. Following the arrows never leads me in a circle.
@@ -28,12 +28,15 @@ A *wide* name is a building-wide or campus-wide one, and any other room's name i
 - A sign is read only by people who arrive from the side that it faces.
 - Nothing is promised past a gap until its missing text is up, so close the gaps before installing.
 - A passage without `steps` is step-free, even from outdoors or another building to an upper floor.
-- Stairs and elevators always need a sign, which names the floor. Their landings are on different floors of one building, so outdoor stairs are a corridor with `steps`.
+- Stairs and elevators always need a sign, which names the floor unless the next rule applies. Their landings are on different floors of one building, so outdoor stairs are a corridor with `steps`.
+- At a `by-number` elevator, the numbers that show where to get off share "· elevator", and fold across floors. They take the first of their floors' turns for space. Everything else keeps "· elevator to floor 3": wide names, other buildings and their rooms, rooms whose route leaves the elevator on another floor than their own, and numbers that don't show their floor.
+- A number shows the first of these that's a floor of its building: B1, B or 1 for B105; 12 or 1 for 1204; 0 or 3 for 35; G or 0 for G05; 2 for 2.14; and 3 for 305.1. If none is, it's taken to show its own floor, unless that's named by digits alone.
+- `by-number` only counts as the last word of its line, so a place can still have that name.
 - A sign lists only the rooms whose routes from an entrance pass it.
 - Space goes first to step-free lines that are needed, then to turns, then to straight on, and last to plain names. In each of the first three, wide names come just after the numbers and buildings. Signs at one place that face the same way share the lines. Each item takes the first space that fits, so a gap can be reported that another arrangement would avoid. List the narrower sign first.
 - Where the step-free and usual routes part, both lines are required, even if one is straight on. If the step-free one doesn't fit, the usual one is held back too.
-- A wide name is required wherever its room's number would be, with the same arrow, mark, and steps or floor. Straight on, it's confirmed where there's space.
-- If a required step-free name doesn't fit, that name is held back from the usual line, and for a building-wide one so is its building's name alone. The usual numbers still go up if the step-free ones did. "Everest (205)" is also held back whenever 205 is.
+- A wide name is required wherever its room's number would be, with the same arrow, mark and steps, and always with its floor at stairs or an elevator. Straight on, it's confirmed where there's space.
+- If a required step-free name doesn't fit, that name is held back from the usual line, and for a building-wide one so is its building's name alone. A campus-wide one doesn't hold back its building's name. The usual numbers still go up if the step-free ones did. "Everest (205)" is also held back whenever 205 is.
 - A room with a wide name that's outside any range is written once, with its name, on a sign or in a gap. If only its number fits, that goes up, and a required name is a gap.
 - A building-wide name is only left out where its building's name alone has that arrow and mark, on a sign or in a gap. Like a number, one with no building before it is in the reader's building.
 - A destination counts toward its building's name, is in no range and splits none. Destinations come after their building's numbers, in the map's order. In unreachable.csv even a campus-wide one follows its building, and a numbered room has only its number.
@@ -45,6 +48,7 @@ A *wide* name is a building-wide or campus-wide one, and any other room's name i
 - Text is never shortened. An item that's wider than the sign is left off, and is a gap if it was required.
 - A room number is letters, digits and dots, whose last run of digits has at most six. It's printed in capitals, and 7 and 007 are the same room. A corridor is 1 to 1,000,000 whole meters long.
 - A building's name or a wide name can't be a room number or a range, or have a comma or a colon. Naming a building or a floor again, in any case, returns to it.
+- A room or a destination called `building-wide` or `campus-wide` is refused as having no name, even in quotes. Like every keyword, those are in lower case.
 - Ignoring case, a wide name can't be any building's name, or that of another room in its building. A campus-wide one can't be shared anywhere. A clash is refused at the later line.
 - The name of a building, a floor or a room can't have ♿ in it. Otherwise a plain name is printed as it's given, before its number. A backslash escapes nothing, so a name can't have both ' and ", though it can have curly ones.
 - Other look-alikes are accepted: a plain name such as "4–6" or "Labs 1, 5", a destination called "Everest (205)", 🦽 in a name, and a building called "4—7" with a long dash.

@@ -614,3 +614,20 @@ test "a campus-wide name can't be a plain one in another building" with scenario
     expect read_file("out/faces.txt") is none
   })
 }
+
+test "a room or a destination whose name was forgotten is refused" with scenarios {
+  (statement, word) = each(("room 101", "campus-wide"), ("destination", "building-wide"))
+  map = """
+    building Hall
+    floor 1
+    places a b
+    entrance a from south
+    corridor a east 10 b
+    {statement} {word}
+    sign A at a facing south
+    """
+  with_signs_for(map, result => {
+    expect result == refused(2, "line 6: the name is missing before '{word}'")
+    expect read_file("out/faces.txt") is none
+  })
+}

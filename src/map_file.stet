@@ -289,6 +289,10 @@ fn Reader.read_room(edit self, edit words: Words) {
 }
 
 fn read_room_name(edit words: Words, usual: Scope) -> RoomName {
+  if read_scope(edit words) is some(early) {
+    fail mistake("the name is missing before '{early.name}-wide'")
+  }
+
   text = read_name(edit words, "the room's name")
   scope = read_scope(edit words) else usual
   if scope.is_wide { check_stands_out(text) }

@@ -193,8 +193,16 @@ test "a word after a room's name says how far it's signed" {
 }
 
 test "only one such word is read, and only after the name" {
-  expect room_name("campus-wide") == "campus-wide"
+  expect room_name("campus-wide Everest") is none
   expect room_name(each("Everest campus-wide building-wide", "Everest floor-wide")) is none
+}
+
+test "such a word can't be the name" {
+  word = each("building-wide", "campus-wide")
+  rest = each("{word}", "'{word}'", "{word} building-wide", "{word} campus-wide")
+  expect refusal("door a east b\n{each("room 1", "destination")} {rest}")
+    == "8: the name is missing before '{word}'"
+  expect room_name("'{word} help'") == "{word} help"
 }
 
 test "a wide name has the limits of a building's" {

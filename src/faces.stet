@@ -6,8 +6,9 @@ import ./ranges { Span }
 
 pub const step_free_symbol = "♿"
 
-// The part of a line that says where to go. `via` is something like "elevator to floor 2".
-pub data Pointer { arrow: Arrow, is_step_free: Bool, via: Text? }
+// The part of a line that says where to go. `via` is steps, stairs or an elevator, and `floor` is
+// where to get off.
+pub data Pointer { arrow: Arrow, is_step_free: Bool, via: Text?, floor: Text? = none }
 
 // Some rooms, and the words that stand for them. If they're elsewhere than in the reader's
 // building, the words start with their building's name, unless they're a lone name.
@@ -35,7 +36,8 @@ pub data Line { pointer: Pointer, destinations: List<Destination> }
 // The line's words, without its symbols.
 pub fn Line.words(self) -> Text {
   names = listed(@destinations)
-  if @pointer.via is some(via) { "{names} · {via}" } else { names }
+  via = @pointer.via else return names
+  if @pointer.floor is some(floor) { "{names} · {via} to floor {floor}" } else { "{names} · {via}" }
 }
 
 fn Line.after_arrow(self) -> Text {

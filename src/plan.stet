@@ -365,19 +365,17 @@ fn pointer_for(campus: Campus, approach: Approach, instruction: Instruction) -> 
   claim stands_for(campus, approach, result, instruction)
 
   way = campus.ways[instruction.way]
-  via: Text? = match way.kind {
-    :level => none
-    :steps => "steps"
-    :stairs | :elevator => {
-      floor = campus.places[way.arrival.place].floor else panic("a landing is on a floor")
-      "{way.kind.name} to floor {campus.floors[floor].name}"
-    }
+  var floor: Text? = none
+  if way.kind.is_shaft {
+    id = campus.places[way.arrival.place].floor else panic("a landing is on a floor")
+    floor = campus.floors[id].name
   }
 
   Pointer {
     arrow: compass.arrow(facing: approach.side, direction: way.direction),
     is_step_free: instruction.is_step_free,
-    via,
+    via: if way.kind == :level { none } else { way.kind.name },
+    floor,
   }
 }
 

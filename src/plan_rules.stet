@@ -44,12 +44,13 @@ spec fn Plan.is_in_gap(
 spec fn points_along(campus: Campus, approach: Approach, pointer: Pointer, id: WayId) -> Bool {
   way = campus.ways.get(Int(id)) else return false
   if (Int(approach.side) + 4 + Int(pointer.arrow)) % 8 != Int(way.direction) { return false }
-  if way.kind == :level { return pointer.via is none }
-  if way.kind == :steps { return pointer.via == "steps" }
+  if way.kind == :level { return pointer.via is none and pointer.floor is none }
+  if way.kind == :steps { return pointer.via == "steps" and pointer.floor is none }
   campus.places.get(Int(way.arrival.place)) is some(landing)
     and landing.floor is some(floor_id)
     and campus.floors.get(Int(floor_id)) is some(floor)
-    and pointer.via == "{way.kind.name} to floor {floor.name}"
+    and pointer.via == way.kind.name
+    and pointer.floor == floor.name
 }
 
 // The room's route passes here, and the pointer shows its next step. It's marked exactly if the

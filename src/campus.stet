@@ -75,6 +75,7 @@ pub data Room {
   location: Location,
   number: RoomNumber?,
   name: RoomName?,
+  number_shows_floor: Bool = false,  // As 305 does, if the room is on floor 3.
 } where number is not none or (name is some(given) and given.scope.is_wide)
 
 pub fn Room.has_scope(self, scope: Scope) -> Bool { @name is some(name) and name.scope == scope }

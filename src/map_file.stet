@@ -73,7 +73,28 @@ pub fn parse(text: Str) -> Campus {
     fail InvalidMap { line: none, message: "the map has no entrance" }
   }
 
+  mark_numbers_that_show_floors(edit reader.campus.rooms, reader.campus.floors)
   reader.campus
+}
+
+// This needs the whole map, since 1204 only shows floor 1 in a building that has no floor 12.
+fn mark_numbers_that_show_floors(edit rooms: [Room], floors: [Floor]) {
+  keys = floors.map(floor => (floor.building, floor_key(floor.name)))
+  known = Set.of(keys)
+  for edit room in rooms {
+    number = room.number else continue
+    own = keys[Int(room.floor)].1
+    readings = number.floor_readings()
+    room.number_shows_floor = match readings.first_where(name => known.has((room.building, name))) {
+      some(shown) => shown == own
+      none => own.parse_digits(10) is none  // Only the map's author knows what's on "Ground".
+    }
+  }
+}
+
+// A floor's name as a room's number would have it.
+fn floor_key(name: Str) -> Text {
+  if name.to_int() is some(level) { "{level}" } else { name.upper_ascii() }
 }
 
 fn mistake(take message: Text) -> Mistake { Mistake { message } }

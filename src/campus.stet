@@ -49,6 +49,7 @@ pub table WayKind | is_step_free: Bool | is_shaft: Bool {
 pub data Way {
   passage: PassageId,
   kind: WayKind,
+  is_by_number: Bool,  // It's an elevator whose riders can pick their floor by their room's number.
   from: PlaceId,
   direction: Compass,
   arrival: Approach,

@@ -10,6 +10,8 @@ pub const step_free_symbol = "♿"
 // where to get off.
 pub data Pointer { arrow: Arrow, is_step_free: Bool, via: Text?, floor: Text? = none }
 
+pub fn Pointer.without_floor(self) -> Pointer { Pointer { ..self, floor: none } }
+
 // Some rooms, and the words that stand for them. If they're elsewhere than in the reader's
 // building, the words start with their building's name, unless they're a lone name.
 pub data Destination { span: Span, words: Text, is_elsewhere: Bool }

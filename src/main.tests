@@ -631,3 +631,82 @@ test "a room or a destination whose name was forgotten is refused" with scenario
     expect read_file("out/faces.txt") is none
   })
 }
+
+const lobby_sign = "\nsign L at p1 facing south"
+const lobby_title = "L: Tower, floor 1, at p1, facing south\n"
+
+test "a by-number elevator takes one line, however many floors it has" with scenarios {
+  floors = each(2, 3, 12, 101)
+  with_signs_for("{worlds.tower(floors)} by-number{lobby_sign}", result => {
+    expect result == CommandResult { stdout: "1 sign to install: see install.csv\n" }
+    expect written("faces.txt") == "{lobby_title}↑ 101–109\n→ 201–{floors}09 · elevator\n"
+    expect drawings.as_text(written("faces.html")) == written("faces.txt")
+  })
+}
+
+fn line_for_floor(floor: Int) -> Text { "→ {floor}01–{floor}09 · elevator to floor {floor}" }
+
+test "any other elevator takes a line for each floor" with scenarios {
+  lines = List.filled_by(11, index => line_for_floor(index + 2))
+  with_signs_for(worlds.tower(12) + lobby_sign, result => {
+    stdout = "1 sign to install: see install.csv\n{one_gap_notice}"
+    expect result == CommandResult { exit_code: 1, stdout }
+    expect written("faces.txt") == "{lobby_title}{lines[..6].join("\n")}\n"
+    expect written("gaps.csv")
+      == sheet([gaps_heading, "Tower,1,p1,south,sign is too small,\"{lines[6..].join("\n")}\""])
+  })
+}
+
+test "an elevator's shared line skips the reader's floor" with scenarios {
+  map = "{worlds.tower(4, entrance: 2)} by-number\nsign L at p2 facing south lines 1"
+  with_signs_for(map, result => {
+    expect result == CommandResult { stdout: "1 sign to install: see install.csv\n" }
+    expect written("faces.txt")
+      == "L: Tower, floor 2, at p2, facing south\n→ 101–109, 301–409 · elevator\n"
+  })
+}
+
+test "a gap's missing text shares an elevator's line too" with scenarios {
+  with_signs_for("{worlds.tower(3)} by-number", result => {
+    stdout = "0 signs to install: see install.csv\n{one_gap_notice}"
+    expect result == CommandResult { exit_code: 1, stdout }
+    expect written("gaps.csv")
+      == sheet([gaps_heading, "Tower,1,p1,south,junction has no sign,→ 201–309 · elevator"])
+  })
+}
+
+test "an elevator's shared line is marked where the usual way has steps" with scenarios {
+  map = """
+    building Tower
+    floor 1
+    places p1
+    floor 2
+    places p2 end2
+    corridor p2 west 20 end2
+    rooms 201-209
+    floor 3
+    places p3 end3
+    corridor p3 west 20 end3
+    rooms 301-309
+    corridor p1 north 5 p2 steps
+    corridor p2 north 5 p3 steps
+    elevator p1 east p2 east p3 east by-number
+    entrance p1 from south
+    sign L at p1 facing south lines 2
+    sign M at p2 facing south
+    sign N at p3 facing south
+    """
+  with_signs_for(map, result => {
+    expect result == CommandResult { stdout: "3 signs to install: see install.csv\n" }
+    expect written("faces.txt")
+      .starts_with("{lobby_title}↑ 201–309 · steps\n→ ♿ 201–309 · elevator\n\n")
+  })
+}
+
+test "by-number stairs are refused" with scenarios {
+  map = worlds.tower(3).replace("entrance p1 from south\nelevator", "stairs")
+  with_signs_for("{map} by-number\nentrance p1 from south{lobby_sign}", result => {
+    expect result == refused(2, "line 14: only an elevator can be 'by-number'")
+    expect read_file("out/faces.txt") is none
+  })
+}

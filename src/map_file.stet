@@ -270,7 +270,7 @@ fn Reader.changes_floor(self, from: PlaceId, to: PlaceId) -> Bool {
 
 fn Reader.read_shaft(edit self, edit words: Words, kind: WayKind, floor_length: Int) {
   var landings = List<Approach>()
-  while landings.size < 2 or not words.is_done() {
+  while landings.size < 2 or not (words.is_done() or words.has_only("by-number")) {
     landing = @read_approach(edit words)
     if not landings.all(other => @changes_floor(other.place, landing.place)) {
       fail mistake("the landings have to be on different floors of one building")
@@ -280,12 +280,15 @@ fn Reader.read_shaft(edit self, edit words: Words, kind: WayKind, floor_length: 
     landings.push(landing)
   }
 
+  is_by_number = words.accept("by-number")
+  if is_by_number and kind != :elevator { fail mistake("only an elevator can be 'by-number'") }
+
   for from, start in landings {
     for to, end in landings {
       if from == to { continue }
       length = Meters.of(boarding_length + floor_length * (to - from).abs())
         else fail mistake("there are too many landings")
-      @add_way(kind, start, end, length)
+      @add_way(kind, start, end, length, is_by_number)
     }
   }
 }
@@ -386,11 +389,19 @@ fn Reader.occupy(edit self, end: Approach) {
   @campus.places[end.place].open_sides.push(end.side)
 }
 
-fn Reader.add_way(edit self, kind: WayKind, start: Approach, end: Approach, length: Meters) {
+fn Reader.add_way(
+  edit self,
+  kind: WayKind,
+  start: Approach,
+  end: Approach,
+  length: Meters,
+  is_by_number: Bool = false,
+) {
   @campus.places[end.place].ways_in.push(WayId(@campus.ways.size))
   @campus.ways.push(Way {
     passage: PassageId(@line),
     kind,
+    is_by_number,
     from: start.place,
     direction: start.side,
     arrival: end,

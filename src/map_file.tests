@@ -293,3 +293,17 @@ test "a number can only be mistaken for a floor of its own building" {
 test "a floor that isn't named by digits can have any number that shows no other" {
   expect shows_floor(each("G12", "7", "305"), each("Ground", "L3", "-1"))
 }
+
+test "only an elevator can be by-number, and the word comes last" {
+  expect parse("{start}elevator a east up east by-number").ways.map(way => way.is_by_number)
+    == [true, true]
+  expect refusal("stairs a east up east by-number") == "7: only an elevator can be 'by-number'"
+  expect refusal("elevator a east by-number{each("", " up east")}")
+    == "7: expected a place that's listed above, but found 'by-number'"
+}
+
+test "a landing can still be called by-number" {
+  word = each("", "by-number")
+  map = parse("{start}floor 3\nplaces by-number\nelevator a east up east by-number east {word}")
+  expect map.ways.size == 6 and map.ways.all(way => way.is_by_number == (word != ""))
+}

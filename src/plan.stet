@@ -1,5 +1,5 @@
 // Decides what each sign says, and what's left unsaid.
-import ./campus { Approach, Campus, Room, SignId, SignSize, WayId }
+import ./campus { Approach, Campus, Room, SignId, SignSize, Way, WayId }
 import ./compass
 import ./faces { Destination, Face, Line, Pointer, says, shows, shows_span }
 import ./ranges { Directory, Form, Span }
@@ -211,7 +211,7 @@ fn entries_at(
   claim every entry in result { entry.is_marked_if_fork() }
   claim has_every_entry(campus, directory, survey, approach, result)
 
-  var entries = List<Entry>()
+  var entries = List<Entry>(), shared = Set<Pointer>()
   instructions = survey.instructions_at(approach)
   for index, (instruction, rooms) in instructions {
     invariant every entry in entries {
@@ -224,12 +224,50 @@ fn entries_at(
       }
     }
 
+    // An elevator's shared line waits for space where the first of its floors would have.
+    way = campus.ways[instruction.way]
+    if rooms.any(position => goes_by_number(campus, way, directory.rooms[position])) {
+      pointer = pointer_for(campus, approach, instruction).without_floor()
+      if shared.add(pointer) {
+        entries.append(shared_entries(campus, directory, approach, instructions, pointer))
+      }
+    }
+
     entries.append(entries_for(campus, directory, approach, instruction, rooms))
   }
 
   entries
 }
 
+// Whether the room's number is enough to tell its visitors where to get off. It isn't if they have
+// to go on from another floor, as to a second elevator or a bridge.
+fn goes_by_number(campus: Campus, way: Way, room: Room) -> Bool {
+  way.is_by_number
+    and room.number_shows_floor
+    and campus.places[way.arrival.place].floor == room.floor
+}
+
+// The numbers, from every floor, that share this pointer to an elevator.
+fn shared_entries(
+  campus: Campus,
+  directory: Directory,
+  approach: Approach,
+  instructions: [(Instruction, List<Int>)],
+  pointer: Pointer,
+) -> List<Entry> {
+  var sharing = List<Int>()
+  for (instruction, rooms) in instructions {
+    if pointer_for(campus, approach, instruction).without_floor() != pointer { continue }
+    way = campus.ways[instruction.way]
+    sharing.append(rooms.filter(position => goes_by_number(campus, way, directory.rooms[position])))
+  }
+
+  priority = priority_of(is_required: true, is_step_free: pointer.is_step_free)
+  directory.fold(sharing.sorted(), campus.building_at(approach.place))
+    .map(span => entry_for(campus, directory, approach, pointer, span, priority))
+}
+
+// All that an instruction needs, apart from the numbers that are in `shared_entries`.
 fn entries_for(
   campus: Campus,
   directory: Directory,
@@ -250,7 +288,7 @@ fn entries_for(
 
   pointer = pointer_for(campus, approach, instruction)
   priority = priority_of(instruction.is_required, instruction.is_step_free)
-  spans = spans_and_wide_names(campus, directory, approach, rooms)
+  spans = spans_and_wide_names(campus, directory, approach, campus.ways[instruction.way], rooms)
   var entries = spans.map(span => entry_for(campus, directory, approach, pointer, span, priority))
 
   floor = campus.places[approach.place].floor
@@ -312,11 +350,12 @@ fn spans_for(campus: Campus, directory: Directory, approach: Approach, rooms: [I
 }
 
 // Returns these rooms' numbers and buildings, and then their wide names. A building's name alone
-// stands in for the building-wide ones.
+// stands in for the building-wide ones. A room that goes by number has only its wide name here.
 fn spans_and_wide_names(
   campus: Campus,
   directory: Directory,
   approach: Approach,
+  way: Way,
   rooms: [Int],
 ) -> List<Span> {
   claim every span in result {
@@ -326,7 +365,8 @@ fn spans_and_wide_names(
   claim every room in rooms { serves_every_clue(campus, directory, approach, result, room) }
 
   here = campus.building_at(approach.place)
-  spans = spans_for(campus, directory, approach, rooms)
+  unshared = rooms.filter(position => not goes_by_number(campus, way, directory.rooms[position]))
+  spans = spans_for(campus, directory, approach, unshared)
   buildings = spans.filter(span => span.form == :building)
   var needed = spans.filter(span => span.form != :name)
   for index, position in rooms {

@@ -1,4 +1,5 @@
 import ./map_file
+import ./worlds
 
 // Describes each sign, then each gap, and then the rooms that can't be reached.
 fn planned(map: Str) -> List<Text> {
@@ -398,4 +399,61 @@ test "nor is it held back with its building's name" {
     .replace("'Mount Kilimanjaro' building-wide", "Gym campus-wide")
     .replace("Hall", "'Mount Kilimanjaro'")
   expect planned(map + "sign A at gate facing south width 19")[0] == "A: ↑ Gym · steps | → ♿ Gym"
+}
+
+// The lobby's sign and any gap there, in a tower with three floors and a by-number elevator. `more`
+// goes on from the top floor.
+fn lobby(more: Str, size: Str = "") -> List<Text> {
+  planned("{worlds.tower(3)} by-number\nsign L at p1 facing south {size}\n{more}")
+    .filter(line => line.starts_with("L: ") or line.starts_with("gap at p1: "))
+}
+
+const top_door = "places x\ndoor end3 west x\n"
+
+test "a number that doesn't show its floor is told it, and is in no shared range" {
+  expect lobby(top_door + "rooms 7 250")
+    == ["L: ↑ 101–109 | → 201–209, 301–309 · elevator | → 7, 250 · elevator to floor 3"]
+}
+
+test "a room is told where to get off if that isn't its own floor" {
+  onward = each("stairs end3 west x west", "elevator end3 west x west by-number")
+  expect lobby("floor 4\nplaces x y\ndoor x east y\nrooms 401-409\n{onward}")
+    == ["L: ↑ 101–109 | → 201–309 · elevator | → 401–409 · elevator to floor 3"]
+}
+
+test "so is another building, even if its floor has the same name" {
+  expect lobby("building Annex\nfloor 3\n{top_door}rooms 301-309")
+    == ["L: ↑ 101–109 | → 201–309 · elevator | → Annex · elevator to floor 3"]
+}
+
+test "so is a wide name, whose visitors read no numbers" {
+  word = each("building-wide", "campus-wide")
+  expect lobby(top_door + "destination Gym {word}")
+    == ["L: ↑ 101–109 | → 201–309 · elevator | → Gym · elevator to floor 3"]
+  expect lobby(top_door + "room 310 Fuji {word}")
+    == ["L: ↑ 101–109 | → 201–310 · elevator | → Fuji (310) · elevator to floor 3"]
+  expect lobby(top_door + "room 310 Fuji") == ["L: ↑ 101–109 | → 201–310 · elevator"]
+}
+
+test "each elevator has its own line" {
+  other = "places x y\ndoor x east y\nrooms 310-319\nelevator p1 west x west"
+  expect lobby(other) == ["L: ↑ 101–109 | → 201–309 · elevator | ← 310–319 · elevator to floor 3"]
+  expect lobby("{other} by-number")
+    == ["L: ↑ 101–109 | → 201–309 · elevator | ← 310–319 · elevator"]
+}
+
+test "floors only share a line if they have the same mark" {
+  steps = "corridor p1 northwest 9 p2 steps"
+  expect lobby(steps)
+    == ["L: ↑ 101–109 | → 301–309 · elevator | → ♿ 201–209 · elevator | ↖ 201–209 · steps"]
+  expect lobby(steps, "width 18") == [
+    "L: ↑ 101–109 | → 301–309 · elevator",
+    "gap at p1: → ♿ 201–209 · elevator | ↖ 201–209 · steps",
+  ]
+}
+
+test "a shared line gets its space when its first floor would have" {
+  left = "floor 1\nplaces x\ndoor p1 west x\nroom"
+  expect lobby("{left} 110", "lines 1") == ["L: ← 110", "gap at p1: → 201–309 · elevator"]
+  expect lobby("{left} 250", "lines 1") == ["L: → 201–209, 301–309 · elevator", "gap at p1: ← 250"]
 }

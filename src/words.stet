@@ -49,6 +49,10 @@ fn read_word(edit scanner: scan.Scanner) -> Text {
 
 pub fn Words.is_done(self) -> Bool { @position >= @words.size }
 
+pub fn Words.has_only(self, keyword: Str) -> Bool {
+  @position == @words.size - 1 and @words[@position] == keyword
+}
+
 // Passes over the next word if it's `keyword`.
 pub fn Words.accept(edit self, keyword: Str) -> Bool {
   if @is_done() or @words[@position] != keyword { return false }

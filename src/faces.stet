@@ -154,8 +154,8 @@ pub fn write(edit faces: [Face], pointer: Pointer, destination: Destination) -> 
   false
 }
 
-// Writes a room's name in place of its number, if that stands alone. If there's no space for it,
-// nothing changes and this returns false.
+// Writes a room's name in place of its number, if that stands alone, even on an elevator's shared
+// line. If there's no space for it, nothing changes and this returns false.
 pub fn write_over(
   edit faces: List<Face>,
   pointer: Pointer,
@@ -172,7 +172,12 @@ pub fn write_over(
   }
 
   var draft = copy faces
-  for edit face in draft { face.erase(pointer, destination.span.without_name()) }
+  number = destination.span.without_name()
+  for edit face in draft { face.erase(pointer, number) }
+  if pointer.floor is not none {
+    for edit face in draft { face.erase(pointer.without_floor(), number) }
+  }
+
   if not write(edit draft, pointer, destination) { return false }
   faces = draft
   true

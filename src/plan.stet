@@ -469,6 +469,7 @@ fn without_repeats(missing: [Entry], entries: [Entry]) -> List<Entry> {
 
     if entry.span.form == :name and entry.priority is :step_free_fork | :turn {
       repeats.add((entry.pointer, entry.span.without_name()))
+      repeats.add((entry.pointer.without_floor(), entry.span.without_name()))
     }
   }
 

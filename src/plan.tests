@@ -457,3 +457,11 @@ test "a shared line gets its space when its first floor would have" {
   expect lobby("{left} 110", "lines 1") == ["L: ← 110", "gap at p1: → 201–309 · elevator"]
   expect lobby("{left} 250", "lines 1") == ["L: → 201–209, 301–309 · elevator", "gap at p1: ← 250"]
 }
+
+test "a wide name takes its lone number off the shared line, unless only the number fits" {
+  fuji = top_door + "room W310 Fuji building-wide"
+  named = "→ Fuji (W310) · elevator to floor 3"
+  expect lobby(fuji) == ["L: ↑ 101–109 | → 201–309 · elevator | {named}"]
+  expect lobby(fuji, "lines 1") == ["L: → 201–309, W310 · elevator", "gap at p1: {named}"]
+  expect lobby(fuji, "width 1") == ["L: ", "gap at p1: → 201–309 · elevator | {named}"]
+}

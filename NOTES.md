@@ -30,7 +30,7 @@ A *wide* name is a building-wide or campus-wide one, and any other room's name i
 - A passage without `steps` is step-free, even from outdoors or another building to an upper floor.
 - Stairs and elevators always need a sign, which names the floor unless the next rule applies. Their landings are on different floors of one building, so outdoor stairs are a corridor with `steps`.
 - At a `by-number` elevator, the numbers that show where to get off share "· elevator", and fold across floors. They take the first of their floors' turns for space. Everything else keeps "· elevator to floor 3": wide names, other buildings and their rooms, rooms whose route leaves the elevator on another floor than their own, and numbers that don't show their floor.
-- A number shows the first of these that's a floor of its building: B1, B or 1 for B105; 12 or 1 for 1204; 0 or 3 for 35; G or 0 for G05; 2 for 2.14; and 3 for 305.1. If none is, it's taken to show its own floor, unless that's named by digits alone.
+- A number shows the first of these that's a floor of its building: B1, B or 1 for B105; 12 or 1 for 1204; 0 or 3 for 35; G or 0 for G05; A2, A or 2 for A2.14; and 3 for 305.1. If none is, it's taken to show its own floor, unless that's named by digits alone.
 - `by-number` only counts as the last word of its line, so a place can still have that name.
 - A sign lists only the rooms whose routes from an entrance pass it.
 - Space goes first to step-free lines that are needed, then to turns, then to straight on, and last to plain names. In each of the first three, wide names come just after the numbers and buildings. Signs at one place that face the same way share the lines. Each item takes the first space that fits, so a gap can be reported that another arrangement would avoid. List the narrower sign first.

@@ -272,7 +272,7 @@ fn shows_floor(number: Str, floor: Str, later: Str = "") -> Bool {
 
 test "a number shows its floor in any of the usual ways" {
   expect shows_floor(
-    each("305", "305A", "W305", "0305", "3005", "35", "3.14", "305.1"),
+    each("305", "305A", "W305", "0305", "3005", "35", "3.14", "M03.1", "305.1"),
     each("3", "03"),
   )
   expect shows_floor("1204", "12") and shows_floor("15001", "150")

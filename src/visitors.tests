@@ -17,6 +17,20 @@ data Reading {
   items: List<Text>,
 }
 
+// If an elevator's line has no floor, a visitor reads one in the number. They don't know which
+// floor the room is really on.
+fn Reading.via_for(self, door: Door) -> Text? {
+  if @via != "elevator" { return @via }
+  "elevator to floor {floor_in(door.label)}"
+}
+
+// This is 2 for 203, W203.1, 2.3 and M02.1. For M03 it's 0, where no elevator goes.
+fn floor_in(label: Str) -> Int {
+  (start, rest) = label.cut('.')
+  number = number_in(start).1
+  if number < 100 and rest is not none { number } else { number / 100 }
+}
+
 // These are keyed by a place's name and a side.
 data Published {
   signs: Map<(Text, Text), List<Reading>> = Map(),
@@ -110,6 +124,7 @@ fn read_line(world: World, line: Str, here: Text?, open: Set<Door>) -> Reading {
   (arrow, some(rest)) = line.cut(' ') else panic("no arrow in {line}")
   turn = "↑ ↗ → ↘ ↩ ↙ ← ↖".split(' ').list().find_where(each => each == arrow) else panic("{line}")
   (destinations, via) = rest.trim_prefix("♿ ").cut_text(" · ")
+  expect world.is_by_number or via != "elevator"
   Reading {
     turn,
     is_marked: rest.starts_with("♿"),
@@ -173,7 +188,7 @@ fn publish(world: World) -> Published {
 fn line_for(lines: [Reading], door: Door, is_marked: Bool) -> (Int, Text?)? {
   found = lines.filter_map(line => {
     if line.is_marked == is_marked and line.doors.has(door) {
-      some((line.turn, line.via))
+      some((line.turn, line.via_for(door)))
     } else {
       none
     }
@@ -214,7 +229,8 @@ fn Published.advice(
   }
 
   expect wide.all(
-    line => line.is_marked != is_marked or (line.turn, line.via) == (advice else (0, line.via))
+    line => line.is_marked != is_marked
+      or (line.turn, line.via_for(door)) == (advice else (0, line.via))
   )
   advice
 }
@@ -279,6 +295,7 @@ fn Published.read_by_name(take self) -> Published {
 
 fn forget_numbers(edit lines: [Reading]) {
   for edit line in lines {
+    expect line.via != "elevator" or line.by_name.is_empty()  // They couldn't pick a floor.
     line.doors = line.by_name
     line.widest = line.by_name
   }
@@ -312,8 +329,19 @@ test "so does a visitor who knows a wide name, and reads no numbers" (seed: u64,
   walk_from_entrances(worlds.make_with_names(seed, is_tidy))
 }
 
+test "so do both kinds of visitor, if the elevators are by-number" (seed: u64, is_tidy: Bool) {
+  walk_from_entrances(worlds.make_with_names(seed, is_tidy).by_number())
+}
+
 test "the signs lead along exactly the route that the rule chooses" (seed: u64) {
-  world = worlds.make(seed, is_tidy: false)
+  expect_the_best_routes(worlds.make(seed, is_tidy: false))
+}
+
+test "so they do when visitors pick an elevator's floor by number" (seed: u64) {
+  expect_the_best_routes(worlds.make(seed, is_tidy: false).by_number())
+}
+
+fn expect_the_best_routes(world: World) {
   published = publish(world)
   for index in 0..world.doors.size by 10 {
     door = world.doors[index]
@@ -365,12 +393,21 @@ test "so is a gap for a wide name" (seed: u64) {
   expect_only_needed_gaps(worlds.make_with_names(seed, is_tidy: false))
 }
 
+test "so is a gap at a by-number elevator" (seed: u64) {
+  expect_only_needed_gaps(worlds.make_with_names(seed, is_tidy: false).by_number())
+}
+
 fn expect_only_needed_gaps(take world: World) {
   published = publish(world)
   for (place, side), missing in published.gaps {
     printed: [Reading] = published.signs.get((place, side)) else []
     is_fork = (printed + missing).any(line => line.is_marked)
-    expect is_fork or missing.all(line => line.turn != 0 or (line.via else "").contains("to floor"))
+    expect is_fork
+      or missing.all(
+        line => line.turn != 0
+          or (line.via else "").contains("to floor")
+          or (world.is_by_number and line.via == "elevator")
+      )
     world.text.add("sign {place}-{side} at {place} facing {side} lines 999 width 99\n")
   }
 
@@ -479,6 +516,41 @@ test "given space, a wide name goes once with its number, unless its building's 
       }
     }
   }
+}
+
+test "given space, by-number only drops the floors that the numbers show" (
+  seed: u64,
+  is_tidy: Bool,
+) {
+  world = with_large_signs(worlds.make(seed, is_tidy))
+  before = publish(world)
+  after = publish(world.by_number())
+  expect directions(after) == directions(before) and after.unreachable == before.unreachable
+  for spot in Set.of(world.legs.map(leg => leg.from)) {
+    for side in sides {
+      for line in after.signs.get((spot.name(), side)) else continue {
+        for door in line.doors {
+          own = "elevator to floor {door.floor}"
+          is_shown = door.building == spot.building() and floor_in(door.label) == door.floor
+          expect (line.via == "elevator") == (is_shown and line.via_for(door) == own)
+        }
+      }
+    }
+  }
+}
+
+// All that the signs tell each room's visitors, however it's worded.
+fn directions(published: Published) -> Set<(Text, Text, Door, Bool, Int, Text)> {
+  var told = Set<(Text, Text, Door, Bool, Int, Text)>()
+  for (place, side), lines in published.signs {
+    for line in lines {
+      for door in line.doors {
+        told.add((place, side, door, line.is_marked, line.turn, line.via_for(door) else ""))
+      }
+    }
+  }
+
+  told
 }
 
 // Gives each room that has no name the one in `name`, or with none, takes all the rooms' names

@@ -64,6 +64,7 @@ pub data World {
   behind: Set<(Spot, Door)> = Set(),
   // Each sign's spot, the side that it faces, and its limits on lines and width.
   signs: Map<Text, (Spot, Int, Int, Int)> = Map(),
+  is_by_number: Bool = false,
 }
 
 pub fn World.is_at(self, spot: Spot, door: Door) -> Bool { @behind.has((spot, door)) }
@@ -145,6 +146,13 @@ pub fn make_with_names(seed: u64, is_tidy: Bool) -> World {
   }
 
   World { ..world, text }
+}
+
+// Makes every elevator `by-number`.
+pub fn World.by_number(self) -> World {
+  lines = @text.lines()
+    .map(line => if line.starts_with("elevator ") { "{line} by-number\n" } else { "{line}\n" })
+  World { ..self, text: lines.join(""), is_by_number: true }
 }
 
 fn Maker.chance(edit self, percent: Int) -> Bool { @rng.below(100) < percent }

@@ -46,3 +46,8 @@ code=0
 grep -qxF '← Peak 1, Peak 2, Peak 3, Peak 4, Hall 1' named/faces.txt
 grep -qxF '→ 7190–7199, Peak 1391 (7190)' named/faces.txt
 grep -qF 'Peak 1999, Peak 2000' named/gaps.csv
+
+# A by-number elevator has one line for all of its floors.
+sed '/^elevator/s/$/ by-number/' large.map > numbered.map
+"$PROGRAM" numbered.map numbered
+grep -qxF '↑ 2000–10199 · elevator' numbered/faces.txt

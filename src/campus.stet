@@ -54,7 +54,7 @@ pub data Way {
   direction: Compass,
   arrival: Approach,
   length: Meters,
-}
+} where kind == :elevator or not is_by_number
 
 // A room that's along a corridor is found by walking that corridor, from either end. One that's
 // behind a door is at a place, and is found by getting there in any way.

@@ -79,13 +79,19 @@ pub spec fn shows(faces: [Face], pointer: Pointer, destination: Destination) -> 
 }
 
 // It has these rooms in this form, and may add a name to the number.
-pub spec fn Destination.covers(self, span: Span) -> Bool {
+spec fn Destination.covers(self, span: Span) -> Bool {
   @span == span or @span.without_name() == span
 }
 
+// With the pointer `way`, it says all that this pointer and span would. A name may add its floor.
+pub spec fn Destination.stands_in(self, way: Pointer, pointer: Pointer, span: Span) -> Bool {
+  if way == pointer { return @covers(span) }
+  @span.form == :name and @span.without_name() == span and way.without_floor() == pointer
+}
+
 pub spec fn shows_span(faces: [Face], pointer: Pointer, span: Span) -> Bool {
-  any destination: Destination {
-    destination.covers(span) and shows(faces, pointer, destination)
+  any way: Pointer, destination: Destination {
+    destination.stands_in(way, pointer, span) and shows(faces, way, destination)
   }
 }
 
@@ -129,6 +135,19 @@ fn Face.erase(edit self, pointer: Pointer, span: Span) {
   }
 }
 
+fn erase(edit faces: [Face], pointer: Pointer, span: Span) {
+  claim every index, face in faces { face.size == (old faces)[index].size }
+  claim every way: Pointer, other: Destination {
+    if way != pointer or other.span != span {
+      shows(faces, way, other) == shows(old faces, way, other)
+    } else if shows(faces, way, other) {
+      shows(old faces, way, other)
+    }
+  }
+
+  for edit face in faces { face.erase(pointer, span) }
+}
+
 // Writes the destination on one of the faces that hang together. Returns false if none has room.
 pub fn write(edit faces: [Face], pointer: Pointer, destination: Destination) -> Bool {
   claim every index, face in faces { face.size == (old faces)[index].size }
@@ -164,18 +183,18 @@ pub fn write_over(
   claim faces.map(face => face.size) == (old faces).map(face => face.size)
   claim if result { shows(faces, pointer, destination) } else { faces == old faces }
   claim every way: Pointer, other: Destination {
-    if way != pointer or not destination.covers(other.span) {
+    if not destination.stands_in(pointer, way, other.span) {
       shows(faces, way, other) == shows(old faces, way, other)
     } else if shows(faces, way, other) {
-      other == destination or shows(old faces, way, other)
+      (way == pointer and other == destination) or shows(old faces, way, other)
     }
   }
 
   var draft = copy faces
   number = destination.span.without_name()
-  for edit face in draft { face.erase(pointer, number) }
-  if pointer.floor is not none {
-    for edit face in draft { face.erase(pointer.without_floor(), number) }
+  erase(edit draft, pointer, number)
+  if destination.span.form == :name and pointer.floor is not none {
+    erase(edit draft, pointer.without_floor(), number)
   }
 
   if not write(edit draft, pointer, destination) { return false }

@@ -1,5 +1,5 @@
 // Decides what each sign says, and what's left unsaid.
-import ./campus { Approach, Campus, Room, SignId, SignSize, Way, WayId }
+import ./campus { Approach, Campus, Room, SignId, SignSize, WayId }
 import ./compass
 import ./faces { Destination, Face, Line, Pointer, says, shows, shows_span }
 import ./ranges { Directory, Form, Span }
@@ -224,16 +224,31 @@ fn entries_at(
       }
     }
 
+    invariant every pointer in shared {
+      has_shared_line(campus, directory, survey, approach, entries, pointer)
+    }
+
     // An elevator's shared line waits for space where the first of its floors would have.
-    way = campus.ways[instruction.way]
-    if rooms.any(position => goes_by_number(campus, way, directory.rooms[position])) {
+    if rooms.any(
+      position => goes_by_number(campus, approach, instruction.way, directory.rooms[position])
+    ) {
       pointer = pointer_for(campus, approach, instruction).without_floor()
       if shared.add(pointer) {
-        entries.append(shared_entries(campus, directory, approach, instructions, pointer))
+        entries.append(shared_entries(campus, directory, survey, approach, pointer))
+      }
+    }
+
+    prove every position in rooms {
+      if directory.rooms.get(position) is some(room)
+          and is_shared(campus, approach, instruction.way, room, :number) {
+        serves(campus, approach, entries, instruction, position, room, :number)
       }
     }
 
     entries.append(entries_for(campus, directory, approach, instruction, rooms))
+    prove every room in rooms {
+      has_entry(campus, directory, approach, entries, instruction, room)
+    }
   }
 
   entries
@@ -241,9 +256,14 @@ fn entries_at(
 
 // Whether the room's number is enough to tell its visitors where to get off. It isn't if they have
 // to go on from another floor, as to a second elevator or a bridge.
-fn goes_by_number(campus: Campus, way: Way, room: Room) -> Bool {
+fn goes_by_number(campus: Campus, approach: Approach, id: WayId, room: Room) -> Bool {
+  claim result == is_shared(campus, approach, id, room, :number)
+
+  way = campus.ways[id]
   way.is_by_number
+    and room.number is not none
     and room.number_shows_floor
+    and room.building == campus.building_at(approach.place)
     and campus.places[way.arrival.place].floor == room.floor
 }
 
@@ -251,20 +271,54 @@ fn goes_by_number(campus: Campus, way: Way, room: Room) -> Bool {
 fn shared_entries(
   campus: Campus,
   directory: Directory,
+  survey: Traffic,
   approach: Approach,
-  instructions: [(Instruction, List<Int>)],
   pointer: Pointer,
 ) -> List<Entry> {
-  var sharing = List<Int>()
-  for (instruction, rooms) in instructions {
-    if pointer_for(campus, approach, instruction).without_floor() != pointer { continue }
-    way = campus.ways[instruction.way]
-    sharing.append(rooms.filter(position => goes_by_number(campus, way, directory.rooms[position])))
+  proved require survey.is_survey_of(campus, directory), pointer.floor is none
+  claim every entry in result { entry.is_truthful(campus, directory, approach) }
+  claim every entry in result { entry.is_marked_if_fork() }
+  claim has_shared_line(campus, directory, survey, approach, result, pointer)
+
+  rooms = rooms_sharing(campus, directory, survey, approach, pointer)
+  priority = priority_of(is_required: true, is_step_free: pointer.is_step_free)
+  spans = directory.fold(rooms, campus.building_at(approach.place))
+  spans.map(span => entry_for(campus, directory, approach, pointer, span, priority))
+}
+
+fn rooms_sharing(
+  campus: Campus,
+  directory: Directory,
+  survey: Traffic,
+  approach: Approach,
+  pointer: Pointer,
+) -> List<Int> {
+  proved require pointer.floor is none
+  claim every position: Int {
+    result.has(position) == any instruction: Instruction {
+      survey.tells(approach, instruction, position)
+        and shares(campus, directory, approach, pointer, instruction, position)
+    }
   }
 
-  priority = priority_of(is_required: true, is_step_free: pointer.is_step_free)
-  directory.fold(sharing.sorted(), campus.building_at(approach.place))
-    .map(span => entry_for(campus, directory, approach, pointer, span, priority))
+  var sharing = List<Int>()
+  instructions = survey.instructions_at(approach)
+  for index, (instruction, rooms) in instructions {
+    invariant every position: Int {
+      sharing.has(position) == any done in instructions[..index] {
+        done.1.has(position) and shares(campus, directory, approach, pointer, done.0, position)
+      }
+    }
+
+    if pointer_for(campus, approach, instruction).without_floor() != pointer { continue }
+    sharing.append(
+      rooms.filter(
+        position => goes_by_number(campus, approach, instruction.way, directory.rooms[position])
+      )
+    )
+  }
+
+  sharing.sorted()
 }
 
 // All that an instruction needs, apart from the numbers that are in `shared_entries`.
@@ -278,17 +332,18 @@ fn entries_for(
   claim every entry in result {
     entry.is_worded(campus, directory, approach)
       and stands_for(campus, approach, entry.pointer, instruction)
+      and not leaves_out_floor(campus, entry.pointer, instruction.way)
       and directory.suggests_only(entry.span, rooms)
   }
 
   claim every entry in result { entry.is_marked_if_fork() }
   claim every room in rooms {
-    has_entry(campus, directory, approach, result, instruction, room)
+    has_unshared_entries(campus, directory, approach, result, instruction, room)
   }
 
   pointer = pointer_for(campus, approach, instruction)
   priority = priority_of(instruction.is_required, instruction.is_step_free)
-  spans = spans_and_wide_names(campus, directory, approach, campus.ways[instruction.way], rooms)
+  spans = spans_and_wide_names(campus, directory, approach, instruction.way, rooms)
   var entries = spans.map(span => entry_for(campus, directory, approach, pointer, span, priority))
 
   floor = campus.places[approach.place].floor
@@ -355,24 +410,27 @@ fn spans_and_wide_names(
   campus: Campus,
   directory: Directory,
   approach: Approach,
-  way: Way,
+  way: WayId,
   rooms: [Int],
 ) -> List<Span> {
   claim every span in result {
     directory.is_exact(span) and directory.suggests_only(span, rooms)
   }
 
-  claim every room in rooms { serves_every_clue(campus, directory, approach, result, room) }
+  claim every room in rooms {
+    serves_every_clue(campus, directory, approach, way, result, room)
+  }
 
   here = campus.building_at(approach.place)
-  unshared = rooms.filter(position => not goes_by_number(campus, way, directory.rooms[position]))
+  unshared =
+    rooms.filter(position => not goes_by_number(campus, approach, way, directory.rooms[position]))
   spans = spans_for(campus, directory, approach, unshared)
   buildings = spans.filter(span => span.form == :building)
   var needed = spans.filter(span => span.form != :name)
   for index, position in rooms {
     invariant every span in spans { span.form == :name or needed.has(span) }
     invariant every done in rooms[..index] {
-      serves_every_clue(campus, directory, approach, needed, done)
+      serves_every_clue(campus, directory, approach, way, needed, done)
     }
 
     room = directory.rooms[position]
@@ -403,6 +461,7 @@ table priority_of(is_required: Bool, is_step_free: Bool) -> Priority {
 
 fn pointer_for(campus: Campus, approach: Approach, instruction: Instruction) -> Pointer {
   claim stands_for(campus, approach, result, instruction)
+  claim not leaves_out_floor(campus, result, instruction.way)
 
   way = campus.ways[instruction.way]
   var floor: Text? = none

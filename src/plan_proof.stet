@@ -59,16 +59,27 @@ spec fn is_meant_for(
     and (clue == :name or span.form != :name)
 }
 
+// Those who have this clue are served by an elevator's shared line.
+spec fn is_shared(campus: Campus, approach: Approach, id: WayId, room: Room, clue: Clue) -> Bool {
+  clue == :number
+    and is_known_by(room, clue)
+    and campus.ways.get(Int(id)) is some(way)
+    and way.is_by_number
+    and is_in_building(campus, approach, room)
+    and number_shows_landing(campus, room, id)
+}
+
 spec fn serves_every_clue(
   campus: Campus,
   directory: Directory,
   approach: Approach,
+  way: WayId,
   spans: [Span],
   position: Int,
 ) -> Bool {
   room = directory.rooms.get(position) else return false
   every clue: Clue {
-    if is_known_by(room, clue) {
+    if is_known_by(room, clue) and not is_shared(campus, approach, way, room, clue) {
       any span in spans { is_meant_for(campus, approach, span, position, room, clue) }
     }
   }
@@ -85,11 +96,70 @@ spec fn has_entry(
   room = directory.rooms.get(position) else return false
   every clue: Clue {
     if is_known_by(room, clue) {
-      any entry in entries {
-        is_meant_for(campus, approach, entry.span, position, room, clue)
-          and stands_for(campus, approach, entry.pointer, instruction)
-          and entry.priority == priority_of(instruction.is_required, instruction.is_step_free)
-      }
+      serves(campus, approach, entries, instruction, position, room, clue)
+    }
+  }
+}
+
+spec fn has_unshared_entries(
+  campus: Campus,
+  directory: Directory,
+  approach: Approach,
+  entries: [Entry],
+  instruction: Instruction,
+  position: Int,
+) -> Bool {
+  room = directory.rooms.get(position) else return false
+  every clue: Clue {
+    if is_known_by(room, clue) and not is_shared(campus, approach, instruction.way, room, clue) {
+      serves(campus, approach, entries, instruction, position, room, clue)
+    }
+  }
+}
+
+spec fn serves(
+  campus: Campus,
+  approach: Approach,
+  entries: [Entry],
+  instruction: Instruction,
+  position: Int,
+  room: Room,
+  clue: Clue,
+) -> Bool {
+  any entry in entries {
+    is_meant_for(campus, approach, entry.span, position, room, clue)
+      and stands_for(campus, approach, entry.pointer, instruction)
+      and entry.priority == priority_of(instruction.is_required, instruction.is_step_free)
+  }
+}
+
+// Given this instruction, the room's number belongs on this pointer's shared line.
+spec fn shares(
+  campus: Campus,
+  directory: Directory,
+  approach: Approach,
+  pointer: Pointer,
+  instruction: Instruction,
+  position: Int,
+) -> Bool {
+  stands_for(campus, approach, pointer, instruction)
+    and directory.rooms.get(position) is some(room)
+    and is_shared(campus, approach, instruction.way, room, :number)
+}
+
+spec fn has_shared_line(
+  campus: Campus,
+  directory: Directory,
+  survey: Traffic,
+  approach: Approach,
+  entries: [Entry],
+  pointer: Pointer,
+) -> Bool {
+  every instruction: Instruction, position: Int {
+    if survey.tells(approach, instruction, position)
+        and shares(campus, directory, approach, pointer, instruction, position)
+        and directory.rooms.get(position) is some(room) {
+      serves(campus, approach, entries, instruction, position, room, :number)
     }
   }
 }
@@ -110,14 +180,14 @@ spec fn is_shown(together: [Face], entry: Entry) -> Bool {
 
 spec fn is_placed(together: [Face], missing: [Entry], entry: Entry) -> Bool {
   is_shown(together, entry) or any other in missing {
-    other.pointer == entry.pointer and other.destination().covers(entry.span)
+    other.destination().stands_in(other.pointer, entry.pointer, entry.span)
   }
 }
 
 // The span is one room's number, which a required entry has too, after the room's name.
 spec fn is_repeated(entries: [Entry], pointer: Pointer, span: Span) -> Bool {
   span.form == :room and any entry in entries {
-    entry.pointer == pointer
+    (entry.pointer == pointer or entry.pointer.without_floor() == pointer)
       and entry.span == Span { ..span, form: :name }
       and entry.priority is :step_free_fork | :turn
   }
@@ -185,10 +255,10 @@ spec fn has_entry_if_needed(
 }
 
 spec fn Plan.has_placed(self, campus: Campus, approach: Approach, entry: Entry) -> Bool {
-  any destination: Destination {
-    destination.covers(entry.span)
-      and (@is_on_sign(campus, approach, entry.pointer, destination)
-        or @is_in_gap(approach, entry.pointer, destination))
+  any pointer: Pointer, destination: Destination {
+    destination.stands_in(pointer, entry.pointer, entry.span)
+      and (@is_on_sign(campus, approach, pointer, destination)
+        or @is_in_gap(approach, pointer, destination))
   }
 }
 
@@ -229,6 +299,7 @@ proof fn a_turn_has_an_entry(
 }
 
 proof fn every_turn_is_guided(plan: Plan, campus: Campus, approach: Approach, entries: [Entry]) {
+  require plan.is_truthful_at(campus, approach)
   require every position, room in plan.directory.rooms {
     every mode: Mode {
       has_entry_if_needed(campus, approach, entries, position, room, mode)
@@ -248,7 +319,7 @@ proof fn an_unused_approach_is_guided(
   survey: Traffic,
   approach: Approach,
 ) {
-  require survey.is_survey_of(campus, plan.directory)
+  require survey.is_survey_of(campus, plan.directory), plan.is_truthful_at(campus, approach)
   require every instruction: Instruction, room: Int {
     not survey.tells(approach, instruction, room)
   }

@@ -40,7 +40,7 @@ spec fn Plan.is_in_gap(
 }
 
 // The arrow points along this way for a reader who comes from the approach's side, and the words
-// say what the way is.
+// say what the way is. Only a by-number elevator can do without its floor.
 spec fn points_along(campus: Campus, approach: Approach, pointer: Pointer, id: WayId) -> Bool {
   way = campus.ways.get(Int(id)) else return false
   if (Int(approach.side) + 4 + Int(pointer.arrow)) % 8 != Int(way.direction) { return false }
@@ -50,7 +50,7 @@ spec fn points_along(campus: Campus, approach: Approach, pointer: Pointer, id: W
     and landing.floor is some(floor_id)
     and campus.floors.get(Int(floor_id)) is some(floor)
     and pointer.via == way.kind.name
-    and pointer.floor == floor.name
+    and (pointer.floor == floor.name or (way.is_by_number and pointer.floor is none))
 }
 
 // The room's route passes here, and the pointer shows its next step. It's marked exactly if the
@@ -101,10 +101,39 @@ spec fn leads_to_its_rooms(
 ) -> Bool {
   directory.is_exact(span) and every position, room in directory.rooms {
     if directory.seems_to_include(span, position) {
-      shows_route(campus, room, :usual, approach, pointer)
-        or shows_route(campus, room, :step_free, approach, pointer)
+      leads_to(campus, room, :usual, approach, pointer, span.form)
+        or leads_to(campus, room, :step_free, approach, pointer, span.form)
     }
   }
+}
+
+spec fn leads_to(
+  campus: Campus,
+  room: Room,
+  mode: Mode,
+  approach: Approach,
+  pointer: Pointer,
+  form: Form,
+) -> Bool {
+  shows_route(campus, room, mode, approach, pointer)
+    and way_for(campus, room, mode, approach) is some(way)
+    and if leaves_out_floor(campus, pointer, way) {
+      form is :room | :range and number_shows_landing(campus, room, way)
+    }
+}
+
+spec fn leaves_out_floor(campus: Campus, pointer: Pointer, id: WayId) -> Bool {
+  campus.ways.get(Int(id)) is some(way)
+    and way.kind is :stairs | :elevator
+    and pointer.floor is none
+}
+
+// The floor that the room's number shows is the one where this way ends.
+spec fn number_shows_landing(campus: Campus, room: Room, id: WayId) -> Bool {
+  room.number_shows_floor
+    and campus.ways.get(Int(id)) is some(way)
+    and campus.places.get(Int(way.arrival.place)) is some(landing)
+    and landing.floor == room.floor
 }
 
 // The usual and the step-free routes to the room both pass here, and they part.
@@ -133,11 +162,14 @@ spec fn is_known_by(room: Room, clue: Clue) -> Bool {
 spec fn can_read(campus: Campus, approach: Approach, room: Room, clue: Clue, form: Form) -> Bool {
   if clue == :number { return form != :lone_name }
   if room.name?.scope != :campus { return form is :name | :building }
-  is_inside = campus.places.get(Int(approach.place)) is some(place)
+  if is_in_building(campus, approach, room) { form == :name } else { form == :lone_name }
+}
+
+spec fn is_in_building(campus: Campus, approach: Approach, room: Room) -> Bool {
+  campus.places.get(Int(approach.place)) is some(place)
     and place.floor is some(id)
     and campus.floors.get(Int(id)) is some(floor)
     and floor.building == room.building
-  if is_inside { form == :name } else { form == :lone_name }
 }
 
 // Wherever a route from an entrance turns, takes stairs or an elevator, or parts from the room's
@@ -329,6 +361,14 @@ pub proof fn a_visitor_stays_on_the_route(
   claim every pointer: Pointer {
     if plan.may_follow(campus, approach, position, clue, mode, pointer) {
       points_along(campus, approach, pointer, way)
+    }
+  }
+
+  // They're only left to pick a floor if they know the room's number, and it shows the right one.
+  claim every pointer: Pointer {
+    if plan.may_follow(campus, approach, position, clue, mode, pointer)
+        and leaves_out_floor(campus, pointer, way) {
+      clue == :number and number_shows_landing(campus, plan.directory.rooms[position], way)
     }
   }
 

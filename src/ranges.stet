@@ -236,6 +236,11 @@ pub fn Directory.fold(self, chosen: [Int], here: BuildingId?) -> List<Span> {
 
   claim @covers_exactly(result, chosen)
   claim every span in result { @prefers_numbers(span) }
+  claim every span in result {
+    if span.form == :building {
+      chosen.has(span.first) and @rooms[span.first].building != here
+    }
+  }
 
   var spans = List<Span>(), at = 0
   while at < chosen.size {
@@ -270,7 +275,7 @@ fn Directory.longest_span(self, chosen: [Int], at: Int) -> Span {
   }
 
   claim every k in at..=at + result.last - result.first { @includes(result, chosen[k]) }
-  claim @is_exact(result) and @prefers_numbers(result)
+  claim @is_exact(result) and @prefers_numbers(result) and result.form != :building
 
   first = chosen[at]
   start = @rooms[first].number else return Span { first, last: first, form: :name }

@@ -29,7 +29,7 @@ A *wide* name is a building-wide or campus-wide one, and any other room's name i
 - Nothing is promised past a gap until its missing text is up, so close the gaps before installing.
 - A passage without `steps` is step-free, even from outdoors or another building to an upper floor.
 - Stairs and elevators always need a sign, which names the floor unless the next rule applies. Their landings are on different floors of one building, so outdoor stairs are a corridor with `steps`.
-- At a `by-number` elevator, the numbers that show where to get off share "· elevator", and fold across floors. They take the first of their floors' turns for space. Everything else keeps "· elevator to floor 3": wide names, other buildings and their rooms, rooms whose route leaves the elevator on another floor than their own, and numbers that don't show their floor.
+- At a `by-number` elevator, the numbers that show where to get off share "· elevator", and fold across floors. That line gets its space when the first of its floors would have. Everything else keeps "· elevator to floor 3": wide names, other buildings and their rooms, rooms whose route leaves the elevator on another floor than their own, and numbers that don't show their floor.
 - A number shows the first of these that's a floor of its building: B1, B or 1 for B105; 12 or 1 for 1204; 0 or 3 for 35; G or 0 for G05; A2, A or 2 for A2.14; and 3 for 305.1. If none is, it's taken to show its own floor, unless that's named by digits alone.
 - `by-number` only counts as the last word of its line, so a place can still have that name.
 - A sign lists only the rooms whose routes from an entrance pass it.

@@ -505,6 +505,17 @@ fn compose(sizes: [SignSize], entries: [Entry]) -> (List<Face>, List<Entry>) {
     }
   }
 
+  // Only numbers are dropped as repeats, so the names that stand in for them are still placed.
+  prove every entry in ordered {
+    if entry.span.form == :name and entry.priority is :step_free_fork | :turn {
+      is_placed(together, missing, entry)
+    }
+  }
+
+  prove every entry in left_out {
+    if is_repeated(ordered, entry.pointer, entry.span) { is_placed(together, missing, entry) }
+  }
+
   prove every entry in ordered {
     if entry.priority is :step_free_fork | :turn { is_placed(together, missing, entry) }
   }

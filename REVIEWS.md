@@ -92,3 +92,109 @@ Each of these was tried, and follows README.md or NOTES.md, or isn't covered by 
   with 3, but the faces and install.csv are already new.
 - **Are tall towers fast enough?** README.md gives a second for 4,000 rooms with a door each. They
   took 13 s on 50 floors with 8 stairs and elevators, and 34 s on 100 floors with 12.
+
+## 2027-01-08, a second review, at 562728f
+
+This one looked where the first didn't. The code is the same, so the bugs above are still open.
+
+### What was tried
+- Whether routes make sense, and not just arrive, where a floor or a building is in two parts.
+- 4,000 random campuses, each with six sets of signs. A wider, taller or extra sign never made a gap,
+  and taking away those marked "not needed" changed nothing else. Every drawing parsed, and had
+  install.csv's words. Looking for numbers that should have folded found bug 2.
+- Up to 20,000 rooms with odd and even sides, inner rooms, lettered wings, bridges, names and 102
+  entrances. The slowest took 12 s and 370 MB.
+- A full disk, a failed sync and a kill, injected between and during the saves. The faces,
+  install.csv and gaps.csv were each wholly old or new. Errors exited with 3, and the next run left
+  no stray file.
+- CRLF, CR and UTF-16 maps, and names such as 001 that a spreadsheet would change.
+- faces.html still wasn't seen in a browser, since none was at hand.
+
+### Bugs, worst first
+
+**1. Visitors are sent up to their floor, down again, and up again.**
+
+    building Hall
+    floor 1
+    places west1 mid1 east1
+    corridor west1 east 60 mid1
+    corridor mid1 east 10 east1
+    floor 2
+    places west2 mid2 east2 end2
+    corridor west2 east 60 mid2
+    corridor mid2 east 10 east2 staff
+    corridor east2 east 20 end2
+      rooms 201-205
+    elevator west1 north west2 north
+    elevator mid1 north mid2 north
+    elevator east1 north east2 north
+    entrance west1 from west
+    sign A at west1 facing west
+    sign B at west2 facing north
+    sign C at mid2 facing west
+    sign D at mid1 facing north
+    sign E at east1 facing west
+    sign F at east2 facing north
+
+- Right: A says "↑ 201–205", for 70 m and one ride, which count as 92 m. NOTES.md asks for the least
+  walking to reach the room's floor. It allows a longer walk once there, but reaching a part of the
+  floor that has to be left again gains nothing, and to a visitor it feels like a circle.
+- Seen: A says "← 201–205 · elevator to floor 2", C says "← 201–205 · elevator to floor 1", and E
+  says "← 201–205 · elevator to floor 2". That's the same 70 m with three rides, or 136 m, and six
+  signs where three would do. The exit code is 0.
+- With `steps` in place of `staff`, only wheelchair users get the three rides.
+- Buildings have it too. Take a path past three doors, 30 m and 10 m apart, where a corridor joins the
+  first two and only the third leads to the rooms. "← Hall" sends visitors in by the first and out
+  by the second, where the missing text is "← Hall" again.
+
+**2. A ♿ line isn't folded into a range or a building's name, which can make a false gap.**
+
+    building Hall
+    floor 1
+    places a b c
+    places p q r s
+    entrance a from south
+    corridor a north 10 b
+    corridor b north 20 c
+    corridor c east 10 s
+    corridor s east 10 q
+    corridor a east 20 p steps
+    corridor b east 10 r steps
+    corridor p north 30 q
+      rooms 102 104 106 108
+    corridor r north 20 s
+      rooms 101 103 105 107
+    sign B at b facing south lines 3 width 18
+
+- Right: B says "↑ ♿ 101–108", "→ 101, 103 · steps" and "→ 105, 107 · steps", and b is no gap. All
+  eight rooms have the same arrow and mark, and SPEC.md folds numbers into ranges.
+- Seen: B says "↑ ♿ 101, 103, 105", "↑ ♿ 107, 102, 104" and "→ 101, 103 · steps". gaps.csv calls it
+  too small, with "→ 105, 107 · steps" missing.
+- Now put a, b and c outdoors, replace `s east 10 q` by `c northeast 25 q`, and give B the default
+  size. "↑ ♿ Hall" would do, and README.md says that a building's name is used wherever it can be.
+  B spends three lines on it, starting "↑ ♿ Hall: 101, Hall: 103, Hall: 105".
+
+**3. A zero before a dotted number lets a range take in a room that lies another way.** Put
+`rooms 1.01-1.04 1.06-1.09` to the right of a sign, and `room 01.05` to its left. It takes a map that
+writes its numbers in both ways, so it should be rare.
+- Right: "→ 1.01–1.04, 1.06–1.09", by rule 3, since NOTES.md makes 7 and 007 the same room. For the
+  same reason, 01.09 should be refused beside 1.09.
+- Seen: "→ 1.01–1.09" and "← 01.05", with exit code 0. Adding 01.09 on the left is accepted too.
+
+### For the owner to decide
+Each of these was tried, and follows README.md or NOTES.md, or isn't covered by them.
+- **Should directions that can't all be true be refused?** In the example, mistype
+  `corridor gate east 30 ramp-foot` as `west`, and add the sign that gaps.csv asks for. P1's ♿ arrow
+  then points away from the ramp, with exit code 0, though c-lobby is now both east and west of the gate.
+- **Should a room's name be allowed to be a number?** `room 102 104`, a slip for `rooms`, loses 104.
+  With 103, 105 and 107 the other way, the sign says "→ 104 (102)" and "← 103–107", with exit code 0.
+- **Should a plain name be allowed to be a building's?** With `room 106 Library` to the right and the
+  building Library straight on, a one-line sign says only "→ 101–106, Library (106)", with exit code 0.
+- **Should a sign that's made to fit a gap's text close the gap?** A has one line of width 6, says
+  "→ Cafe", and lacks "→ 101–105, Auditorium". Add B after it, with one line of width 19. Now A is blank,
+  B says "→ 101–105, Cafe", and Auditorium is still missing. 117 of 14,213 random gaps stayed open so.
+- **Should signs be marked "install" while a gap makes them a circle?** Someone who keeps straight on
+  at an unsigned turn, into a one-way corridor, can join another entrance's route. Its signs lead them
+  round to the same turn, again and again. The gap is reported, but only NOTES.md says to close it first.
+- **Should lettered wings fold?** With 101E to 105E one way and 101W to 105W the other, every room is
+  listed by itself, so 22 rooms to a wing are too many for a default sign.

@@ -710,3 +710,68 @@ test "by-number stairs are refused" with scenarios {
     expect read_file("out/faces.txt") is none
   })
 }
+
+test "a number that shows another level keeps its own" with scenarios {
+  map = """
+    building Tower
+    floor "Level 1"
+    places p0 e0
+    corridor p0 north 20 e0
+    rooms 101-109
+    floor "Level 2"
+    places p1 e1
+    corridor p1 west 20 e1
+    rooms 201-209
+    floor "Level 3"
+    places p2 e2
+    corridor p2 west 20 e2
+    rooms 301-309 250
+    elevator p0 east p1 east p2 east by-number
+    entrance p0 from south
+    sign L at p0 facing south lines 1
+    """
+  with_signs_for(map, result => {
+    stdout = "1 sign to install: see install.csv\n{one_gap_notice}"
+    expect result == CommandResult { exit_code: 1, stdout }
+    expect written("faces.txt").ends_with("facing south\n→ 201–209, 301–309 · elevator\n")
+    expect written("gaps.csv").ends_with("sign is too small,→ 250 · elevator to floor Level 3\r\n")
+  })
+}
+
+fn all_written() -> List<Text> {
+  ["faces.txt", "faces.html", "install.csv", "gaps.csv", "unreachable.csv"].map(
+    name => written(name)
+  )
+}
+
+test "by-number changes nothing if no number shows its floor" with scenarios {
+  map = """
+    building Tower
+    floor "-2"
+    places p0 e0
+    corridor p0 west 20 e0
+    rooms 1-4
+    floor "-1"
+    places p1 e1
+    corridor p1 west 20 e1
+    rooms 5-9
+    floor "1"
+    places p2 e2
+    corridor p2 north 20 e2
+    rooms 101-109
+    floor "Roof"
+    places p3 e3
+    corridor p3 west 20 e3
+    rooms 30-39
+    elevator p0 east p1 east p2 east p3 east by-number
+    entrance p2 from south
+    sign L at p2 facing south lines 2
+    """
+  with_signs_for(map, result => {
+    stdout = "1 sign to install: see install.csv\n{one_gap_notice}"
+    expect result == CommandResult { exit_code: 1, stdout }
+    by_number = all_written()
+    write_file("map", map.replace(" by-number", ""))
+    expect run_command("map out") == result and all_written() == by_number
+  })
+}

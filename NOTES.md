@@ -14,8 +14,9 @@
 7. Once I've reached the place behind my room's door, no sign sends me on.
 8. Knowing only a campus-wide name, or a building-wide one and its building, I get there from any entrance that has a route, without reading a number. Every turn tells me where to go, or is on the list of gaps.
 9. If it has a step-free route, following its name and the step-free mark never takes me to stairs or steps.
+10. A line leaves out my floor only if my room's number shows it.
 
-Rules 1 to 7 hold for these names as they do for numbers.
+Rules 1 to 7 hold for the names in rules 8 and 9 as they do for numbers.
 
 ## Other rules
 A *wide* name is a building-wide or campus-wide one, and any other room's name is *plain*. A destination is a room with a wide name and no number.
@@ -30,7 +31,8 @@ A *wide* name is a building-wide or campus-wide one, and any other room's name i
 - A passage without `steps` is step-free, even from outdoors or another building to an upper floor.
 - Stairs and elevators always need a sign, which names the floor unless the next rule applies. Their landings are on different floors of one building, so outdoor stairs are a corridor with `steps`.
 - At a `by-number` elevator, the numbers that show where to get off share "· elevator", and fold across floors. That line gets its space when the first of its floors would have. Everything else keeps "· elevator to floor 3": wide names, other buildings and their rooms, rooms whose route leaves the elevator on another floor than their own, and numbers that don't show their floor.
-- A number shows the first of these that's a floor of its building: B1, B or 1 for B105; 12 or 1 for 1204; 0 or 3 for 35; G or 0 for G05; A2, A or 2 for A2.14; and 3 for 305.1. If none is, it's taken to show its own floor, unless that's named by digits alone.
+- A number shows the first of these that's a floor of its building: B1, B or 1 for B105; 12 or 1 for 1204; 0 or 3 for 35; G or 0 for G05; A2, A or 2 for A2.14; and 3 for 305.1. If none is, it shows no floor. Nor does it if two floors have that number, as 2 and 02 do.
+- For those readings, a floor named "L2" or "Level 2", in any case and with any leading zeros, also counts as 2, unless another floor of its building would too. No other name does, not even "Level2" or "Floor 2", so G05 on "Ground" keeps its floor.
 - `by-number` only counts as the last word of its line, so a place can still have that name.
 - A sign lists only the rooms whose routes from an entrance pass it.
 - Space goes first to step-free lines that are needed, then to turns, then to straight on, and last to plain names. In each of the first three, wide names come just after the numbers and buildings. Signs at one place that face the same way share the lines. Each item takes the first space that fits, so a gap can be reported that another arrangement would avoid. List the narrower sign first.

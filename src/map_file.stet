@@ -79,17 +79,40 @@ pub fn parse(text: Str) -> Campus {
 
 // This needs the whole map, since 1204 only shows floor 1 in a building that has no floor 12.
 fn mark_numbers_that_show_floors(edit rooms: [Room], floors: [Floor]) {
-  keys = floors.map(floor => (floor.building, floor_key(floor.name)))
-  known = Set.of(keys)
+  meanings = floors_by_reading(floors)
   for edit room in rooms {
     number = room.number else continue
-    own = keys[Int(room.floor)].1
-    readings = number.floor_readings()
-    room.number_shows_floor = match readings.first_where(name => known.has((room.building, name))) {
-      some(shown) => shown == own
-      none => own.parse_digits(10) is none  // Only the map's author knows what's on "Ground".
+    shown =
+      number.floor_readings().first_where(name => meanings.has((room.building, name))) else continue
+    room.number_shows_floor = meanings[(room.building, shown)] == [room.floor]
+  }
+}
+
+// In each building, the floors that a reading of a room's number could mean.
+type FloorsByReading = Map<(BuildingId, Text), List<FloorId>>
+
+// "Level 2" also counts as 2, unless another floor of its building would too.
+fn floors_by_reading(floors: [Floor]) -> FloorsByReading {
+  var meanings = FloorsByReading(), levels = FloorsByReading()
+  for id, floor in floors {
+    meanings.get_or_insert((floor.building, floor_key(floor.name)), []).push(FloorId(id))
+    if level_in(floor.name) is some(level) {
+      levels.get_or_insert((floor.building, "{level}"), []).push(FloorId(id))
     }
   }
+
+  for key, ids in levels {
+    if ids.size == 1 and not meanings.has(key) { meanings[key] = ids }
+  }
+
+  meanings
+}
+
+// This is 2 for "L2" and "Level 2".
+fn level_in(name: Str) -> Int? {
+  upper = name.upper_ascii()
+  digits = upper.strip_prefix("LEVEL ") else try upper.strip_prefix("L")
+  digits.parse_digits(10)
 }
 
 // A floor's name as a room's number would have it.

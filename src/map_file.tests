@@ -290,8 +290,17 @@ test "a number can only be mistaken for a floor of its own building" {
   expect shows_floor("1204", "1", later: "building Annex\nfloor 12")
 }
 
-test "a floor that isn't named by digits can have any number that shows no other" {
-  expect shows_floor(each("G12", "7", "305"), each("Ground", "L3", "-1"))
+test "no number is taken on trust" {
+  expect not shows_floor(each("G12", "7", "305"), each("Ground", "-1", "B3", "'Floor 3'"))
+  expect not shows_floor(each("G12", "7"), "L3")
+}
+
+test "a level counts as its number, unless another floor of its building would too" {
+  level = each("L3", "l03", "'Level 3'", "'LEVEL 3'")
+  other = each("3", "L003")
+  expect shows_floor("305", level, later: "building Annex\nfloor {other}")
+  expect not shows_floor("305", level, later: "floor {other}")
+  expect shows_floor("305", "3", later: "floor {level}")
 }
 
 test "only an elevator can be by-number, and the word comes last" {

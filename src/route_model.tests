@@ -5,22 +5,20 @@ import ./worlds { Door, Leg, Spot, World }
 // Positions in `World.legs`.
 type Route = List<Int>
 
-// The meters walked outside the room's building, then those off its floor before the route first
-// goes outside, and then those before it first leaves that floor.
+// The meters walked until the route enters the room's building for the last time. If it's always in
+// there, it's those until it last enters the floor, and if it's always on that, all of them.
 fn walking(world: World, door: Door, route: Route) -> (Int, Int, Int) {
-  var outside = 0, off_floor = 0, on_floor = 0
+  var walked = 0, to_building = 0, to_floor = 0
   for position in route {
     leg = world.legs[position]
-    if not is_in_building(leg, door) {
-      outside += leg.meters
-    } else if leg.from.floor != door.floor or leg.to.floor != door.floor {
-      if outside == 0 { off_floor += leg.meters }
-    } else if outside == 0 and off_floor == 0 {
-      on_floor += leg.meters
-    }
+    walked += leg.meters
+    if leg.doors.has(door) { break }  // They've arrived, wherever this corridor ends.
+    if not is_in_building(leg, door) { to_building = walked }
+    if leg.from.floor != door.floor or leg.to.floor != door.floor { to_floor = walked }
   }
 
-  (outside, off_floor, on_floor)
+  if to_building > 0 { return (to_building, 0, 0) }
+  if to_floor > 0 { (0, to_floor, 0) } else { (0, 0, walked) }
 }
 
 fn is_in_building(leg: Leg, door: Door) -> Bool {

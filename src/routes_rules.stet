@@ -203,6 +203,44 @@ spec fn length_of(campus: Campus, goal: Goal, ids: [Int]) -> (Int, Int, Int) {
   measure(campus, goal, way, length_of(campus, goal, ids[1..]))
 }
 
+type Area = building | floor
+
+// One of the way's ends is outside the goal's building, or off its floor. The room's own corridor
+// is on its floor, wherever it ends.
+spec fn is_outside(campus: Campus, goal: Goal, area: Area, way: Way) -> Bool {
+  if goal.location == :along(way.passage) { return false }
+  match area {
+    :building => not is_in_building(campus, goal, way.from)
+      or not is_in_building(campus, goal, way.arrival.place)
+    :floor => not is_on_floor(campus, goal, way.from)
+      or not is_on_floor(campus, goal, way.arrival.place)
+  }
+}
+
+spec fn stays_in(campus: Campus, goal: Goal, area: Area, ids: [Int]) -> Bool {
+  every id in ids { campus.ways.get(id) is some(way) and not is_outside(campus, goal, area, way) }
+}
+
+// All the walking until the route has entered the area for the last time.
+spec fn meters_to(campus: Campus, goal: Goal, area: Area, ids: [Int]) -> Int {
+  claim result >= 0
+
+  if ids.size == 0 or stays_in(campus, goal, area, ids) { return 0 }
+  way = campus.ways.get(ids[0]) else return 0
+  way.length + meters_to(campus, goal, area, ids[1..])
+}
+
+// A route gains nothing by entering the goal's building or floor, if it has to leave again.
+pub proof fn only_the_last_entry_counts(campus: Campus, goal: Goal, mode: Mode, ids: [Int]) {
+  require is_route(campus, goal, mode, ids)
+  claim length_of(campus, goal, ids).0 == meters_to(campus, goal, :building, ids)
+  claim if stays_in(campus, goal, :building, ids) {
+    length_of(campus, goal, ids).1 == meters_to(campus, goal, :floor, ids)
+  }
+
+  if ids.size > 1 { only_the_last_entry_counts(campus, goal, mode, ids[1..]) }
+}
+
 // Wherever any route starts, one is found. It's no longer, and on a tie its first way is no later
 // in the map.
 pub proof fn no_route_is_better(

@@ -22,6 +22,7 @@ Rules 1 to 7 hold for the names in rules 8 and 9 as they do for numbers.
 A *wide* name is a building-wide or campus-wide one, and any other room's name is *plain*. A destination is a room with a wide name and no number.
 
 - A route takes the least walking to reach the room's building, then its floor, then its corridor or the place behind its door. It may be longer than the shortest walk. A later part counts only once no earlier one is left, so two doors that are equally near are a tie, wherever the room is. A tie goes to the passage that's first in the map.
+- A route has reached the building, or the floor, only when it enters it for the last time, and all walking before that counts toward reaching it. So it still cuts through where that's shorter. The room's own corridor counts as on its floor, even if it leads outside or to another one. Step-free routes follow the same rule.
 - A door counts as 1 m, stairs as 20 m and 10 m a landing, and an elevator as 20 m and 2 m a landing.
 - Signs lead to a room's corridor, or the place behind its door. The room's own door plate does the rest.
 - A bend is a turn. Without a sign it's a gap, which the list calls a bend unless anyone has to turn around there.

@@ -1,8 +1,9 @@
 // Finds the way to a room from everywhere on the campus.
 //
 // A route gets to the room's building as soon as it can, then to its floor, and then to its door.
-// That isn't always the shortest walk, but it sends all of a building's visitors the same way from
-// afar, so that one line on a sign can serve them.
+// It has only got to one when it enters it for the last time. That isn't always the shortest walk,
+// but it sends all of a building's visitors the same way from afar, so that one line on a sign can
+// serve them.
 import ./campus { Approach, Campus, FloorId, Location, PlaceId, Room, Way, WayId }
 
 part routes_rules
@@ -43,9 +44,12 @@ fn distance_before(campus: Campus, goal: Goal, way: Way, after: Distance) -> Dis
 
   building = campus.floors[goal.floor].building
   ends = [way.from, way.arrival.place]
-  if ends.any(end => campus.building_at(end) != building) {
+
+  // Visitors have arrived once they're in the room's own corridor, wherever that ends.
+  can_leave = goal.location != :along(way.passage)
+  if after.0 > 0 or (can_leave and ends.any(end => campus.building_at(end) != building)) {
     (after.0 + way.length, 0, 0)
-  } else if ends.any(end => campus.places[end].floor != goal.floor) {
+  } else if after.1 > 0 or (can_leave and ends.any(end => campus.places[end].floor != goal.floor)) {
     (after.0, after.1 + way.length, 0)
   } else {
     (after.0, after.1, after.2 + way.length)

@@ -70,6 +70,17 @@ test "a route doesn't enter by a door that can't lead to the room" {
   expect route(two_doors + inside, "101") == "gate path back end"
 }
 
+test "a route only cuts through its building where that's shorter" {
+  (meters, places) = each((18, "gate front exit path back end"), (19, "gate path back end"))
+  through = "places exit\ncorridor front east {meters} exit\ndoor exit southeast path"
+  expect route(two_doors + through, "101") == places
+}
+
+test "a route takes the nearest door, even if the room's own corridor leads outside" {
+  map = two_doors + "corridor front east 90 back\ncorridor end southwest 5 path\nroom 102"
+  expect route(map, "102") == "gate front back end path"
+}
+
 // Lists two ways from `start` up to `top`, in this order.
 fn two_ways(first: Str, second: Str) -> Text {
   """

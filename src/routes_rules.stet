@@ -63,16 +63,26 @@ pub proof fn no_route_is_a_circle(campus: Campus, goal: Goal, routes: Routes, wa
 // The rule for measuring a route: its length if it starts with `way`, and `after` is left from
 // there.
 spec fn measure(campus: Campus, goal: Goal, way: Way, after: (Int, Int, Int)) -> (Int, Int, Int) {
-  if not is_in_building(campus, goal, way.from)
-      or not is_in_building(campus, goal, way.arrival.place) {
-    return (after.0 + way.length, 0, 0)
-  }
-
-  if not is_on_floor(campus, goal, way.from) or not is_on_floor(campus, goal, way.arrival.place) {
+  if after.0 > 0 or is_outside(campus, goal, :building, way) { return (after.0 + way.length, 0, 0) }
+  if after.1 > 0 or is_outside(campus, goal, :floor, way) {
     return (after.0, after.1 + way.length, 0)
   }
 
   (after.0, after.1, after.2 + way.length)
+}
+
+type Area = building | floor
+
+// One of the way's ends is outside the goal's building, or off its floor. The room's own corridor
+// is on its floor, wherever it ends.
+spec fn is_outside(campus: Campus, goal: Goal, area: Area, way: Way) -> Bool {
+  if goal.location == :along(way.passage) { return false }
+  match area {
+    :building => not is_in_building(campus, goal, way.from)
+      or not is_in_building(campus, goal, way.arrival.place)
+    :floor =>
+      not is_on_floor(campus, goal, way.from) or not is_on_floor(campus, goal, way.arrival.place)
+  }
 }
 
 spec fn is_on_floor(campus: Campus, goal: Goal, id: PlaceId) -> Bool {
@@ -203,22 +213,10 @@ spec fn length_of(campus: Campus, goal: Goal, ids: [Int]) -> (Int, Int, Int) {
   measure(campus, goal, way, length_of(campus, goal, ids[1..]))
 }
 
-type Area = building | floor
-
-// One of the way's ends is outside the goal's building, or off its floor. The room's own corridor
-// is on its floor, wherever it ends.
-spec fn is_outside(campus: Campus, goal: Goal, area: Area, way: Way) -> Bool {
-  if goal.location == :along(way.passage) { return false }
-  match area {
-    :building => not is_in_building(campus, goal, way.from)
-      or not is_in_building(campus, goal, way.arrival.place)
-    :floor => not is_on_floor(campus, goal, way.from)
-      or not is_on_floor(campus, goal, way.arrival.place)
-  }
-}
-
 spec fn stays_in(campus: Campus, goal: Goal, area: Area, ids: [Int]) -> Bool {
-  every id in ids { campus.ways.get(id) is some(way) and not is_outside(campus, goal, area, way) }
+  every id in ids {
+    campus.ways.get(id) is some(way) and not is_outside(campus, goal, area, way)
+  }
 }
 
 // All the walking until the route has entered the area for the last time.

@@ -855,3 +855,29 @@ test "visitors aren't sent into their building, out and in again" with scenarios
       """
   })
 }
+
+test "a range doesn't lead to an inner room's steps while its step-free line is missing"
+    with scenarios {
+  map = """
+    building Hall
+    floor 1
+    places a b c d
+    entrance a from south
+    corridor a east 10 b
+    rooms 101-105
+    door b north c steps
+    room 103.1
+    corridor a north 10 d
+    corridor d east 10 c ramp
+    sign A at a facing south width 7
+    sign B at b facing west
+    sign D at d facing south
+    """
+  with_signs_for(map, result => {
+    stdout = "2 signs to install: see install.csv\n{one_gap_notice}"
+    expect result == CommandResult { exit_code: 1, stdout }
+    expect written("faces.txt").starts_with("B: ")
+    expect written("gaps.csv")
+      == sheet([gaps_heading, "Hall,1,a,south,sign is too small,\"↑ ♿ 103.1\n→ 101–105, 103.1\""])
+  })
+}

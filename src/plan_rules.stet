@@ -194,7 +194,8 @@ pub spec fn Plan.guides_every_turn_at(self, campus: Campus, approach: Approach) 
 }
 
 // Where a room's routes part, nobody can read its usual line on a sign unless they can read its
-// step-free line too.
+// step-free line too. A range that only passes over the room counts as its usual line, but not as
+// its step-free one.
 pub spec fn Plan.holds_back_at(self, campus: Campus, approach: Approach) -> Bool {
   every position, room in @directory.rooms {
     every clue: Clue {
@@ -218,7 +219,8 @@ spec fn Plan.signs_room(
 ) -> Bool {
   any pointer: Pointer, destination: Destination {
     @is_on_sign(campus, approach, pointer, destination)
-      and destination.span.has(position)
+      and (destination.span.has(position)
+        or (not is_marked and @directory.passes_over(destination.span, position)))
       and can_read(campus, approach, room, clue, destination.span.form)
       and pointer.is_step_free == is_marked
   }

@@ -166,7 +166,7 @@ pub spec fn Directory.seems_to_include(self, span: Span, position: Int) -> Bool 
 
 // 101–105 passes over 103.1. That can't stand in for listing it, since 1–5 also passes over 2.14,
 // which may be room 14 on floor 2.
-spec fn Directory.passes_over(self, span: Span, position: Int) -> Bool {
+pub spec fn Directory.passes_over(self, span: Span, position: Int) -> Bool {
   first = @rooms.get(span.first) else return false
   last = @rooms.get(span.last) else return false
   room = @rooms.get(position) else return false

@@ -214,7 +214,7 @@ fn Published.advice(
 
   // A marked number may be up while the same number, with its name, is missing.
   if line_for(missing, door, true) is not none and line_for(printed, door, true) is none {
-    expect line_for(printed, door, false) is none
+    expect printed.all(line => line.is_marked or not line.widest.has(door))
   }
 
   lines = printed + missing

@@ -15,6 +15,7 @@
 8. Knowing only a campus-wide name, or a building-wide one and its building, I get there from any entrance that has a route, without reading a number. Every turn tells me where to go, or is on the list of gaps.
 9. If it has a step-free route, following its name and the step-free mark never takes me to stairs or steps.
 10. A line leaves out my floor only if my room's number shows it.
+11. No range shows me my room's usual way while its required step-free line is missing.
 
 Rules 1 to 7 hold for the names in rules 8 and 9 as they do for numbers.
 
@@ -37,7 +38,7 @@ A *wide* name is a building-wide or campus-wide one, and any other room's name i
 - `by-number` only counts as the last word of its line, so a place can still have that name.
 - A sign lists only the rooms whose routes from an entrance pass it.
 - Space goes first to step-free lines that are needed, then to turns, then to straight on, and last to plain names. In each of the first three, wide names come just after the numbers and buildings. Signs at one place that face the same way share the lines. Each item takes the first space that fits, so a gap can be reported that another arrangement would avoid. List the narrower sign first.
-- Where the step-free and usual routes part, both lines are required, even if one is straight on. If the step-free one doesn't fit, the usual one is held back too.
+- Where the step-free and usual routes part, both lines are required, even if one is straight on. If the step-free one doesn't fit, the usual one is held back too, and so is any usual range that passes over the room, as 101–105 does 103.1. That range is missing text only if it was required.
 - A wide name is required wherever its room's number would be, with the same arrow, mark and steps, and always with its floor at stairs or an elevator. Straight on, it's confirmed where there's space.
 - If a required step-free name doesn't fit, that name is held back from the usual line, and for a building-wide one so is its building's name alone. A campus-wide one doesn't hold back its building's name. The usual numbers still go up if the step-free ones did. "Everest (205)" is also held back whenever 205 is.
 - A room with a wide name that's outside any range is written once, with its name, on a sign or in a gap. If only its number fits, that goes up, and a required name is a gap.

@@ -107,7 +107,7 @@ fn Plan.add_approach(
     a_turn_has_an_entry(campus, @directory, survey, approach, entries, position, mode)
   }
 
-  (together, missing) = compose(signs.map(id => campus.signs[id].size), entries)
+  (together, missing) = compose(@directory, signs.map(id => campus.signs[id].size), entries)
   @put_up(campus, approach, signs, together, as_lines(missing))
 
   proof every_turn_is_guided(self, campus, approach, entries)
@@ -480,7 +480,7 @@ fn pointer_for(campus: Campus, approach: Approach, instruction: Instruction) -> 
 
 // Returns the faces of the signs that hang together, and the required entries that didn't fit.
 // Plain names get the space that's left, unless something that's required is missing.
-fn compose(sizes: [SignSize], entries: [Entry]) -> (List<Face>, List<Entry>) {
+fn compose(directory: Directory, sizes: [SignSize], entries: [Entry]) -> (List<Face>, List<Entry>) {
   claim result.0.map(face => face.size) == sizes
   claim every pointer: Pointer, destination: Destination {
     if shows(result.0, pointer, destination) or lists(result.1, pointer, destination) {
@@ -493,11 +493,12 @@ fn compose(sizes: [SignSize], entries: [Entry]) -> (List<Face>, List<Entry>) {
   }
 
   claim if every entry in entries { entry.is_marked_if_fork() } {
-    never_misleads(result.0, entries)
+    never_misleads(directory, result.0, entries)
   }
 
   ordered = in_order_of_need(entries)
-  (together, left_out) = fill(sizes, ordered.filter(entry => entry.priority != :plain_name))
+  (together, left_out) =
+    fill(directory, sizes, ordered.filter(entry => entry.priority != :plain_name))
   missing = without_repeats(left_out, ordered)
   prove every entry in ordered {
     if entry.priority is :step_free_fork | :turn {
@@ -595,7 +596,7 @@ fn in_order_of_need(take entries: List<Entry>) -> List<Entry> {
   entries
 }
 
-fn fill(sizes: [SignSize], entries: [Entry]) -> (List<Face>, List<Entry>) {
+fn fill(directory: Directory, sizes: [SignSize], entries: [Entry]) -> (List<Face>, List<Entry>) {
   claim result.0.map(face => face.size) == sizes
   claim every pointer: Pointer, destination: Destination {
     if shows(result.0, pointer, destination) or lists(result.1, pointer, destination) {
@@ -609,13 +610,13 @@ fn fill(sizes: [SignSize], entries: [Entry]) -> (List<Face>, List<Entry>) {
     }
   }
 
-  claim if has_forks_first(entries) { never_misleads(result.0, entries) }
+  claim if has_forks_first(entries) { never_misleads(directory, result.0, entries) }
 
   var together = sizes.map(size => Face.blank(size))
   var missing = List<Entry>(), unsaid_forks = List<Span>()
   for index, entry in entries {
     // Forks come first, so each is either up or in `unsaid_forks` before a usual line is tried.
-    invariant if has_forks_first(entries) { never_misleads(together, entries) }
+    invariant if has_forks_first(entries) { never_misleads(directory, together, entries) }
     invariant every done in entries[..index] {
       if done.priority == :step_free_fork {
         is_shown(together, done) or unsaid_forks.has(done.span)
@@ -624,7 +625,7 @@ fn fill(sizes: [SignSize], entries: [Entry]) -> (List<Face>, List<Entry>) {
 
     // A room's usual line can't go up without its step-free one, or it would be taken for both.
     would_mislead =
-      not entry.pointer.is_step_free and unsaid_forks.any(fork => fork.shares_readers(entry.span))
+      not entry.pointer.is_step_free and directory.could_mislead_any(unsaid_forks, entry.span)
     if not would_mislead and write_entry(edit together, entry) { continue }
 
     if entry.priority == :step_free_fork { unsaid_forks.push(entry.span) }

@@ -465,3 +465,43 @@ test "a wide name takes its lone number off the shared line, unless only the num
   expect lobby(fuji, "lines 1") == ["L: → 201–309, W310 · elevator", "gap at p1: {named}"]
   expect lobby(fuji, "width 1") == ["L: ", "gap at p1: → 201–309 · elevator | {named}"]
 }
+
+// Sign A and its gap. The `inner` rooms are up some steps beyond the others, or else by a ramp that
+// starts to the left.
+fn before_steps(side: Str, rooms: Str, inner: Str, width: Int) -> List<Text> {
+  planned("""
+    building Hall
+    floor 1
+    places a b c
+    entrance a from south
+    corridor a {side} 10 b
+    rooms {rooms}
+    door b north c steps
+    {inner}
+    corridor a west 50 c ramp
+    sign A at a facing south width {width}
+    """)[..2]
+}
+
+test "only the ranges that pass over a missing step-free room are held back" {
+  inner = each("103.1", "103A1", "101.2.3", "105.1")
+  expect before_steps("east", "101-105 A1-A5", "room {inner}", 7)
+    == ["A: → A1–A5", "gap at a: → 101–105, {inner} | ← ♿ {inner}"]
+  expect before_steps("east", "101-105", "room {each("100.1", "106.1", "A103.1")}", 7)[0]
+    == "A: → 101–105"
+}
+
+test "a missing range of inner rooms holds back the outer range too" {
+  expect before_steps("east", "101-105", "rooms 103.1-103.4", 11)
+    == ["A: ", "gap at a: → 101–105, 103.1–103.4 | ← ♿ 103.1–103.4"]
+}
+
+test "a range that's held back isn't missing text if it only confirmed straight on" {
+  expect before_steps("north", "101-105", "room 103.1", 7)
+    == ["A: ", "gap at a: ↑ 103.1 | ← ♿ 103.1"]
+}
+
+test "an inner room's missing name holds back no range" {
+  expect before_steps("east", "101-105", "room 103.1 Fuji building-wide", 8)[0]
+    == "A: → 101–105 | → 103.1 | ← ♿ 103.1"
+}

@@ -201,11 +201,12 @@ spec fn has_forks_first(entries: [Entry]) -> Bool {
   }
 }
 
-spec fn never_misleads(together: [Face], entries: [Entry]) -> Bool {
+spec fn never_misleads(directory: Directory, together: [Face], entries: [Entry]) -> Bool {
   every pointer: Pointer, destination: Destination {
     if shows(together, pointer, destination) and not pointer.is_step_free {
       every fork in entries {
-        if fork.priority == :step_free_fork and fork.span.shares_readers(destination.span) {
+        if fork.priority == :step_free_fork
+            and directory.could_mislead(fork.span, destination.span) {
           is_shown(together, fork)
         }
       }
@@ -349,7 +350,7 @@ proof fn a_usual_line_is_held_back(
     has_entry_if_needed(campus, approach, entries, position, room, :step_free)
   }
 
-  require never_misleads(together, entries)
+  require never_misleads(plan.directory, together, entries)
   require every pointer: Pointer, destination: Destination {
     plan.is_on_sign(campus, approach, pointer, destination) == shows(together, pointer, destination)
   }

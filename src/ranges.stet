@@ -196,6 +196,42 @@ spec fn Directory.includes(self, span: Span, position: Int) -> Bool {
   }
 }
 
+// Someone who needs one span's words could follow the other's, if only as it passes over their
+// room.
+pub spec fn Directory.could_mislead(self, needed: Span, seen: Span) -> Bool {
+  needed.shares_readers(seen)
+    or (would_follow(needed.form, seen.form)
+      and any room in 0..@rooms.size { needed.has(room) and @passes_over(seen, room) })
+}
+
+pub fn Directory.could_mislead_any(self, needed: [Span], seen: Span) -> Bool {
+  claim every span in needed {
+    if @could_mislead(span, seen) { result }
+  }
+
+  if needed.is_empty() { return false }
+  inner = @rooms_passed_over(seen)
+  needed.any(
+    span => span.shares_readers(seen)
+      or (would_follow(span.form, seen.form) and inner.any(room => span.first <= room <= span.last))
+  )
+}
+
+fn Directory.rooms_passed_over(self, span: Span) -> List<Int> {
+  claim every room in 0..@rooms.size {
+    if @passes_over(span, room) { result.has(room) }
+  }
+
+  if span.form != :range { return [] }
+  first = @rooms[span.first]
+  low = first.number else panic("a range starts with a number")
+  high = @rooms[span.last].number else panic("a range ends with a number")
+  candidates = @inner_rooms.get((first.building, low.series)) else return []
+  candidates
+    .filter(inner => low.number <= inner.outer_number <= high.number)
+    .map(inner => inner.position)
+}
+
 // The span has rooms, and its words stand for those and no others, less any that don't count.
 pub spec fn Directory.is_exact(self, span: Span) -> Bool {
   0 <= span.first <= span.last < @rooms.size and every room in 0..@rooms.size {

@@ -881,3 +881,49 @@ test "a range doesn't lead to an inner room's steps while its step-free line is 
       == sheet([gaps_heading, "Hall,1,a,south,sign is too small,\"↑ ♿ 103.1\n→ 101–105, 103.1\""])
   })
 }
+
+// At b, the step-free line is required for the odd rooms, and only confirmed for the even ones.
+const odd_and_even = """
+  building Hall
+  floor 1
+  places a b c
+  places p q r s
+  entrance a from south
+  corridor a north 10 b
+  corridor b north 20 c
+  corridor c east 10 s
+  corridor s east 10 q
+  corridor a east 20 p steps
+  corridor b east 10 r steps
+  corridor p north 30 q
+  rooms 102 104 106 108
+  corridor r north 20 s
+  rooms 101 103 105 107
+  sign B at b facing south lines 3 width 18
+  sign A at a facing south
+  sign C at c facing south
+  sign P at p facing west
+  sign Q at q facing west
+  sign R at r facing west
+  sign S at s facing west
+  """
+
+test "required and confirmed rooms fold into one step-free range" with scenarios {
+  with_signs_for(odd_and_even, result => {
+    expect result == CommandResult { stdout: "7 signs to install: see install.csv\n" }
+    expect written("faces.txt").lines()[1..5]
+      == ["↑ ♿ 101–108", "→ 101, 103 · steps", "→ 105, 107 · steps", ""]
+  })
+}
+
+test "outdoors, they fold into their building's name" with scenarios {
+  map = "outdoors\nplaces a b c\n"
+    + odd_and_even
+      .replace("places a b c\n", "")
+      .replace("s east 10 q", "c northeast 25 q")
+      .replace(" lines 3 width 18", "")
+  with_signs_for(map, _ => {
+    expect written("faces.txt").lines()[1..5]
+      == ["↑ ♿ Hall", "→ Hall: 101, Hall: 103, Hall: 105 · steps", "→ Hall: 107 · steps", ""]
+  })
+}

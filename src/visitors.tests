@@ -494,6 +494,59 @@ test "a building is named wherever it would be without the rooms that nobody can
   expect bare_names(world) == bare_names(world.with_only(open_doors(world)))
 }
 
+test "given space, rooms that may share a line are folded together" (seed: u64) {
+  world = with_large_signs(worlds.make(seed, is_tidy: false))
+  expect_everything_folded(world)
+  expect_everything_folded(world.with_only(most_marked_doors(world)))
+}
+
+// The most rooms that any sign marks as straight on. They seldom fold unless the others are gone.
+fn most_marked_doors(world: World) -> Set<Door> {
+  var most = Set<Door>()
+  for _, lines in publish(world).signs {
+    marked = lines.filter(line => line.is_marked and line.turn == 0)
+    doors = Set.of(marked.flat_map(line => line.doors.keys()))
+    if doors.size > most.size { most = doors }
+  }
+
+  most
+}
+
+fn expect_everything_folded(world: World) {
+  published = publish(world)
+  open = open_doors(world)
+  buildings = world.doors.filter(door => open.has(door)).group_by(door => door.building)
+  for (spot, side) in Set.of(world.signs.values().map(sign => (sign.0, sign.1))) {
+    lines = published.signs.get((spot.name(), sides[side])) else continue
+    for _, alike in lines.group_by(line => (line.turn, line.is_marked, line.via)) {
+      items = alike.flat_map(line => line.items)
+      doors = Set.of(alike.flat_map(line => line.doors.keys()))
+      for building, all in buildings {
+        expect items.has(building)
+          == (building != spot.building() and all.all(door => doors.has(door)))
+      }
+
+      for door in doors {
+        prefix = if door.building == spot.building() { "" } else { "{door.building}: " }
+        expect not (items.has("{prefix}{door.label}") and could_be_in_range(world, door, doors))
+      }
+    }
+  }
+}
+
+// Whether three numbers in a row take in this door and two more, and none that isn't `chosen`.
+fn could_be_in_range(world: World, door: Door, chosen: Set<Door>) -> Bool {
+  [door.number - 2, door.number - 1, door.number].any(low => {
+    within = world.doors.filter(
+      other => other.building == door.building
+        and number_after(door.prefix, other.label) is some(number)
+        and low <= number <= low + 2
+    )
+    within.count(other => other.prefix == door.prefix) >= 3
+      and within.all(other => chosen.has(other) and other.floor == door.floor)
+  })
+}
+
 test "given space, a wide name goes once with its number, unless its building's name stands in" (
   seed: u64,
 ) {

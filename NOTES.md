@@ -39,6 +39,7 @@ A *wide* name is a building-wide or campus-wide one, and any other room's name i
 - A sign lists only the rooms whose routes from an entrance pass it.
 - Space goes first to step-free lines that are needed, then to turns, then to straight on, and last to plain names. In each of the first three, wide names come just after the numbers and buildings. Signs at one place that face the same way share the lines. Each item takes the first space that fits, so a gap can be reported that another arrangement would avoid. List the narrower sign first.
 - Where the step-free and usual routes part, both lines are required, even if one is straight on. If the step-free one doesn't fit, the usual one is held back too, and so is any usual range that passes over the room, as 101–105 does 103.1. That range is missing text only if it was required.
+- Rooms that may share a line fold together, whether they're required there or only confirmed. A range or a building's name gets its space when its first required room would have. If such a ♿ item doesn't fit, its required rooms are tried by themselves, and missing text has only those. They're all listed by themselves if that leaves fewer items missing, so a confirmed room never makes a gap. A usual range that's straight on at a fork is required whole.
 - A wide name is required wherever its room's number would be, with the same arrow, mark and steps, and always with its floor at stairs or an elevator. Straight on, it's confirmed where there's space.
 - If a required step-free name doesn't fit, that name is held back from the usual line, and for a building-wide one so is its building's name alone. A campus-wide one doesn't hold back its building's name. The usual numbers still go up if the step-free ones did. "Everest (205)" is also held back whenever 205 is.
 - A room with a wide name that's outside any range is written once, with its name, on a sign or in a gap. If only its number fits, that goes up, and a required name is a gap.

@@ -9,7 +9,7 @@ import ./traffic {
   usual_instruction,
 }
 
-part plan_rules, plan_proof
+part plan_joining, plan_rules, plan_proof
 
 // Only `make` can build or change one, so its claims hold for whatever is written out.
 pub type Plan {
@@ -98,16 +98,22 @@ fn Plan.add_approach(
     }
   }
 
-  entries = entries_at(campus, @directory, survey, approach)
+  apart = entries_at(campus, @directory, survey, approach)
+  sizes = signs.map(id => campus.signs[id].size)
+  joints =
+    joints_that_fit(@directory, sizes, apart, joint_entries(campus, @directory, survey, approach))
+  spec before = apart
+  entries = with_joints(apart, joints)
   prove every position, room in @directory.rooms {
     every mode: Mode {
       has_entry_if_needed(campus, approach, entries, position, room, mode)
     }
   } by {
-    a_turn_has_an_entry(campus, @directory, survey, approach, entries, position, mode)
+    a_turn_has_an_entry(campus, @directory, survey, approach, before, position, mode)
+    joining_loses_no_turn(campus, @directory, approach, before, joints, entries, position, mode)
   }
 
-  (together, missing) = compose(@directory, signs.map(id => campus.signs[id].size), entries)
+  (together, missing) = compose(@directory, sizes, entries)
   @put_up(campus, approach, signs, together, as_lines(missing))
 
   proof every_turn_is_guided(self, campus, approach, entries)
@@ -379,6 +385,7 @@ fn entry_for(
 fn spans_for(campus: Campus, directory: Directory, approach: Approach, rooms: [Int]) -> List<Span> {
   claim directory.covers_exactly(result, rooms)
   claim every span in result { directory.prefers_numbers(span) }
+  claim every span in result { is_afar_if_building(campus, directory, approach, span) }
 
   floor = campus.places[approach.place].floor
   here = campus.building_at(approach.place)
@@ -587,7 +594,9 @@ fn in_order_of_need(take entries: List<Entry>) -> List<Entry> {
 
   forks = entries.filter(entry => entry.priority == :step_free_fork).map(entry => entry.span)
   for edit entry in entries {
-    if entry.priority == :reassurance and forks.any(fork => fork.shares_readers(entry.span)) {
+    if entry.priority == :reassurance
+        and not entry.pointer.is_step_free
+        and forks.any(fork => fork.shares_readers(entry.span)) {
       entry.priority = :turn
     }
   }

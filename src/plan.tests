@@ -1,3 +1,4 @@
+import random
 import ./map_file
 import ./worlds
 
@@ -504,4 +505,88 @@ test "a range that's held back isn't missing text if it only confirmed straight 
 test "an inner room's missing name holds back no range" {
   expect before_steps("east", "101-105", "room 103.1 Fuji building-wide", 8)[0]
     == "A: → 101–105 | → 103.1 | ← ♿ 103.1"
+}
+
+// Sign B and any gap there. Straight on is marked for both lots of rooms. The usual route to those
+// that are `required` turns right at B, and the usual one to the others doesn't pass it.
+fn partly_required(required: Str, confirmed: Str, size: Str, area: Str = "floor 1") -> List<Text> {
+  planned("""
+    building Hall
+    {area}
+    places a b c
+    building Hall
+    floor 1
+    places p q r s
+    entrance a from south
+    corridor a north 10 b
+    corridor b north 20 c
+    corridor c east 10 s
+    corridor c northeast 25 q
+    corridor a east 20 p steps
+    corridor b east 10 r steps
+    corridor p north 30 q
+    {confirmed}
+    corridor r north 20 s
+    {required}
+    sign B at b facing south {size}
+    """)
+    .filter(line => line.starts_with("B: ") or line.starts_with("gap at b: "))
+}
+
+test "if a joint range doesn't fit, the required rooms are tried, or missing, by themselves" {
+  expect partly_required("room 102", "rooms 101 103", "width 10")
+    == ["B: ↑ ♿ 101–103", "gap at b: → 102 · steps"]
+  expect partly_required("room 102", "rooms 101 103", "width 9 lines 2")
+    == ["B: ↑ ♿ 102 | ↑ ♿ 101", "gap at b: → 102 · steps"]
+  expect partly_required("room 102", "rooms 101 103", "width 5")
+    == ["B: ", "gap at b: ↑ ♿ 102 | → 102 · steps"]
+}
+
+test "a joint range that doesn't fit doesn't keep another off" {
+  expect partly_required("rooms 1 3 A102", "rooms 2 A101 A103", "width 7 lines 2")[0]
+    == "B: ↑ ♿ 1–3 | ↑ ♿ A102"
+}
+
+test "a joint range doesn't take the line that a turn needs" {
+  expect partly_required("rooms 101 A101", "rooms 102 103 A102 A103", "width 17 lines 2")
+    == ["B: ↑ ♿ 101, A101, 102 | → 101, A101 · steps"]
+}
+
+test "a wide name in a joint range is only required if its own room is" {
+  fuji = "room 102 {long_name} building-wide"
+  expect partly_required("rooms 101 103", fuji, "") == ["B: ↑ ♿ 101–103 | → 101, 103 · steps"]
+  expect partly_required(fuji, "rooms 101 103", "")[1].starts_with("gap at b: ↑ ♿ Margaret")
+}
+
+test "a joint building's name stands in for its building-wide names, but not campus-wide ones" {
+  confirmed = "room 2\ndestination Gym\ndestination Spa campus-wide"
+  expect partly_required("room 1 Fuji building-wide", confirmed, "", area: "outdoors")
+    == ["B: ↑ ♿ Spa, Hall | → Hall: Fuji (1) · steps"]
+}
+
+// Each item of the missing text, after its arrow.
+fn missing_items(plan: [Text]) -> List<Text> {
+  gap = plan.get(1) else return []
+  gap.trim_prefix("gap at b: ").split_text(" | ").flat_map(line => {
+    (arrow, some(rest)) = line.cut(' ') else panic("no arrow in {line}")
+    rest.trim_prefix("♿ ").trim_suffix(" · steps").split_text(", ").map(item => "{arrow} {item}")
+  })
+}
+
+test "rooms that are only confirmed never add to the missing text, or reword it" (seed: u64) {
+  var rng = random.new(seed), required = "room 100\n", confirmed = "room Z1\n"
+  for number in 101..=112 {
+    name =
+      ["", "", "", "Oak", "'K {number}' building-wide", "'K {number}' campus-wide"][rng.below(6)]
+    line = "room {if number > 106 { "A" } else { "" }}{number} {name}\n"
+    if rng.below(2) == 0 { required.add(line) } else { confirmed.add(line) }
+  }
+
+  size = "lines {1 + rng.below(6)} width {5 + rng.below(30)}"
+  area = each("floor 1", "outdoors")
+  elsewhere = "places x\ndoor a west x\n{confirmed}"
+  alone = missing_items(partly_required(required, elsewhere, size, area))
+  all = missing_items(partly_required(required, elsewhere, "width 1", area))
+  missing = missing_items(partly_required(required, confirmed, size, area))
+  expect missing.size <= alone.size and missing.all(item => all.has(item))
 }

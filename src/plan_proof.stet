@@ -167,7 +167,7 @@ spec fn has_shared_line(
 spec fn is_pressing(entries: [Entry], entry: Entry) -> Bool {
   match entry.priority {
     :step_free_fork | :turn => true
-    :reassurance => any fork in entries {
+    :reassurance => not entry.pointer.is_step_free and any fork in entries {
       fork.priority == :step_free_fork and fork.span.shares_readers(entry.span)
     }
     :plain_name => false
@@ -296,6 +296,50 @@ proof fn a_turn_has_an_entry(
   step_free = found(campus, goal, :step_free)
   prove if step_free_instruction(campus, goal, usual, step_free, approach) is some(given) {
     has_entry(campus, directory, approach, entries, given, position)
+  }
+}
+
+// It's marked, and doesn't name the reader's own building.
+spec fn Entry.is_joint(self, campus: Campus, directory: Directory, approach: Approach) -> Bool {
+  @pointer.is_step_free and is_afar_if_building(campus, directory, approach, @span)
+}
+
+spec fn is_afar_if_building(
+  campus: Campus,
+  directory: Directory,
+  approach: Approach,
+  span: Span,
+) -> Bool {
+  every position, room in directory.rooms {
+    if span.form == :building and span.has(position) { not is_in_building(campus, approach, room) }
+  }
+}
+
+// An entry that only confirms the way needn't be either.
+spec fn is_kept_or_joined(kept: [Entry], joints: [Entry], entry: Entry) -> Bool {
+  kept.has(entry) or any joint in joints {
+    joint.takes_in(entry) and (kept.has(joint) or entry.priority == :reassurance)
+  }
+}
+
+proof fn joining_loses_no_turn(
+  campus: Campus,
+  directory: Directory,
+  approach: Approach,
+  apart: [Entry],
+  joints: [Entry],
+  kept: [Entry],
+  position: Int,
+  mode: Mode,
+) {
+  require 0 <= position < directory.rooms.size
+  require has_entry_if_needed(campus, approach, apart, position, directory.rooms[position], mode)
+  require every joint in joints { joint.is_joint(campus, directory, approach) }
+  require every entry in apart { is_kept_or_joined(kept, joints, entry) }
+  claim has_entry_if_needed(campus, approach, kept, position, directory.rooms[position], mode)
+
+  prove every entry in apart {
+    if is_pressing(apart, entry) { is_pressing(kept, entry) }
   }
 }
 

@@ -274,7 +274,9 @@ pub fn Directory.fold(self, chosen: [Int], here: BuildingId?) -> List<Span> {
   claim every span in result { @prefers_numbers(span) }
   claim every span in result {
     if span.form == :building {
-      chosen.has(span.first) and @rooms[span.first].building != here
+      chosen.has(span.first) and every position, room in @rooms {
+        if span.has(position) { room.building != here }
+      }
     }
   }
 

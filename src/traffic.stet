@@ -258,6 +258,26 @@ pub fn Traffic.instructions_at(self, approach: Approach) -> List<(Instruction, L
   instructions.map((instruction, groups) => (instruction, @rooms_of(groups)))
 }
 
+pub fn Traffic.rooms_told(self, approach: Approach, instruction: Instruction) -> List<Int> {
+  claim every room: Int { result.has(room) == @tells(approach, instruction, room) }
+
+  instructions = @instructions.get(approach) else return []
+  @rooms_of(instructions.get(instruction) else return [])
+}
+
+// The way whose step-free line is required here for some rooms, and not for others. It can only be
+// straight on, since every turn is required.
+pub fn Traffic.partly_required_way(self, approach: Approach) -> WayId? {
+  instructions = try @instructions.get(approach)
+  for given, _ in instructions {
+    if not given.is_required and instructions.has(Instruction { ..given, is_required: true }) {
+      return given.way
+    }
+  }
+
+  none
+}
+
 pub fn Traffic.unreachable_rooms(self) -> List<(Barrier, List<Int>)> {
   claim every barrier: Barrier, room: Int {
     @blocks(barrier, room) == any each in result { each.0 == barrier and each.1.has(room) }

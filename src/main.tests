@@ -927,3 +927,47 @@ test "outdoors, they fold into their building's name" with scenarios {
       == ["↑ ♿ Hall", "→ Hall: 101, Hall: 103, Hall: 105 · steps", "→ Hall: 107 · steps", ""]
   })
 }
+
+test "the digits before a dot count by their value, in ranges and in order" with scenarios {
+  var map = worlds.tower(12)
+  for floor in 1..=12 {
+    map = map.replace("rooms {floor}01-{floor}09", "rooms {floor}.01-{floor}.09")
+  }
+
+  map = map.replace(
+    "rooms 1.01-1.09",
+    "rooms 1.01-1.04 1.06-1.09\nplaces side\ncorridor p1 west 10 side\nroom 01.05",
+  )
+  with_signs_for("{map} by-number{lobby_sign} lines 8", result => {
+    expect result == CommandResult { stdout: "1 sign to install: see install.csv\n" }
+    expect written("faces.txt") == lobby_title + """
+      ↑ 1.01–1.04, 1.06–1.09
+      → 2.01–2.09, 3.01–3.09 · elevator
+      → 4.01–4.09, 5.01–5.09 · elevator
+      → 6.01–6.09, 7.01–7.09 · elevator
+      → 8.01–8.09, 9.01–9.09 · elevator
+      → 10.01–10.09, 11.01–11.09 · elevator
+      → 12.01–12.09 · elevator
+      ← 01.05
+
+      """
+  })
+}
+
+test "1.09 and 01.09 are the same room" with scenarios {
+  map = """
+    building Hall
+    floor 1
+    places a b c
+    entrance a from south
+    corridor a east 10 b
+    rooms 1.01-1.09
+    corridor a west 10 c
+    room 01.09
+    sign A at a facing south
+    """
+  with_signs_for(map, result => {
+    expect result == refused(2, "line 8: Hall already has a room 01.09")
+    expect read_file("out/faces.txt") is none
+  })
+}

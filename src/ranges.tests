@@ -1,3 +1,4 @@
+import random
 import ./map_file
 
 // Words the rooms of Hall that lie one way, among others that don't. The Annex lies another way.
@@ -61,4 +62,28 @@ test "a building's name stands for its rooms only from afar, and only for all of
   expect folded("101-105 B1", "") == "101–105, B1"
   expect folded("101-105 B1", "B2", here: none) == "Hall: 101–105, Hall: B1"
   expect folded("101-105", "100", here: none) == "Hall: 101–105"
+}
+
+// These ascend, and the last two are too large for an Int.
+const values: List<Text> = [
+  "0", "2", "9", "10", "19", "100", "99999999999999999999", "100000000000000000000",
+]
+
+test "rooms are listed in the order of their numbers' values, with the map's zeros" (seed: u64) {
+  var rng = random.new(seed), labels = List<Text>()
+  (prefix, separator) = each(("", "."), ("B", "."), ("", "A"))
+  for first in values {
+    for second in values {
+      runs = [first, second, "1"].map(run => "{"0".repeat(rng.below(3))}{run}")
+      labels.push("{prefix}{runs.join(separator)}")
+    }
+  }
+
+  in_order = labels.join(", ")
+  rng.shuffle(edit labels)
+  expect folded(labels.join(" ")) == in_order
+  expect folded(
+    labels.join(" "),
+    "{prefix}0{labels[0].trim_prefix(prefix)}",
+  ) fails map_file.InvalidMap { line: some(8), .. }
 }

@@ -1,5 +1,6 @@
 // Sends visitors through made-up campuses. They know nothing but the text that the program wrote.
 import csv
+import random
 import ./map_file
 import ./plan
 import ./reports
@@ -641,4 +642,34 @@ fn faces_of(world: World) -> Text {
 test "a name that fits no sign changes none" (seed: u64) {
   world = worlds.make(seed, is_tidy: false)
   expect faces_of(world.renamed("x".repeat(41))) == faces_of(world)
+}
+
+// Rewrites each run of digits.
+fn with_numbers(text: Str, rewrite: fn(Int) -> Text) -> Text {
+  var rewritten = List<u8>()
+  for run in text.bytes.chunks_by(byte => byte.is_digit()) {
+    if run.parse_digits(10) is some(value) {
+      rewritten.extend(rewrite(value))
+    } else {
+      rewritten.extend(run)
+    }
+  }
+
+  rewritten.into_text() else panic("only digits have changed")
+}
+
+test "zeros before any of a room's numbers change nothing else on a sign" (seed: u64) {
+  world = worlds.make(seed, is_tidy: false).by_number()
+  var rng = random.new(seed)
+  lines = world.text.lines().map(line => {
+    if not line.starts_with("room ") { return Text(line) }
+    with_numbers(line, value => value.zero_pad(rng.below(5)))
+  })
+
+  faces = [world.text, lines.join("\n")].map(text => {
+    wide = text.replace(" width ", " width 999")  // The zeros take up space.
+    with_numbers(faces_of(World { ..world, text: wide }), value => "{value}")
+  })
+
+  expect faces[0] == faces[1]
 }

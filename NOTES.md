@@ -51,7 +51,9 @@ A *wide* name is a building-wide or campus-wide one, and any other room's name i
 - 101–105 is split if 103.1 or 103A1 lies another way, as 1–9 is for 2.14. If they lie the same way, they're listed as well.
 - A plain name is shown only on its own floor, and only if every required line fits. Each name that has no space is left off by itself, and the room keeps its number.
 - Text is never shortened. An item that's wider than the sign is left off, and is a gap if it was required.
-- A room number is letters, digits and dots, whose last run of digits has at most six. It's printed in capitals, and 7 and 007 are the same room. A corridor is 1 to 1,000,000 whole meters long.
+- A room number is letters, digits and dots, whose last run of digits has at most six. It's printed in capitals, with the zeros that the map gives. In `rooms 01.08-1.10`, they all get the first one's.
+- Every run of digits counts by its value, in ranges, in order and in telling rooms apart. So 7 and 007 are the same room, as 1.09 and 01.09 are, and 2.01 comes before 10.01.
+- A corridor is 1 to 1,000,000 whole meters long.
 - A building's name or a wide name can't be a room number or a range, or have a comma or a colon. Naming a building or a floor again, in any case, returns to it.
 - A room or a destination called `building-wide` or `campus-wide` is refused as having no name, even in quotes. Like every keyword, those are in lower case.
 - Ignoring case, a wide name can't be any building's name, or that of another room in its building. A campus-wide one can't be shared anywhere. A clash is refused at the later line.

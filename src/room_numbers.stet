@@ -1,11 +1,12 @@
 // Room numbers as they're written on doors, such as 101, 101A, B12 and 2.14.
 
 const max_digits = 6
+const digits = ascii_set("0123456789")
 
 // B012A has the series B, the number 12 and the suffix A. A range stays within one series.
 pub data RoomNumber {
   label: Text,
-  series: Text,
+  series: Text,  // This comes from `series_key`, so it's for comparing and not for printing.
   number: Int,
   suffix: Text,
   outer: List<Outer> = [],
@@ -14,12 +15,26 @@ pub data RoomNumber {
 // An earlier number in a label, with its own series. 103.1 and 103A1 could be inner rooms of 103.
 pub data Outer { series: Text, number: Int }
 
+// Makes each run of digits equal, and sort, by its value, however long it is. A run loses its
+// leading zeros, and gets a colon in front for each digit after its first, so 012. becomes :12. and
+// follows 9. A colon sorts after the digits and before the letters.
+fn series_key(written: Str) -> Text {
+  var key = ""
+  for run in written.bytes.chunks_by(byte => byte.is_digit()) {
+    start = run.find_where(byte => byte != '0') else run.size - 1
+    if run[0].is_digit() { key.add(":".repeat(run.size - start - 1)) }
+    key.add(run[start..].utf8() else panic("a room number is ASCII"))
+  }
+
+  key
+}
+
 fn numbers_in(series: Str) -> List<Outer> {
   var numbers = List<Outer>(), start = 0
   for at, byte in series.bytes {
     if byte.is_digit() { continue }
     if series[start..at].to_int() is some(number) {
-      numbers.push(Outer { series: series[..start], number })
+      numbers.push(Outer { series: series_key(series[..start]), number })
     }
 
     start = at + 1
@@ -37,7 +52,7 @@ pub fn parse(word: Str) -> RoomNumber? {
 
   RoomNumber {
     label,
-    series: label[..start],
+    series: series_key(label[..start]),
     number: Int(try label[start..end].parse_digits(10)),
     suffix: label[end..],
     outer: numbers_in(label[..start]),
@@ -66,10 +81,11 @@ pub fn parse_run(word: Str) -> List<RoomNumber>? {
   if first.series != last.series or first.number > last.number { return none }
   if first.suffix != "" or last.suffix != "" { return none }
 
-  digits = first.label.size - first.series.size
+  prefix = first.label.trim_end_chars(digits)
+  width = first.label.size - prefix.size
   var run = List<RoomNumber>()
   for number in first.number..=last.number {
-    run.push(RoomNumber { ..first, label: "{first.series}{number.zero_pad(digits)}", number })
+    run.push(RoomNumber { ..first, label: "{prefix}{number.zero_pad(width)}", number })
   }
 
   run

@@ -14,7 +14,7 @@ test "a room number has a series, a number and a suffix" {
 
 test "each earlier number in a label could be an outer room's" {
   expect parse("b01.12a3")?.outer
-    == [Outer { series: "B", number: 1 }, Outer { series: "B01.", number: 12 }]
+    == [Outer { series: "B", number: 1 }, Outer { series: "B1.", number: 12 }]
 }
 
 test "other words aren't room numbers" {
@@ -25,6 +25,7 @@ test "a run has every number between its ends, with the same leading zeros" {
   expect labels("7A") == "7A"
   expect labels("9-11") == "9 10 11"
   expect labels("G08-G10") == "G08 G09 G10"
+  expect labels(each("012.09-012.10", "012.09-12.10")) == "012.09 012.10"
 }
 
 test "a run goes upward within one series, and has no suffixes" {

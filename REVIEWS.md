@@ -1,5 +1,7 @@
 # Reviews
 
+The bugs that these two found have since been dealt with, and NOTES.md answers their questions.
+
 ## 2027-01-08, at b6136a2
 
 ### What was tried

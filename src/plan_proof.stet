@@ -337,10 +337,6 @@ proof fn joining_loses_no_turn(
   require every joint in joints { joint.is_joint(campus, directory, approach) }
   require every entry in apart { is_kept_or_joined(kept, joints, entry) }
   claim has_entry_if_needed(campus, approach, kept, position, directory.rooms[position], mode)
-
-  prove every entry in apart {
-    if is_pressing(apart, entry) { is_pressing(kept, entry) }
-  }
 }
 
 proof fn every_turn_is_guided(plan: Plan, campus: Campus, approach: Approach, entries: [Entry]) {

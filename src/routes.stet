@@ -97,9 +97,7 @@ pub fn find(campus: Campus, goal: Goal, mode: Mode) -> Routes {
       if way.arrival.place != place { panic("a place's `ways_in` all arrive there") }
       if not goal.allows(mode, way) { continue }
       step = Step { way: id, remaining: distance_before(campus, goal, way, distance) }
-      spec before = routes
       offer(edit routes, edit queue, way.from, step)
-      proof a_better_step_understates_nothing(campus, goal, before, routes, step)
     }
   }
 

@@ -146,25 +146,6 @@ spec fn never_understates(campus: Campus, goal: Goal, routes: Routes) -> Bool {
   }
 }
 
-proof fn a_better_step_understates_nothing(
-  campus: Campus,
-  goal: Goal,
-  before: Routes,
-  after: Routes,
-  step: Step,
-) {
-  require never_understates(campus, goal, before), after.items.size == before.items.size
-  require length_by(campus, goal, before, step) is some(length)
-    and (0, 0, 0) < length
-    and length <= step.remaining
-  require every place, entry in after.items {
-    entry == before.items[place]
-      or (entry == step and if before.items[place] is some(was) { step.remaining <= was.remaining })
-  }
-
-  claim never_understates(campus, goal, after)
-}
-
 // None of the first `count` ways is a better step straight to the goal.
 spec fn has_tried_last_steps(
   campus: Campus,

@@ -2,14 +2,14 @@
 import server/scenarios { CommandResult, read_file, run_command, write_file }
 import ./drawings
 import ./main { gaps_heading, one_gap_notice, refused, sheet, with_signs_for, written }
-import ./worlds
+import ./sample_maps
 
 const lobby_sign = "\nsign L at p1 facing south"
 const lobby_title = "L: Tower, floor 1, at p1, facing south\n"
 
 test "a by-number elevator takes one line, however many floors it has" with scenarios {
   floors = each(2, 3, 12, 101)
-  with_signs_for("{worlds.tower(floors)} by-number{lobby_sign}", result => {
+  with_signs_for("{sample_maps.tower(floors)} by-number{lobby_sign}", result => {
     expect result == CommandResult { stdout: "1 sign to install: see install.csv\n" }
     expect written("faces.txt") == "{lobby_title}↑ 101–109\n→ 201–{floors}09 · elevator\n"
     expect drawings.as_text(written("faces.html")) == written("faces.txt")
@@ -20,7 +20,7 @@ fn line_for_floor(floor: Int) -> Text { "→ {floor}01–{floor}09 · elevator t
 
 test "any other elevator takes a line for each floor" with scenarios {
   lines = List.filled_by(11, index => line_for_floor(index + 2))
-  with_signs_for(worlds.tower(12) + lobby_sign, result => {
+  with_signs_for(sample_maps.tower(12) + lobby_sign, result => {
     stdout = "1 sign to install: see install.csv\n{one_gap_notice}"
     expect result == CommandResult { exit_code: 1, stdout }
     expect written("faces.txt") == "{lobby_title}{lines[..6].join("\n")}\n"
@@ -30,7 +30,7 @@ test "any other elevator takes a line for each floor" with scenarios {
 }
 
 test "an elevator's shared line skips the reader's floor" with scenarios {
-  map = "{worlds.tower(4, entrance: 2)} by-number\nsign L at p2 facing south lines 1"
+  map = "{sample_maps.tower(4, entrance: 2)} by-number\nsign L at p2 facing south lines 1"
   with_signs_for(map, result => {
     expect result == CommandResult { stdout: "1 sign to install: see install.csv\n" }
     expect written("faces.txt")
@@ -39,7 +39,7 @@ test "an elevator's shared line skips the reader's floor" with scenarios {
 }
 
 test "a gap's missing text shares an elevator's line too" with scenarios {
-  with_signs_for("{worlds.tower(3)} by-number", result => {
+  with_signs_for("{sample_maps.tower(3)} by-number", result => {
     stdout = "0 signs to install: see install.csv\n{one_gap_notice}"
     expect result == CommandResult { exit_code: 1, stdout }
     expect written("gaps.csv")
@@ -76,7 +76,7 @@ test "an elevator's shared line is marked where the usual way has steps" with sc
 }
 
 test "by-number stairs are refused" with scenarios {
-  map = worlds.tower(3).replace("entrance p1 from south\nelevator", "stairs")
+  map = sample_maps.tower(3).replace("entrance p1 from south\nelevator", "stairs")
   with_signs_for("{map} by-number\nentrance p1 from south{lobby_sign}", result => {
     expect result == refused(2, "line 14: only an elevator can be 'by-number'")
     expect read_file("out/faces.txt") is none

@@ -3,6 +3,7 @@ import csv
 import server/scenarios { CommandResult, run_command, write_file }
 import ./drawings
 import ./main { gaps_heading, sheet, unreachable_heading, with_signs_for, with_tool, written }
+import ./sample_maps
 import ./sheets
 import ./worlds { World }
 
@@ -83,15 +84,7 @@ test "each of the eight arrows is drawn as it's written" with scenarios {
 }
 
 test "a sign with 20 lines is printed whole on one sheet" with scenarios {
-  var map = "building Tower\n", elevator = "elevator"
-  for floor in 1..=20 {
-    map.add("floor {floor}\nplaces a{floor} b{floor}\ncorridor a{floor} west 10 b{floor}\n")
-    map.add("rooms {floor}01-{floor}09\n")
-    elevator.add(" a{floor} east")
-  }
-
-  map.add("{elevator}\nentrance a1 from south\nsign L at a1 facing south lines 20")
-  with_signs_for(map, result => {
+  with_signs_for("{sample_maps.tower(20)}\nsign L at p1 facing south lines 20", result => {
     expect result == CommandResult { stdout: "1 sign to install: see install.csv\n" }
     expect written("faces.txt").lines().size == 1 + 20
     expect drawings.as_text(written("faces.html")) == written("faces.txt")

@@ -1,25 +1,12 @@
 // Runs the real main on maps that try how rooms' numbers are folded, ordered and held back.
 import server/scenarios { CommandResult, read_file }
 import ./main { gaps_heading, one_gap_notice, refused, sheet, with_signs_for, written }
-import ./worlds
+import ./sample_maps
 
 test "a range doesn't lead to an inner room's steps while its step-free line is missing"
     with scenarios {
-  map = """
-    building Hall
-    floor 1
-    places a b c d
-    entrance a from south
-    corridor a east 10 b
-    rooms 101-105
-    door b north c steps
-    room 103.1
-    corridor a north 10 d
-    corridor d east 10 c ramp
-    sign A at a facing south width 7
-    sign B at b facing west
-    sign D at d facing south
-    """
+  map = sample_maps.before_steps("east", "101-105", "room 103.1", 7, ramp: "north")
+    + "sign B at b facing west\nsign D at d facing south"
   with_signs_for(map, result => {
     stdout = "2 signs to install: see install.csv\n{one_gap_notice}"
     expect result == CommandResult { exit_code: 1, stdout }
@@ -29,34 +16,25 @@ test "a range doesn't lead to an inner room's steps while its step-free line is 
   })
 }
 
-// At b, the step-free line is required for the odd rooms, and only confirmed for the even ones.
-const odd_and_even = """
-  building Hall
-  floor 1
-  places a b c
-  places p q r s
-  entrance a from south
-  corridor a north 10 b
-  corridor b north 20 c
-  corridor c east 10 s
-  corridor s east 10 q
-  corridor a east 20 p steps
-  corridor b east 10 r steps
-  corridor p north 30 q
-  rooms 102 104 106 108
-  corridor r north 20 s
-  rooms 101 103 105 107
-  sign B at b facing south lines 3 width 18
-  sign A at a facing south
-  sign C at c facing south
-  sign P at p facing west
-  sign Q at q facing west
-  sign R at r facing west
-  sign S at s facing west
-  """
+// At B, the step-free line is required for the odd rooms, and only confirmed for the even ones.
+fn odd_and_even(size: Str, area: Str = "floor 1") -> Text {
+  sample_maps.partly_required("rooms 101 103 105 107", "rooms 102 104 106 108", size, area) + """
+    sign A at a facing south
+    sign C at c facing south
+    sign P at p facing west
+    sign Q at q facing west
+    sign R at r facing west
+    sign S at s facing west
+    """
+}
+
+// The step-free route to the even rooms goes on past the end of the odd rooms' corridor.
+fn even_beyond_odd(size: Str) -> Text {
+  odd_and_even(size).replace("c northeast 25 q", "s east 10 q")
+}
 
 test "required and confirmed rooms fold into one step-free range" with scenarios {
-  with_signs_for(odd_and_even, result => {
+  with_signs_for(even_beyond_odd("lines 3 width 18"), result => {
     expect result == CommandResult { stdout: "7 signs to install: see install.csv\n" }
     expect written("faces.txt").lines()[1..5]
       == ["↑ ♿ 101–108", "→ 101, 103 · steps", "→ 105, 107 · steps", ""]
@@ -64,19 +42,14 @@ test "required and confirmed rooms fold into one step-free range" with scenarios
 }
 
 test "outdoors, they fold into their building's name" with scenarios {
-  map = "outdoors\nplaces a b c\n"
-    + odd_and_even
-      .replace("places a b c\n", "")
-      .replace("s east 10 q", "c northeast 25 q")
-      .replace(" lines 3 width 18", "")
-  with_signs_for(map, _ => {
+  with_signs_for(odd_and_even("", area: "outdoors"), _ => {
     expect written("faces.txt").lines()[1..5]
       == ["↑ ♿ Hall", "→ Hall: 101, Hall: 103, Hall: 105 · steps", "→ Hall: 107 · steps", ""]
   })
 }
 
 test "the digits before a dot count by their value, in ranges and in order" with scenarios {
-  var map = worlds.tower(12)
+  var map = sample_maps.tower(12)
   for floor in 1..=12 {
     map = map.replace("rooms {floor}01-{floor}09", "rooms {floor}.01-{floor}.09")
   }

@@ -1,6 +1,6 @@
 import random
 import ./map_file
-import ./worlds
+import ./sample_maps
 
 // Describes each sign, then each gap, and then the rooms that can't be reached.
 fn planned(map: Str) -> List<Text> {
@@ -405,7 +405,7 @@ test "nor is it held back with its building's name" {
 // The lobby's sign and any gap there, in a tower with three floors and a by-number elevator. `more`
 // goes on from the top floor.
 fn lobby(more: Str, size: Str = "") -> List<Text> {
-  planned("{worlds.tower(3)} by-number\nsign L at p1 facing south {size}\n{more}")
+  planned("{sample_maps.tower(3)} by-number\nsign L at p1 facing south {size}\n{more}")
     .filter(line => line.starts_with("L: ") or line.starts_with("gap at p1: "))
 }
 
@@ -467,21 +467,9 @@ test "a wide name takes its lone number off the shared line, unless only the num
   expect lobby(fuji, "width 1") == ["L: ", "gap at p1: → 201–309 · elevator | {named}"]
 }
 
-// Sign A and its gap. The `inner` rooms are up some steps beyond the others, or else by a ramp that
-// starts to the left.
+// Sign A and its gap, where the ramp starts to the left.
 fn before_steps(side: Str, rooms: Str, inner: Str, width: Int) -> List<Text> {
-  planned("""
-    building Hall
-    floor 1
-    places a b c
-    entrance a from south
-    corridor a {side} 10 b
-    rooms {rooms}
-    door b north c steps
-    {inner}
-    corridor a west 50 c ramp
-    sign A at a facing south width {width}
-    """)[..2]
+  planned(sample_maps.before_steps(side, rooms, inner, width))[..2]
 }
 
 test "only the ranges that pass over a missing step-free room are held back" {
@@ -507,29 +495,9 @@ test "an inner room's missing name holds back no range" {
     == "A: → 101–105 | → 103.1 | ← ♿ 103.1"
 }
 
-// Sign B and any gap there. Straight on is marked for both lots of rooms. The usual route to those
-// that are `required` turns right at B, and the usual one to the others doesn't pass it.
+// Sign B and any gap there.
 fn partly_required(required: Str, confirmed: Str, size: Str, area: Str = "floor 1") -> List<Text> {
-  planned("""
-    building Hall
-    {area}
-    places a b c
-    building Hall
-    floor 1
-    places p q r s
-    entrance a from south
-    corridor a north 10 b
-    corridor b north 20 c
-    corridor c east 10 s
-    corridor c northeast 25 q
-    corridor a east 20 p steps
-    corridor b east 10 r steps
-    corridor p north 30 q
-    {confirmed}
-    corridor r north 20 s
-    {required}
-    sign B at b facing south {size}
-    """)
+  planned(sample_maps.partly_required(required, confirmed, size, area))
     .filter(line => line.starts_with("B: ") or line.starts_with("gap at b: "))
 }
 

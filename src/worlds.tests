@@ -321,17 +321,3 @@ fn Maker.add_sign(edit self) {
   @say("sign {name} at {spot.name()} facing {sides[side]} lines {lines} width {width}")
   @world.signs[name] = (spot, side, lines, width)
 }
-
-// Each floor has nine rooms along a corridor that goes west, or north on the entrance's floor. The
-// map ends with the elevator's landings, so that more can go on that line.
-pub fn tower(floors: Int, entrance: Int = 1) -> Text {
-  var map = "building Tower\n", elevator = "elevator"
-  for floor in 1..=floors {
-    side = if floor == entrance { "north" } else { "west" }
-    map.add("floor {floor}\nplaces p{floor} end{floor}\ncorridor p{floor} {side} 20 end{floor}\n")
-    map.add("rooms {floor}01-{floor}09\n")
-    elevator.add(" p{floor} east")
-  }
-
-  "{map}entrance p{entrance} from south\n{elevator}"
-}

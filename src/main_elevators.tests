@@ -18,7 +18,7 @@ test "a by-number elevator takes one line, however many floors it has" with scen
 
 fn line_for_floor(floor: Int) -> Text { "→ {floor}01–{floor}09 · elevator to floor {floor}" }
 
-test "any other elevator takes a line for each floor" with scenarios {
+test "an elevator that isn't by-number takes a line for each floor" with scenarios {
   lines = List.filled_by(11, index => line_for_floor(index + 2))
   with_signs_for(sample_maps.tower(12) + lobby_sign, result => {
     stdout = "1 sign to install: see install.csv\n{one_gap_notice}"
@@ -38,7 +38,7 @@ test "an elevator's shared line skips the reader's floor" with scenarios {
   })
 }
 
-test "a gap's missing text shares an elevator's line too" with scenarios {
+test "a by-number elevator's floors share a line in a gap's missing text" with scenarios {
   with_signs_for("{sample_maps.tower(3)} by-number", result => {
     stdout = "0 signs to install: see install.csv\n{one_gap_notice}"
     expect result == CommandResult { exit_code: 1, stdout }
@@ -83,7 +83,7 @@ test "by-number stairs are refused" with scenarios {
   })
 }
 
-test "a number that shows another level keeps its own" with scenarios {
+test "a room whose number shows another level is told its own floor" with scenarios {
   map = """
     building Tower
     floor "Level 1"

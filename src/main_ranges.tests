@@ -41,7 +41,7 @@ test "required and confirmed rooms fold into one step-free range" with scenarios
   })
 }
 
-test "outdoors, they fold into their building's name" with scenarios {
+test "outdoors, required and confirmed rooms fold into their building's name" with scenarios {
   with_signs_for(odd_and_even("", area: "outdoors"), _ => {
     expect written("faces.txt").lines()[1..5]
       == ["↑ ♿ Hall", "→ Hall: 101, Hall: 103, Hall: 105 · steps", "→ Hall: 107 · steps", ""]

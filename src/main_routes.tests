@@ -118,7 +118,7 @@ test "visitors don't ride to a part of their floor that they'd have to leave aga
   })
 }
 
-test "nor do wheelchair users, if steps divide the floor" with scenarios {
+test "wheelchair users don't ride to a part of their floor that steps cut off" with scenarios {
   with_signs_for(divided_floor.replace("staff", "steps"), result => {
     expect result.exit_code == 0
     expect written("faces.txt").lines()[1..3] == ["↑ ♿ 201–205", "← 201–205 · elevator to floor 2"]

@@ -141,7 +141,7 @@ test "a building's name can't look like a range of rooms" {
     == "7: on a sign, '{name}' would look like a room number or a list"
 }
 
-test "other names with digits and dashes are accepted" {
+test "a name with digits and dashes is accepted if it doesn't look like rooms" {
   expect refusal("building '{each("Hall 4–7", "Annex-2", "12-14 Elm Street")}'") == "accepted"
   expect refusal("floor -1\nplaces pit\ndoor a east pit ramp\nroom 1 Studio54") == "accepted"
 }
@@ -192,12 +192,12 @@ test "a word after a room's name says how far it's signed" {
     == RoomName { text: "Everest", scope }
 }
 
-test "only one such word is read, and only after the name" {
+test "a room takes only one of building-wide and campus-wide, and only after its name" {
   expect room_name("campus-wide Everest") is none
   expect room_name(each("Everest campus-wide building-wide", "Everest floor-wide")) is none
 }
 
-test "such a word can't be the name" {
+test "a room can't be called building-wide or campus-wide" {
   word = each("building-wide", "campus-wide")
   rest = each("{word}", "'{word}'", "{word} building-wide", "{word} campus-wide")
   expect refusal("door a east b\n{each("room 1", "destination")} {rest}")
@@ -290,7 +290,7 @@ test "a number can only be mistaken for a floor of its own building" {
   expect shows_floor("1204", "1", later: "building Annex\nfloor 12")
 }
 
-test "no number is taken on trust" {
+test "a number doesn't show a floor whose name isn't among its readings" {
   expect not shows_floor(each("G12", "7", "305"), each("Ground", "-1", "B3", "'Floor 3'"))
   expect not shows_floor(each("G12", "7"), "L3")
 }

@@ -203,7 +203,7 @@ test "this building's rooms never follow another building's name, as if they wer
     == "A: ↑ 201–205, Annex: 101–105 | → ♿ Annex: 101–105 | ← Annex: 201–205"
 }
 
-test "nor does a room's name" {
+test "a room's name never follows another building's name, as if the room were in it" {
   annex = "building Annex\nfloor 1\nplaces far\ndoor e east far\nrooms 116\n"
   expect planned(named_rooms + annex + "sign A at hub facing south")
     == ["A: ↑ 101–105 | → 111–116, Aspen (116), Annex | ← Old Oak (121)"]
@@ -226,7 +226,7 @@ test "a room whose name is too long still has its number" {
   ) == ["A: ↑ 101 | → 111–115 | ← 121–125"]
 }
 
-test "a name that's too long doesn't keep the others off" {
+test "a name that's too long doesn't keep other rooms' names off" {
   expect planned(named_rooms.replace("'Old Oak'", long_name) + "sign A at hub facing south")
     == ["A: ↑ 101–105 | → 111–116, Aspen (116) | ← 121"]
 }
@@ -322,7 +322,7 @@ test "a wide name at a turn comes after the turns' numbers, and before straight 
     == ["A: → 111–116 | ← Oak (121)", "gap at hub: → Aspen (116)"]
 }
 
-test "a room outside any range is in a gap once, with its name" {
+test "a room outside any range is in a gap once, with its wide name" {
   expect planned(wide_names) == ["gap at hub: → 111–116, Aspen (116) | ← Oak (121)"]
 }
 
@@ -395,7 +395,7 @@ test "a campus-wide name that doesn't fit the step-free line holds back only its
   ]
 }
 
-test "nor is it held back with its building's name" {
+test "a campus-wide name isn't held back with its building's name" {
   map = steps_or_ramp
     .replace("'Mount Kilimanjaro' building-wide", "Gym campus-wide")
     .replace("Hall", "'Mount Kilimanjaro'")
@@ -422,12 +422,12 @@ test "a room is told where to get off if that isn't its own floor" {
     == ["L: ↑ 101–109 | → 201–309 · elevator | → 401–409 · elevator to floor 3"]
 }
 
-test "so is another building, even if its floor has the same name" {
+test "another building is told where to get off, even if its floor has the same name" {
   expect lobby("building Annex\nfloor 3\n{top_door}rooms 301-309")
     == ["L: ↑ 101–109 | → 201–309 · elevator | → Annex · elevator to floor 3"]
 }
 
-test "so is a wide name, whose visitors read no numbers" {
+test "a wide name is told where to get off, since its visitors read no numbers" {
   word = each("building-wide", "campus-wide")
   expect lobby(top_door + "destination Gym {word}")
     == ["L: ↑ 101–109 | → 201–309 · elevator | → Gym · elevator to floor 3"]
@@ -480,7 +480,7 @@ test "only the ranges that pass over a missing step-free room are held back" {
     == "A: → 101–105"
 }
 
-test "a missing range of inner rooms holds back the outer range too" {
+test "a missing step-free range of inner rooms holds back the outer range" {
   expect before_steps("east", "101-105", "rooms 103.1-103.4", 11)
     == ["A: ", "gap at a: → 101–105, 103.1–103.4 | ← ♿ 103.1–103.4"]
 }

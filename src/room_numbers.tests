@@ -17,7 +17,7 @@ test "each earlier number in a label could be an outer room's" {
     == [Outer { series: "B", number: 1 }, Outer { series: "B1.", number: 12 }]
 }
 
-test "other words aren't room numbers" {
+test "a word with no digits, too many or stray marks isn't a room number" {
   expect parse(each("", "Aspen", "1-2", "1 2", "1.", "é1", "1234567")) is none
 }
 

@@ -326,11 +326,17 @@ test "every visitor finds their room from every entrance, or it's truly out of r
   walk_from_entrances(worlds.make(seed, is_tidy: false))
 }
 
-test "so does a visitor who knows a wide name, and reads no numbers" (seed: u64, is_tidy: Bool) {
+test "a visitor who knows only a wide name finds their room, or it's out of reach" (
+  seed: u64,
+  is_tidy: Bool,
+) {
   walk_from_entrances(worlds.make_with_names(seed, is_tidy))
 }
 
-test "so do both kinds of visitor, if the elevators are by-number" (seed: u64, is_tidy: Bool) {
+test "with by-number elevators, visitors find their rooms by number and by name" (
+  seed: u64,
+  is_tidy: Bool,
+) {
   walk_from_entrances(worlds.make_with_names(seed, is_tidy).by_number())
 }
 
@@ -338,7 +344,7 @@ test "the signs lead along exactly the route that the rule chooses" (seed: u64) 
   expect_the_best_routes(worlds.make(seed, is_tidy: false))
 }
 
-test "so they do when visitors pick an elevator's floor by number" (seed: u64) {
+test "with by-number elevators, the signs lead along the route that the rule chooses" (seed: u64) {
   expect_the_best_routes(worlds.make(seed, is_tidy: false).by_number())
 }
 
@@ -390,11 +396,11 @@ test "a gap is only reported where a sign is needed, and a large sign closes it"
   expect_only_needed_gaps(worlds.make(seed, is_tidy: false))
 }
 
-test "so is a gap for a wide name" (seed: u64) {
+test "with wide names, every gap needs a sign, and a large sign closes it" (seed: u64) {
   expect_only_needed_gaps(worlds.make_with_names(seed, is_tidy: false))
 }
 
-test "so is a gap at a by-number elevator" (seed: u64) {
+test "with by-number elevators, every gap needs a sign, and a large sign closes it" (seed: u64) {
   expect_only_needed_gaps(worlds.make_with_names(seed, is_tidy: false).by_number())
 }
 
@@ -619,7 +625,7 @@ fn World.renamed(self, name: Str?) -> World {
   World { ..self, text: lines.join("\n") }
 }
 
-test "rooms' names never cost a sign a room, or make a gap" (seed: u64) {
+test "plain names never cost a sign a room, or make a gap" (seed: u64) {
   world = worlds.make(seed, is_tidy: false)
   named = publish(world)
   numbered = publish(world.renamed(none))
@@ -639,7 +645,7 @@ fn faces_of(world: World) -> Text {
   reports.faces_text(site, plan.make(site))
 }
 
-test "a name that fits no sign changes none" (seed: u64) {
+test "a plain name that fits no sign changes no sign" (seed: u64) {
   world = worlds.make(seed, is_tidy: false)
   expect faces_of(world.renamed("x".repeat(41))) == faces_of(world)
 }

@@ -124,11 +124,15 @@ test "a map that can't be used writes nothing" with scenarios {
   })
 }
 
-test "the map is never written over" with scenarios {
+test "the map is never written over, and a run that would do so writes nothing" with scenarios {
+  map = each(complete, "building Hall\nfloor 1\nplaces a\nentrance a from south\n")
   with_tool(() => {
-    write_file("gaps.csv", complete)
+    write_file("gaps.csv", map)
     expect run_command("gaps.csv .") == refused(2, "writing gaps.csv would replace the map")
-    expect read_file("gaps.csv") == complete and read_file("faces.txt") is none
+    expect read_file("gaps.csv") == map
+    for name in ["faces.txt", "faces.html", "install.csv", "unreachable.csv"] {
+      expect read_file(name) is none
+    }
   })
 }
 

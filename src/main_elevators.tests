@@ -110,6 +110,34 @@ test "a room whose number shows another level is told its own floor" with scenar
   })
 }
 
+test "floor L2 doesn't count as 2 in a building that has a floor 2" with scenarios {
+  map = """
+    building Tower
+    floor 1
+    places p1
+    floor 2
+    places p2 e2
+    corridor p2 west 20 e2
+    rooms 201-203
+    floor L2
+    places p3 e3
+    corridor p3 west 20 e3
+    rooms 204-206
+    elevator p1 east p2 east p3 east by-number
+    entrance p1 from south
+    sign L at p1 facing south lines 1
+    """
+  with_signs_for(map, result => {
+    stdout = "1 sign to install: see install.csv\n{one_gap_notice}"
+    expect result == CommandResult { exit_code: 1, stdout }
+    expect written("faces.txt") == "{lobby_title}→ 201–203 · elevator\n"
+    expect written("gaps.csv") == sheet([
+      gaps_heading,
+      "Tower,1,p1,south,sign is too small,→ 204–206 · elevator to floor L2",
+    ])
+  })
+}
+
 fn all_written() -> List<Text> {
   ["faces.txt", "faces.html", "install.csv", "gaps.csv", "unreachable.csv"].map(
     name => written(name)

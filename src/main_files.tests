@@ -92,6 +92,35 @@ test "a sign with 20 lines is printed whole on one sheet" with scenarios {
   })
 }
 
+test "two small signs that hang together take a turn each" with scenarios {
+  map = """
+    default lines 1  # Two small signs hang together.
+    building Hall
+    floor 1
+    places hub ne sw n
+    entrance hub from south
+    corridor hub northeast 10 ne
+    rooms 101-103
+    corridor hub southwest 10 sw
+    rooms 111-113
+    corridor hub north 10 n
+    rooms 121-123
+    sign A at hub facing south
+    sign B at hub facing south
+    """
+  with_signs_for(map, result => {
+    expect result == CommandResult { stdout: "2 signs to install: see install.csv\n" }
+    expect written("faces.txt") == """
+      A: Hall, floor 1, at hub, facing south
+      ↗ 101–103
+
+      B: Hall, floor 1, at hub, facing south
+      ↙ 111–113
+
+      """
+  })
+}
+
 test "a gap is only called a bend if there's one way on, with nothing to say about it"
     with scenarios {
   (passages, problem) = each(

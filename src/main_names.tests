@@ -1,5 +1,5 @@
 // Runs the real main on maps that try the names of buildings, rooms and destinations.
-import server/scenarios { CommandResult, read_file }
+import server/scenarios { CommandResult, read_file, run_command, write_file }
 import ./main {
   gaps_heading, one_gap_notice, refused, sheet, unreachable_heading, unreachable_notice,
   with_signs_for, written,
@@ -141,6 +141,25 @@ test "if only a room's number fits, that goes up and its name is a gap" with sce
       """
     expect written("gaps.csv")
       == sheet([gaps_heading, "Hall,1,b,west,sign is too small,← Everest (101)"])
+  })
+}
+
+test "each Japanese character in a name takes two of a sign's width" with scenarios {
+  map = """
+    building Hall
+    floor 1
+    places a b
+    entrance a from south
+    corridor a east 10 b
+    destination 会議室
+    sign A at a facing south width 5
+    """
+  with_signs_for(map, result => {
+    stdout = "0 signs to install: see install.csv\n{one_gap_notice}"
+    expect result == CommandResult { exit_code: 1, stdout }
+    expect written("gaps.csv") == sheet([gaps_heading, "Hall,1,a,south,sign is too small,→ 会議室"])
+    write_file("map", map.replace("width 5", "width 6"))
+    expect run_command("map out").exit_code == 0
   })
 }
 

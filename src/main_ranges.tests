@@ -41,6 +41,17 @@ test "required and confirmed rooms fold into one step-free range" with scenarios
   })
 }
 
+test "a sign that's too narrow for a step-free range lists the required rooms" with scenarios {
+  with_signs_for(even_beyond_odd("lines 4 width 9"), result => {
+    stdout = "7 signs to install: see install.csv\n{one_gap_notice}"
+    expect result == CommandResult { exit_code: 1, stdout }
+    expect written("faces.txt").lines()[1..6]
+      == ["↑ ♿ 101", "↑ ♿ 103", "↑ ♿ 105", "↑ ♿ 107", ""]
+    expect written("gaps.csv")
+      == sheet([gaps_heading, "Hall,1,b,south,sign is too small,\"→ 101, 103, 105, 107 · steps\""])
+  })
+}
+
 test "outdoors, required and confirmed rooms fold into their building's name" with scenarios {
   with_signs_for(odd_and_even("", area: "outdoors"), _ => {
     expect written("faces.txt").lines()[1..5]

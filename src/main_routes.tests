@@ -1,6 +1,6 @@
 // Runs the real main on maps that try which way visitors are sent, and where their routes end.
 import server/scenarios { CommandResult }
-import ./main { refused, with_signs_for, written }
+import ./main { refused, sheet, unreachable_heading, unreachable_notice, with_signs_for, written }
 
 const auditorium = """
   building Hall
@@ -154,5 +154,81 @@ test "visitors aren't sent into their building, out and in again" with scenarios
       ← Hall
 
       """
+  })
+}
+
+test "rooms along a one-way corridor have no route from its far end" with scenarios {
+  map = """
+    building Hall
+    floor 1
+    places front hub end back
+    entrance front from south
+    entrance back from north
+    corridor front north 10 hub one-way
+    rooms 101-103
+    corridor hub east 10 end
+    rooms 104-106
+    corridor back south 10 hub
+    sign A at hub facing south
+    sign B at hub facing north
+    """
+  with_signs_for(map, result => {
+    stdout = "2 signs to install: see install.csv\n{unreachable_notice}"
+    expect result == CommandResult { exit_code: 1, stdout }
+    expect written("faces.txt") == """
+      A: Hall, floor 1, at hub, facing south
+      → 104–106
+
+      B: Hall, floor 1, at hub, facing north
+      ← 104–106
+
+      """
+    expect written("unreachable.csv")
+      == sheet([unreachable_heading, "Hall,1,back,north,no route,Hall: 101–103"])
+  })
+}
+
+test "stairs that are the only way up are signed, and reported as not step-free" with scenarios {
+  map = """
+    building Hall
+    floor 1
+    places lobby
+    entrance lobby from south
+    floor 2
+    places top end
+    corridor top north 10 end
+    rooms 201-203
+    stairs lobby north top south
+    sign A at lobby facing south
+    """
+  with_signs_for(map, result => {
+    stdout = "1 sign to install: see install.csv\n{unreachable_notice}"
+    expect result == CommandResult { exit_code: 1, stdout }
+    expect written("faces.txt")
+      == "A: Hall, floor 1, at lobby, facing south\n↑ 201–203 · stairs to floor 2\n"
+    expect written("unreachable.csv")
+      == sheet([unreachable_heading, "Hall,1,lobby,south,no step-free route,Hall"])
+  })
+}
+
+test "of two routes that tie, only the one that's first in the map needs signs" with scenarios {
+  map = """
+    building Hall
+    floor 1
+    places a b c d e
+    entrance a from south
+    corridor a north 10 b
+    corridor b east 10 d
+    corridor a east 10 c
+    corridor c north 10 d
+    door d east e
+    room 101
+    sign B at b facing south
+    sign C at c facing west
+    """
+  with_signs_for(map, result => {
+    expect result == CommandResult { stdout: "1 sign to install: see install.csv\n" }
+    expect written("faces.txt") == "B: Hall, floor 1, at b, facing south\n→ 101\n"
+    expect written("install.csv").contains("C,Hall,1,c,west,not needed,")
   })
 }

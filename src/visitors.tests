@@ -5,24 +5,24 @@ import ./map_file
 import ./plan
 import ./reports
 import ./route_model
-import ./worlds { Door, Leg, Spot, WideName, World, sides }
+import ./worlds { Room, Leg, Spot, WideName, World, sides }
 
 // A line of a sign, as a visitor understands it. `turn` is in eighths, clockwise.
 data Reading {
   turn: Int,
   is_marked: Bool,
   via: Text?,
-  doors: Set<Door>,
-  widest: Set<Door>,
-  by_name: Set<Door>,
+  rooms: Set<Room>,
+  with_inner_rooms: Set<Room>,
+  by_name: Set<Room>,
   items: List<Text>,
 }
 
 // If an elevator's line has no floor, a visitor reads one in the number. They don't know which
 // floor the room is really on.
-fn Reading.via_for(self, door: Door) -> Text? {
+fn Reading.via_for(self, room: Room) -> Text? {
   if @via != "elevator" { return @via }
-  "elevator to floor {floor_in(door.label)}"
+  "elevator to floor {floor_in(room.label)}"
 }
 
 // This is 2 for 203, W203.1, 2.3 and M02.1. For M03 it's 0, where no elevator goes.
@@ -37,7 +37,7 @@ data Published {
   signs: Map<(Text, Text), List<Reading>> = Map(),
   gaps: Map<(Text, Text), List<Reading>> = Map(),
   bends: Set<(Text, Text)> = Set(),
-  unreachable: Map<(Text, Text, Text), Set<Door>> = Map(),
+  unreachable: Map<(Text, Text, Text), Set<Room>> = Map(),
 }
 
 // Splits a label such as G01, 2.14 or 105A into its prefix and its number.
@@ -53,17 +53,17 @@ fn number_after(prefix: Str, label: Str) -> Int? {
   rest[..rest.bytes.find_where(byte => not byte.is_digit()) else rest.size].to_int()
 }
 
-// Everyone takes 101–105 to include 105A, and on a wide reading it includes 103.1 too. A line is
-// read from left to right, so a room is taken to be in the last building that was named, or else
+// Everyone takes 101–105 to include 105A, and some take in inner rooms such as 103.1 too. A line
+// is read from left to right, so a room is taken to be in the last building that was named, or else
 // `here`. A building's name alone means those of its rooms that are `counted`.
-fn doors_named(
+fn rooms_named(
   world: World,
   destinations: Str,
   here: Text?,
-  counted: Set<Door>,
-  is_wide: Bool = false,
-) -> Set<Door> {
-  var doors = Set<Door>(), building = copy here
+  counted: Set<Room>,
+  takes_in_inner_rooms: Bool = false,
+) -> Set<Room> {
+  var rooms = Set<Room>(), building = copy here
   for item in destinations.split_text(", ") {
     if is_lone_name(world, item, here) {
       expect building == here
@@ -71,57 +71,57 @@ fn doors_named(
     }
 
     (before, after) = item.cut_text(": ")
-    if world.doors.any(door => door.building == before) { building = Text(before) }
+    if world.rooms.any(room => room.building == before) { building = Text(before) }
     words = after else before
     numbers = words.cut('(').1?.trim_suffix(")") else words
     (first, last) = numbers.cut_text("–")
-    named = world.doors.filter(door => {
-      if door.building == item { return counted.has(door) }
-      if door.building != building { return false }
-      if not world.has_number(door) { return world.names[door].text == numbers }
-      end = last else return door.label == first
+    named = world.rooms.filter(room => {
+      if room.building == item { return counted.has(room) }
+      if room.building != building { return false }
+      if not world.has_number(room) { return world.names[room].text == numbers }
+      end = last else return room.label == first
       (prefix, low) = number_in(first)
       (end_prefix, high) = number_in(end)
       expect end_prefix == prefix
-      (is_wide or door.prefix == prefix)
-        and number_after(prefix, door.label) is some(number)
+      (takes_in_inner_rooms or room.prefix == prefix)
+        and number_after(prefix, room.label) is some(number)
         and low <= number <= high
     })
 
     expect not named.is_empty()
-    doors.extend(named)
+    rooms.extend(named)
   }
 
-  doors
+  rooms
 }
 
 fn is_lone_name(world: World, item: Str, here: Text?) -> Bool {
   world.names.any(
-    (door, name) => name.is_campus_wide and name.text == item and door.building != here
+    (room, name) => name.is_campus_wide and name.text == item and room.building != here
   )
 }
 
-// How a sign in the building `here` has to write a door's wide name.
-fn written_name(door: Door, name: WideName, here: Text?) -> Text {
-  inside = if name.has_number { "{name.text} ({door.label})" } else { name.text }
-  if door.building == here { return inside }
-  if name.is_campus_wide { name.text } else { "{door.building}: {inside}" }
+// How a sign in the building `here` has to write a room's wide name.
+fn written_name(room: Room, name: WideName, here: Text?) -> Text {
+  inside = if name.has_number { "{name.text} ({room.label})" } else { name.text }
+  if room.building == here { return inside }
+  if name.is_campus_wide { name.text } else { "{room.building}: {inside}" }
 }
 
-// The doors that these words lead to for people who read no numbers. Only those who look for a
+// The rooms that these words lead to for people who read no numbers. Only those who look for a
 // building-wide name know its building.
-fn doors_by_name(world: World, destinations: Str, here: Text?, counted: Set<Door>) -> Set<Door> {
+fn rooms_by_name(world: World, destinations: Str, here: Text?, counted: Set<Room>) -> Set<Room> {
   items = destinations.split_text(", ")
-  var doors = Set<Door>()
-  for door, name in world.names {
-    is_by_building = not name.is_campus_wide and counted.has(door) and items.has(door.building)
-    if is_by_building or items.has(written_name(door, name, here)) { doors.add(door) }
+  var rooms = Set<Room>()
+  for room, name in world.names {
+    is_by_building = not name.is_campus_wide and counted.has(room) and items.has(room.building)
+    if is_by_building or items.has(written_name(room, name, here)) { rooms.add(room) }
   }
 
-  doors
+  rooms
 }
 
-fn read_line(world: World, line: Str, here: Text?, open: Set<Door>) -> Reading {
+fn read_line(world: World, line: Str, here: Text?, open: Set<Room>) -> Reading {
   (arrow, some(rest)) = line.cut(' ') else panic("no arrow in {line}")
   turn = "↑ ↗ → ↘ ↩ ↙ ← ↖".split(' ').list().find_where(each => each == arrow) else panic("{line}")
   (destinations, via) = rest.trim_prefix("♿ ").cut_text(" · ")
@@ -130,9 +130,9 @@ fn read_line(world: World, line: Str, here: Text?, open: Set<Door>) -> Reading {
     turn,
     is_marked: rest.starts_with("♿"),
     via: via.map(words => Text(words)),
-    doors: doors_named(world, destinations, here, open),
-    widest: doors_named(world, destinations, here, open, is_wide: true),
-    by_name: doors_by_name(world, destinations, here, open),
+    rooms: rooms_named(world, destinations, here, open),
+    with_inner_rooms: rooms_named(world, destinations, here, open, takes_in_inner_rooms: true),
+    by_name: rooms_by_name(world, destinations, here, open),
     items: destinations.split_text(", ").map(item => Text(item)),
   }
 }
@@ -157,7 +157,7 @@ UnreachableRow is csv.Csv {
 fn publish(world: World) -> Published {
   site = map_file.parse(world.text)
   signage = plan.make(site)
-  open = open_doors(world)
+  open = open_rooms(world)
   var published = Published {}
   for block in reports.faces_text(site, signage).split_text("\n\n") {
     lines = block.lines()
@@ -179,17 +179,17 @@ fn publish(world: World) -> Published {
 
   for row in csv.decode<UnreachableRow>(reports.unreachable_list(site, signage), ',') {
     published.unreachable[(row.place, row.side, row.problem)] =
-      doors_named(world, row.rooms, none, Set.of(world.doors))
+      rooms_named(world, row.rooms, none, Set.of(world.rooms))
   }
 
   published
 }
 
-// Returns the line for this door, and checks that no other line of its kind disagrees with it.
-fn line_for(lines: [Reading], door: Door, is_marked: Bool) -> (Int, Text?)? {
+// Returns the line for this room, and checks that no other line of its kind disagrees with it.
+fn line_for(lines: [Reading], room: Room, is_marked: Bool) -> (Int, Text?)? {
   found = lines.filter_map(line => {
-    if line.is_marked == is_marked and line.doors.has(door) {
-      some((line.turn, line.via_for(door)))
+    if line.is_marked == is_marked and line.rooms.has(room) {
+      some((line.turn, line.via_for(room)))
     } else {
       none
     }
@@ -206,7 +206,7 @@ fn Published.advice(
   self,
   spot: Spot,
   side: Int,
-  door: Door,
+  room: Room,
   needs_step_free: Bool,
 ) -> (Int, Text?)? {
   key = (spot.name(), sides[side])
@@ -214,24 +214,24 @@ fn Published.advice(
   missing: [Reading] = @gaps.get(key) else []
 
   // A marked number may be up while the same number, with its name, is missing.
-  if line_for(missing, door, true) is not none and line_for(printed, door, true) is none {
-    expect printed.all(line => line.is_marked or not line.widest.has(door))
+  if line_for(missing, room, true) is not none and line_for(printed, room, true) is none {
+    expect printed.all(line => line.is_marked or not line.with_inner_rooms.has(room))
   }
 
   lines = printed + missing
-  advice = line_for(lines, door, needs_step_free) else line_for(lines, door, not needs_step_free)
+  advice = line_for(lines, room, needs_step_free) else line_for(lines, room, not needs_step_free)
 
-  // Someone who reads the ranges widely goes the same way.
-  wide = lines.filter(line => line.widest.has(door))
-  is_marked = if wide.any(line => line.is_marked == needs_step_free) {
+  // Someone who takes a range to include its inner rooms goes the same way.
+  including = lines.filter(line => line.with_inner_rooms.has(room))
+  is_marked = if including.any(line => line.is_marked == needs_step_free) {
     needs_step_free
   } else {
     not needs_step_free
   }
 
-  expect wide.all(
+  expect including.all(
     line => line.is_marked != is_marked
-      or (line.turn, line.via_for(door)) == (advice else (0, line.via))
+      or (line.turn, line.via_for(room)) == (advice else (0, line.via))
   )
   advice
 }
@@ -242,22 +242,22 @@ fn walk(
   published: Published,
   start: Spot,
   start_side: Int,
-  door: Door,
+  room: Room,
   needs_step_free: Bool,
 ) -> ignorable List<Leg> {
   var spot = start, side = start_side, seen = Set<(Spot, Int)>(), walked = List<Leg>()
-  while not world.is_at(spot, door) {
+  while not world.is_at(spot, room) {
     expect seen.add((spot, side))
-    advice = published.advice(spot, side, door, needs_step_free)
+    advice = published.advice(spot, side, room, needs_step_free)
     (turn, via) = advice else (0, none)
-    legs = world.exits.get((spot, (side + 4 + turn) % 8)) else panic("{door} hits a wall at {spot}")
+    legs = world.exits.get((spot, (side + 4 + turn) % 8)) else panic("{room} hits a wall at {spot}")
 
     // A line has to say what its passage is, and nobody takes stairs or an elevator untold.
     leg = legs.first_where(each => each.via == via or (advice is none and not each.is_shaft()))
-      else panic("{door} isn't told the right passage or floor at {spot}")
+      else panic("{room} isn't told the right passage or floor at {spot}")
     expect not (needs_step_free and leg.has_steps())
     walked.push(leg)
-    if leg.doors.has(door) { break }
+    if leg.rooms.has(room) { break }
     spot = leg.to
     side = leg.arrival_side
   }
@@ -265,26 +265,26 @@ fn walk(
   walked
 }
 
-fn doors_in_reach(world: World, start: Spot, needs_step_free: Bool) -> Set<Door> {
-  var doors = Set<Door>(), seen = Set.of([start]), waiting: List<Spot> = [start]
+fn rooms_in_reach(world: World, start: Spot, needs_step_free: Bool) -> Set<Room> {
+  var rooms = Set<Room>(), seen = Set.of([start]), waiting: List<Spot> = [start]
   while waiting.pop() is some(spot) {
-    doors.extend(world.doors.filter(door => world.is_at(spot, door)))
+    rooms.extend(world.rooms.filter(room => world.is_at(spot, room)))
     for side in 0..8 {
       legs = world.exits.get((spot, side)) else continue
       for leg in legs {
         if needs_step_free and leg.has_steps() { continue }
-        doors.extend(leg.doors)
+        rooms.extend(leg.rooms)
         if seen.add(leg.to) { waiting.push(leg.to) }
       }
     }
   }
 
-  doors
+  rooms
 }
 
 // The rooms that someone can reach from some entrance.
-fn open_doors(world: World) -> Set<Door> {
-  Set.of(world.entrances.flat_map(((spot, _)) => doors_in_reach(world, spot, false).keys()))
+fn open_rooms(world: World) -> Set<Room> {
+  Set.of(world.entrances.flat_map(((spot, _)) => rooms_in_reach(world, spot, false).keys()))
 }
 
 // What the signs and gaps tell people who read no numbers.
@@ -297,8 +297,8 @@ fn Published.read_by_name(take self) -> Published {
 fn forget_numbers(edit lines: [Reading]) {
   for edit line in lines {
     expect line.via != "elevator" or line.by_name.is_empty()  // They couldn't pick a floor.
-    line.doors = line.by_name
-    line.widest = line.by_name
+    line.rooms = line.by_name
+    line.with_inner_rooms = line.by_name
   }
 }
 
@@ -306,18 +306,18 @@ fn walk_from_entrances(world: World) {
   published = publish(world)
   by_name = published.read_by_name()
   for (spot, side) in world.entrances {
-    reachable = doors_in_reach(world, spot, false)
-    step_free = doors_in_reach(world, spot, true)
-    for (doors, needs_step_free) in [(reachable, false), (step_free, true)] {
-      for door in doors {
-        if world.has_number(door) { walk(world, published, spot, side, door, needs_step_free) }
-        if world.names.has(door) { walk(world, by_name, spot, side, door, needs_step_free) }
+    reachable = rooms_in_reach(world, spot, false)
+    step_free = rooms_in_reach(world, spot, true)
+    for (rooms, needs_step_free) in [(reachable, false), (step_free, true)] {
+      for room in rooms {
+        if world.has_number(room) { walk(world, published, spot, side, room, needs_step_free) }
+        if world.names.has(room) { walk(world, by_name, spot, side, room, needs_step_free) }
       }
     }
 
     cut_off = published.unreachable.get((spot.name(), sides[side], "no route"))
     stairs_only = published.unreachable.get((spot.name(), sides[side], "no step-free route"))
-    expect (cut_off else Set()) == Set.of(world.doors).difference(reachable)
+    expect (cut_off else Set()) == Set.of(world.rooms).difference(reachable)
     expect (stairs_only else Set()) == reachable.difference(step_free)
   }
 }
@@ -350,13 +350,13 @@ test "with by-number elevators, the signs lead along the route that the rule cho
 
 fn expect_the_best_routes(world: World) {
   published = publish(world)
-  for index in 0..world.doors.size by 10 {
-    door = world.doors[index]
+  for index in 0..world.rooms.size by 10 {
+    room = world.rooms[index]
     for needs_step_free in [false, true] {
-      best = route_model.best_routes(world, door, needs_step_free)
+      best = route_model.best_routes(world, room, needs_step_free)
       for (spot, side) in world.entrances {
         route = best.get(spot) else continue
-        expect walk(world, published, spot, side, door, needs_step_free)
+        expect walk(world, published, spot, side, room, needs_step_free)
           == route.map(leg => copy world.legs[leg])
       }
     }
@@ -373,8 +373,8 @@ test "every line leads to every room that it could be taken to include" (seed: u
   for (spot, side) in Set.of(world.signs.values().map(sign => (sign.0, sign.1))) {
     lines = published.signs.get((spot.name(), sides[side])) else continue
     for line in lines {
-      expect not line.doors.is_empty()
-      for door in line.widest { walk(world, published, spot, side, door, line.is_marked) }
+      expect not line.rooms.is_empty()
+      for room in line.with_inner_rooms { walk(world, published, spot, side, room, line.is_marked) }
     }
   }
 }
@@ -382,11 +382,11 @@ test "every line leads to every room that it could be taken to include" (seed: u
 test "nothing at the place behind a room's door points to that room" (seed: u64) {
   world = worlds.make(seed, is_tidy: false)
   published = publish(world)
-  for (spot, door) in world.behind {
+  for (spot, room) in world.behind {
     for side in sides {
       printed: [Reading] = published.signs.get((spot.name(), side)) else []
       missing: [Reading] = published.gaps.get((spot.name(), side)) else []
-      expect (printed + missing).all(line => not line.widest.has(door))
+      expect (printed + missing).all(line => not line.with_inner_rooms.has(room))
     }
   }
 }
@@ -458,15 +458,15 @@ test "a building that's all connected is only ever named as a whole from outside
 }
 
 // Takes all the other rooms off the map, which has a line for each room, in order.
-fn World.with_only(self, kept: Set<Door>) -> World {
-  var text = "", rooms = 0
+fn World.with_only(self, kept: Set<Room>) -> World {
+  var text = "", rooms_read = 0
   for line in @text.lines() {
     is_room = line.starts_with("room ")
-    if not is_room or kept.has(@doors[rooms]) { text.add("{line}\n") }
-    if is_room { rooms += 1 }
+    if not is_room or kept.has(@rooms[rooms_read]) { text.add("{line}\n") }
+    if is_room { rooms_read += 1 }
   }
 
-  World { ..self, text, doors: @doors.filter(door => kept.has(door)) }
+  World { ..self, text, rooms: @rooms.filter(room => kept.has(room)) }
 }
 
 // Gives every spot a sign with space to spare.
@@ -485,7 +485,7 @@ fn bare_names(world: World) -> Set<Text> {
   var uses = Set<Text>()
   for key, lines in publish(with_large_signs(world)).signs {
     for line in lines {
-      for name in line.items.filter(item => world.doors.any(door => door.building == item)) {
+      for name in line.items.filter(item => world.rooms.any(room => room.building == item)) {
         uses.add("{key} {line.turn} {line.is_marked} {name}")
       }
     }
@@ -498,22 +498,22 @@ test "a building is named wherever it would be without the rooms that nobody can
   seed: u64,
 ) {
   world = worlds.make(seed, is_tidy: false)
-  expect bare_names(world) == bare_names(world.with_only(open_doors(world)))
+  expect bare_names(world) == bare_names(world.with_only(open_rooms(world)))
 }
 
 test "given space, rooms that may share a line are folded together" (seed: u64) {
   world = with_large_signs(worlds.make(seed, is_tidy: false))
   expect_everything_folded(world)
-  expect_everything_folded(world.with_only(most_marked_doors(world)))
+  expect_everything_folded(world.with_only(most_marked_rooms(world)))
 }
 
 // The most rooms that any sign marks as straight on. They seldom fold unless the others are gone.
-fn most_marked_doors(world: World) -> Set<Door> {
-  var most = Set<Door>()
+fn most_marked_rooms(world: World) -> Set<Room> {
+  var most = Set<Room>()
   for _, lines in publish(world).signs {
     marked = lines.filter(line => line.is_marked and line.turn == 0)
-    doors = Set.of(marked.flat_map(line => line.doors.keys()))
-    if doors.size > most.size { most = doors }
+    rooms = Set.of(marked.flat_map(line => line.rooms.keys()))
+    if rooms.size > most.size { most = rooms }
   }
 
   most
@@ -521,36 +521,36 @@ fn most_marked_doors(world: World) -> Set<Door> {
 
 fn expect_everything_folded(world: World) {
   published = publish(world)
-  open = open_doors(world)
-  buildings = world.doors.filter(door => open.has(door)).group_by(door => door.building)
+  open = open_rooms(world)
+  buildings = world.rooms.filter(room => open.has(room)).group_by(room => room.building)
   for (spot, side) in Set.of(world.signs.values().map(sign => (sign.0, sign.1))) {
     lines = published.signs.get((spot.name(), sides[side])) else continue
     for _, alike in lines.group_by(line => (line.turn, line.is_marked, line.via)) {
       items = alike.flat_map(line => line.items)
-      doors = Set.of(alike.flat_map(line => line.doors.keys()))
+      rooms = Set.of(alike.flat_map(line => line.rooms.keys()))
       for building, all in buildings {
         expect items.has(building)
-          == (building != spot.building() and all.all(door => doors.has(door)))
+          == (building != spot.building() and all.all(room => rooms.has(room)))
       }
 
-      for door in doors {
-        prefix = if door.building == spot.building() { "" } else { "{door.building}: " }
-        expect not (items.has("{prefix}{door.label}") and could_be_in_range(world, door, doors))
+      for room in rooms {
+        prefix = if room.building == spot.building() { "" } else { "{room.building}: " }
+        expect not (items.has("{prefix}{room.label}") and could_be_in_range(world, room, rooms))
       }
     }
   }
 }
 
-// Whether three numbers in a row take in this door and two more, and none that isn't `chosen`.
-fn could_be_in_range(world: World, door: Door, chosen: Set<Door>) -> Bool {
-  [door.number - 2, door.number - 1, door.number].any(low => {
-    within = world.doors.filter(
-      other => other.building == door.building
-        and number_after(door.prefix, other.label) is some(number)
+// Whether three numbers in a row take in this room and two more, and none that isn't `chosen`.
+fn could_be_in_range(world: World, room: Room, chosen: Set<Room>) -> Bool {
+  [room.number - 2, room.number - 1, room.number].any(low => {
+    within = world.rooms.filter(
+      other => other.building == room.building
+        and number_after(room.prefix, other.label) is some(number)
         and low <= number <= low + 2
     )
-    within.count(other => other.prefix == door.prefix) >= 3
-      and within.all(other => chosen.has(other) and other.floor == door.floor)
+    within.count(other => other.prefix == room.prefix) >= 3
+      and within.all(other => chosen.has(other) and other.floor == room.floor)
   })
 }
 
@@ -563,16 +563,16 @@ test "given space, a wide name goes once with its number, unless its building's 
     lines = published.signs.get((spot.name(), sides[side])) else continue
     for _, alike in lines.group_by(line => (line.turn, line.is_marked, line.via)) {
       items = alike.flat_map(line => line.items)
-      for door, name in world.names {
-        if not alike.any(line => line.doors.has(door)) { continue }
-        is_left_out = not name.is_campus_wide and items.has(door.building)
-        words = written_name(door, name, spot.building())
+      for room, name in world.names {
+        if not alike.any(line => line.rooms.has(room)) { continue }
+        is_left_out = not name.is_campus_wide and items.has(room.building)
+        words = written_name(room, name, spot.building())
         expect items.count(item => item == words) == if is_left_out { 0 } else { 1 }
 
         // A lone name has no number, so those who know only the number still need theirs.
         if is_lone_name(world, words, spot.building()) { continue }
-        prefix = if door.building == spot.building() { "" } else { "{door.building}: " }
-        expect not items.has("{prefix}{door.label}")
+        prefix = if room.building == spot.building() { "" } else { "{room.building}: " }
+        expect not items.has("{prefix}{room.label}")
       }
     }
   }
@@ -589,10 +589,10 @@ test "given space, by-number only drops the floors that the numbers show" (
   for spot in Set.of(world.legs.map(leg => leg.from)) {
     for side in sides {
       for line in after.signs.get((spot.name(), side)) else continue {
-        for door in line.doors {
-          own = "elevator to floor {door.floor}"
-          is_shown = door.building == spot.building() and floor_in(door.label) == door.floor
-          expect (line.via == "elevator") == (is_shown and line.via_for(door) == own)
+        for room in line.rooms {
+          own = "elevator to floor {room.floor}"
+          is_shown = room.building == spot.building() and floor_in(room.label) == room.floor
+          expect (line.via == "elevator") == (is_shown and line.via_for(room) == own)
         }
       }
     }
@@ -600,12 +600,12 @@ test "given space, by-number only drops the floors that the numbers show" (
 }
 
 // All that the signs tell each room's visitors, however it's worded.
-fn directions(published: Published) -> Set<(Text, Text, Door, Bool, Int, Text)> {
-  var told = Set<(Text, Text, Door, Bool, Int, Text)>()
+fn directions(published: Published) -> Set<(Text, Text, Room, Bool, Int, Text)> {
+  var told = Set<(Text, Text, Room, Bool, Int, Text)>()
   for (place, side), lines in published.signs {
     for line in lines {
-      for door in line.doors {
-        told.add((place, side, door, line.is_marked, line.turn, line.via_for(door) else ""))
+      for room in line.rooms {
+        told.add((place, side, room, line.is_marked, line.turn, line.via_for(room) else ""))
       }
     }
   }
@@ -633,8 +633,8 @@ test "plain names never cost a sign a room, or make a gap" (seed: u64) {
   for key, lines in numbered.signs {
     with_names: [Reading] = named.signs.get(key) else []
     for line in lines {
-      for door in line.doors {
-        expect line_for(with_names, door, line.is_marked) == (line.turn, line.via)
+      for room in line.rooms {
+        expect line_for(with_names, room, line.is_marked) == (line.turn, line.via)
       }
     }
   }
@@ -673,8 +673,8 @@ test "zeros before any of a room's numbers change nothing else on a sign" (seed:
   })
 
   faces = [world.text, lines.join("\n")].map(text => {
-    wide = text.replace(" width ", " width 999")  // The zeros take up space.
-    with_numbers(faces_of(World { ..world, text: wide }), value => "{value}")
+    roomy = text.replace(" width ", " width 999")  // The zeros take up space.
+    with_numbers(faces_of(World { ..world, text: roomy }), value => "{value}")
   })
 
   expect faces[0] == faces[1]

@@ -32,9 +32,9 @@ fn Spot.neighbor(self, side: Int) -> Spot {
   Spot { ..self, x: @x + offsets[side].0, y: @y + offsets[side].1 }
 }
 
-pub data Door { building: Text, floor: Int, prefix: Text, number: Int, label: Text }
+pub data Room { building: Text, floor: Int, prefix: Text, number: Int, label: Text }
 
-// A name that visitors look for. A destination has no number, so its door's label is on no map.
+// A name that visitors look for. A destination has no number, so its label is on no map.
 pub data WideName { text: Text, is_campus_wide: Bool, has_number: Bool }
 
 // One passage, taken in one direction. `via` is what a sign should say about it.
@@ -44,7 +44,7 @@ pub data Leg {
   arrival_side: Int,
   meters: Int,
   via: Text?,
-  doors: List<Door> = [],  // These are along a corridor.
+  rooms: List<Room> = [],  // These are along a corridor.
 }
 
 pub fn Leg.has_steps(self) -> Bool { @via is some(via) and not via.starts_with("elevator") }
@@ -58,21 +58,21 @@ pub data World {
   exits: Map<(Spot, Int), List<Leg>> = Map(),
   legs: List<Leg> = [],  // These are in the order of the map.
   entrances: List<(Spot, Int)> = [],
-  doors: List<Door> = [],
-  names: Map<Door, WideName> = Map(),
+  rooms: List<Room> = [],
+  names: Map<Room, WideName> = Map(),
   // The rooms that are listed after a `door` line, each with the spot behind it.
-  behind: Set<(Spot, Door)> = Set(),
+  behind: Set<(Spot, Room)> = Set(),
   // Each sign's spot, the side that it faces, and its limits on lines and width.
   signs: Map<Text, (Spot, Int, Int, Int)> = Map(),
   is_by_number: Bool = false,
 }
 
-pub fn World.is_at(self, spot: Spot, door: Door) -> Bool { @behind.has((spot, door)) }
+pub fn World.is_at(self, spot: Spot, room: Room) -> Bool { @behind.has((spot, room)) }
 
-pub fn World.has_number(self, door: Door) -> Bool { @names.get(door)?.has_number else true }
+pub fn World.has_number(self, room: Room) -> Bool { @names.get(room)?.has_number else true }
 
-pub fn World.arrives(self, leg: Leg, door: Door) -> Bool {
-  leg.doors.has(door) or @is_at(leg.to, door)
+pub fn World.arrives(self, leg: Leg, room: Room) -> Bool {
+  leg.rooms.has(room) or @is_at(leg.to, room)
 }
 
 type Maker {
@@ -125,24 +125,24 @@ pub fn make(seed: u64, is_tidy: Bool, is_varied: Bool = true) -> World {
 // Makes a campus in which some rooms have wide names, and some of those have no number. The two
 // buildings use the same building-wide names.
 pub fn make_with_names(seed: u64, is_tidy: Bool) -> World {
-  var world = make(seed, is_tidy), rng = random.new(seed), text = "", rooms = 0
+  var world = make(seed, is_tidy), rng = random.new(seed), text = "", rooms_read = 0
   percent_named = [3, 15, 50][rng.below(3)]
   for line in (copy world.text).lines() {
-    if line.starts_with("room ") { rooms += 1 }
+    if line.starts_with("room ") { rooms_read += 1 }
     if not line.starts_with("room ") or rng.below(100) >= percent_named {
       text.add("{line}\n")
       continue
     }
 
-    door = world.doors[rooms - 1]
+    room = world.rooms[rooms_read - 1]
     is_campus_wide = rng.below(2) == 0
     has_number = rng.below(2) == 0
     stem = ["K", "Mount Everest"][rng.below(2)]
-    count = world.names.count((other, _) => other.building == door.building)
-    name = if is_campus_wide { "{stem} C{rooms}" } else { "{stem} {count}" }
-    text.add(if has_number { "room {door.label}" } else { "destination" })
+    count = world.names.count((other, _) => other.building == room.building)
+    name = if is_campus_wide { "{stem} C{rooms_read}" } else { "{stem} {count}" }
+    text.add(if has_number { "room {room.label}" } else { "destination" })
     text.add(" '{name}' {if is_campus_wide { "campus-wide" } else { "building-wide" }}\n")
-    world.names[door] = WideName { text: name, is_campus_wide, has_number }
+    world.names[room] = WideName { text: name, is_campus_wide, has_number }
   }
 
   World { ..world, text }
@@ -252,40 +252,40 @@ fn Maker.add_corridor(edit self, near: Spot, outward: Int, far: Spot) {
   @heading(home)
   @say(line)
 
-  var doors = List<Door>()
+  var rooms = List<Room>()
   if home.building() is some(building) and (is_inside or not @is_tidy) {
     for _ in 0..@rng.below(4) {
-      door = @add_door(building, home.floor)
-      if is_door { @world.behind.add((to, door)) } else { doors.push(door) }
+      room = @add_room(building, home.floor)
+      if is_door { @world.behind.add((to, room)) } else { rooms.push(room) }
     }
   }
 
   if is_for_staff { return }
   via: Text? = if has_steps { "steps" } else { none }
-  @add_leg(side, Leg { from, to, arrival_side: back, meters, via, doors })
+  @add_leg(side, Leg { from, to, arrival_side: back, meters, via, rooms })
   if not is_one_way {
-    @add_leg(back, Leg { from: to, to: from, arrival_side: side, meters, via, doors })
+    @add_leg(back, Leg { from: to, to: from, arrival_side: side, meters, via, rooms })
   }
 }
 
 // Most rooms are numbered in order, but some add a letter or ".1" to a number that's in use
 // elsewhere.
-fn Maker.add_door(edit self, building: Str, floor: Int) -> Door {
+fn Maker.add_room(edit self, building: Str, floor: Int) -> Room {
   numbering = @numbering_in(building)
-  count = @world.doors.count(door => door.building == building and door.floor == floor)
-  var extra = numbering.door(building, floor, @rng.below(count + 1), "A")
+  count = @world.rooms.count(room => room.building == building and room.floor == floor)
+  var extra = numbering.room(building, floor, @rng.below(count + 1), "A")
   if @varies(30) {
     prefix = "{extra.label.trim_suffix("A")}."
-    extra = Door { building, floor, prefix, number: 1, label: "{prefix}1" }
+    extra = Room { building, floor, prefix, number: 1, label: "{prefix}1" }
   }
 
-  is_extra = @chance(if @is_varied { 20 } else { 15 }) and not @world.doors.has(extra)
-  door = if is_extra { extra } else { numbering.door(building, floor, count, "") }
-  typed = if @varies(20) { door.label.lower_ascii() } else { door.label }
+  is_extra = @chance(if @is_varied { 20 } else { 15 }) and not @world.rooms.has(extra)
+  room = if is_extra { extra } else { numbering.room(building, floor, count, "") }
+  typed = if @varies(20) { room.label.lower_ascii() } else { room.label }
   name = if @varies(30) { `'<R&D> "Lab"'` } else { "Oak" }
   @say(if count % 4 == 0 { "room {typed} {name}" } else { "room {typed}" })
-  @world.doors.push(door)
-  door
+  @world.rooms.push(room)
+  room
 }
 
 fn Maker.numbering_in(edit self, building: Str) -> Numbering {
@@ -294,7 +294,7 @@ fn Maker.numbering_in(edit self, building: Str) -> Numbering {
   if @chance(10) { drawn } else { @numberings.get_or_insert(building, drawn) }
 }
 
-fn Numbering.door(self, building: Str, floor: Int, index: Int, suffix: Str) -> Door {
+fn Numbering.room(self, building: Str, floor: Int, index: Int, suffix: Str) -> Room {
   (prefix, number, digits) = match self {
     :hundreds => (Text(""), floor * 100 + index, 3)
     :wing => (Text("W"), floor * 100 + index, 3)
@@ -302,7 +302,7 @@ fn Numbering.door(self, building: Str, floor: Int, index: Int, suffix: Str) -> D
     :dotted => ("{floor}.", index, 1)
   }
 
-  Door { building, floor, prefix, number, label: "{prefix}{number.zero_pad(digits)}{suffix}" }
+  Room { building, floor, prefix, number, label: "{prefix}{number.zero_pad(digits)}{suffix}" }
 }
 
 fn Maker.add_entrance(edit self) {

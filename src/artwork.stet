@@ -88,7 +88,7 @@ fn draw_face(face: Face) -> Html {
 fn draw_line(line: Line, middle: Int) -> Html {
   start = margin + arrow_width
   var symbol: Html = "", words_start = start
-  if line.pointer.is_step_free {
+  if line.pointer.is_marked {
     symbol = draw_wheelchair(start, middle)
     words_start += step_free_columns * column_width
   }

@@ -32,7 +32,7 @@ test "each sign that says something is drawn, with the map's names escaped" {
 
 test "the step-free symbol is drawn in the columns that a line counts for it" {
   plain = Line {
-    pointer: faces.Pointer { arrow: :left, is_step_free: false, via: none },
+    pointer: faces.Pointer { arrow: :left, is_marked: false, via: none },
     destinations: [
       faces.Destination {
         span: ranges.Span { first: 0, last: 0, form: :room },
@@ -43,7 +43,7 @@ test "the step-free symbol is drawn in the columns that a line counts for it" {
   }
 
   var marked = copy plain
-  marked.pointer.is_step_free = true
+  marked.pointer.is_marked = true
   expect marked.width() - plain.width() == step_free_columns
 }
 

@@ -6,9 +6,9 @@ import ./ranges { Span }
 
 pub const step_free_symbol = "♿"
 
-// The part of a line that says where to go. `via` is steps, stairs or an elevator, and `floor` is
-// where to get off.
-pub data Pointer { arrow: Arrow, is_step_free: Bool, via: Text?, floor: Text? = none }
+// The part of a line that says where to go. A marked one has the ♿ symbol. `via` is steps, stairs
+// or an elevator, and `floor` is where to get off.
+pub data Pointer { arrow: Arrow, is_marked: Bool, via: Text?, floor: Text? = none }
 
 pub fn Pointer.without_floor(self) -> Pointer { Pointer { ..self, floor: none } }
 
@@ -43,7 +43,7 @@ pub fn Line.words(self) -> Text {
 }
 
 fn Line.after_arrow(self) -> Text {
-  if @pointer.is_step_free { "{step_free_symbol} {@words()}" } else { @words() }
+  if @pointer.is_marked { "{step_free_symbol} {@words()}" } else { @words() }
 }
 
 pub fn Line.text(self) -> Text { "{@pointer.arrow.symbol} {@after_arrow()}" }
@@ -55,7 +55,7 @@ fn Line.with_destination(self, destination: Destination) -> Line {
 }
 
 // Lines with the same arrow stay together.
-pub fn Line.sort_key(self) -> (Int, Bool) { (Int(@pointer.arrow), @pointer.is_step_free) }
+pub fn Line.sort_key(self) -> (Int, Bool) { (Int(@pointer.arrow), @pointer.is_marked) }
 
 pub type Face { pub readonly size: SignSize, pub readonly lines: List<Line> }
   claim @lines.size <= @size.lines

@@ -1,5 +1,5 @@
-const left = Pointer { arrow: :left, is_step_free: false, via: none }
-const right = Pointer { arrow: :right, is_step_free: false, via: none }
+const left = Pointer { arrow: :left, is_marked: false, via: none }
+const right = Pointer { arrow: :right, is_marked: false, via: none }
 
 fn to(words: Str) -> Destination {
   Destination { span: Span { first: 0, last: 0, form: :room }, words, is_elsewhere: false }
@@ -24,7 +24,7 @@ test "a second sign takes what the first has no room for" {
 
 test "lines go clockwise by arrow, and step-free ones stay separate" {
   var faces = [Face.blank(SignSize {})]
-  expect write(edit faces, Pointer { ..left, is_step_free: true }, to("1"))
+  expect write(edit faces, Pointer { ..left, is_marked: true }, to("1"))
   expect write(edit faces, left, to("2"))
   expect write(edit faces, Pointer { ..right, via: "stairs to floor 2" }, to("3"))
   expect texts(faces[0]) == ["→ 3 · stairs to floor 2", "← 2", "← ♿ 1"]
@@ -33,7 +33,7 @@ test "lines go clockwise by arrow, and step-free ones stay separate" {
 test "wide characters and the step-free symbol count toward the width" {
   var faces = [Face.blank(SignSize { width: 4 })]
   expect not write(edit faces, left, to("北京楼"))
-  expect not write(edit faces, Pointer { ..left, is_step_free: true }, to("12"))
+  expect not write(edit faces, Pointer { ..left, is_marked: true }, to("12"))
   expect write(edit faces, left, to("Café"))
 }
 

@@ -3,7 +3,7 @@ import ./campus { Approach, Campus, Room, SignId, SignSize, WayId }
 import ./compass
 import ./faces { Destination, Face, Line, Pointer, says, shows, shows_span }
 import ./ranges { Directory, Form, Span }
-import ./routes { Goal, Mode, found, next_way, passes, way_taken }
+import ./routes { Goal, Mode, found, next_way, way_taken }
 import ./traffic {
   Barrier, Instruction, Traffic, is_blocked, is_open, needs_telling, step_free_instruction,
   usual_instruction,
@@ -24,8 +24,13 @@ pub data Gap { approach: Approach, has_sign: Bool, lines: List<Line> }
 
 pub data Unreachable { barrier: Barrier, rooms: List<Destination> }
 
-// When space is short, the earlier cases get it.
-type Priority = step_free_fork | turn | reassurance | plain_name
+// When space is short, the earlier cases get it. What's required is missing text if it gets none.
+table Priority      | is_required: Bool {
+  required_marked   | true
+  required_unmarked | true
+  reassurance       | false
+  plain_name        | false
+}
 
 // One destination that's waiting for a place on a sign.
 data Entry { pointer: Pointer, span: Span, words: Text, is_elsewhere: Bool, priority: Priority }
@@ -214,14 +219,14 @@ fn entries_at(
 ) -> List<Entry> {
   proved require survey.is_survey_of(campus, directory)
   claim every entry in result { entry.is_truthful(campus, directory, approach) }
-  claim every entry in result { entry.is_marked_if_fork() }
+  claim every entry in result { entry.priority_fits_mark() }
   claim has_every_entry(campus, directory, survey, approach, result)
 
   var entries = List<Entry>(), shared = Set<Pointer>()
   instructions = survey.instructions_at(approach)
   for index, (instruction, rooms) in instructions {
     invariant every entry in entries {
-      entry.is_truthful(campus, directory, approach) and entry.is_marked_if_fork()
+      entry.is_truthful(campus, directory, approach) and entry.priority_fits_mark()
     }
 
     invariant every done in instructions[..index] {
@@ -246,7 +251,7 @@ fn entries_at(
 
     prove every position in rooms {
       if directory.rooms.get(position) is some(room)
-          and is_shared(campus, approach, instruction.way, room, :number) {
+          and is_on_shared_line(campus, approach, instruction.way, room, :number) {
         serves(campus, approach, entries, instruction, position, room, :number)
       }
     }
@@ -263,7 +268,7 @@ fn entries_at(
 // Whether the room's number is enough to tell its visitors where to get off. It isn't if they have
 // to go on from another floor, as to a second elevator or a bridge.
 fn goes_by_number(campus: Campus, approach: Approach, id: WayId, room: Room) -> Bool {
-  claim result == is_shared(campus, approach, id, room, :number)
+  claim result == is_on_shared_line(campus, approach, id, room, :number)
 
   way = campus.ways[id]
   way.is_by_number
@@ -283,11 +288,11 @@ fn shared_entries(
 ) -> List<Entry> {
   proved require survey.is_survey_of(campus, directory), pointer.floor is none
   claim every entry in result { entry.is_truthful(campus, directory, approach) }
-  claim every entry in result { entry.is_marked_if_fork() }
+  claim every entry in result { entry.priority_fits_mark() }
   claim has_shared_line(campus, directory, survey, approach, result, pointer)
 
   rooms = rooms_sharing(campus, directory, survey, approach, pointer)
-  priority = priority_of(is_required: true, is_step_free: pointer.is_step_free)
+  priority = priority_of(is_required: true, is_marked: pointer.is_marked)
   spans = directory.fold(rooms, campus.building_at(approach.place))
   spans.map(span => entry_for(campus, directory, approach, pointer, span, priority))
 }
@@ -342,13 +347,13 @@ fn entries_for(
       and directory.suggests_only(entry.span, rooms)
   }
 
-  claim every entry in result { entry.is_marked_if_fork() }
+  claim every entry in result { entry.priority_fits_mark() }
   claim every room in rooms {
     has_unshared_entries(campus, directory, approach, result, instruction, room)
   }
 
   pointer = pointer_for(campus, approach, instruction)
-  priority = priority_of(instruction.is_required, instruction.is_step_free)
+  priority = priority_of(instruction.is_required, instruction.is_marked)
   spans = spans_and_wide_names(campus, directory, approach, instruction.way, rooms)
   var entries = spans.map(span => entry_for(campus, directory, approach, pointer, span, priority))
 
@@ -460,9 +465,9 @@ fn wording_at(campus: Campus, directory: Directory, approach: Approach, span: Sp
   directory.wording(campus, span, campus.building_at(approach.place))
 }
 
-table priority_of(is_required: Bool, is_step_free: Bool) -> Priority {
-  true  | true  => :step_free_fork
-  true  | false => :turn
+table priority_of(is_required: Bool, is_marked: Bool) -> Priority {
+  true  | true  => :required_marked
+  true  | false => :required_unmarked
   false | _     => :reassurance
 }
 
@@ -479,7 +484,7 @@ fn pointer_for(campus: Campus, approach: Approach, instruction: Instruction) -> 
 
   Pointer {
     arrow: compass.arrow(facing: approach.side, direction: way.direction),
-    is_step_free: instruction.is_step_free,
+    is_marked: instruction.is_marked,
     via: if way.kind == :level { none } else { way.kind.name },
     floor,
   }
@@ -499,7 +504,7 @@ fn compose(directory: Directory, sizes: [SignSize], entries: [Entry]) -> (List<F
     if is_pressing(entries, entry) { is_placed(result.0, result.1, entry) }
   }
 
-  claim if every entry in entries { entry.is_marked_if_fork() } {
+  claim if every entry in entries { entry.priority_fits_mark() } {
     never_misleads(directory, result.0, entries)
   }
 
@@ -508,14 +513,12 @@ fn compose(directory: Directory, sizes: [SignSize], entries: [Entry]) -> (List<F
     fill(directory, sizes, ordered.filter(entry => entry.priority != :plain_name))
   missing = without_repeats(left_out, ordered)
   prove every entry in ordered {
-    if entry.priority is :step_free_fork | :turn {
-      is_shown(together, entry) or left_out.has(entry)
-    }
+    if entry.priority.is_required { is_shown(together, entry) or left_out.has(entry) }
   }
 
   // Only numbers are dropped as repeats, so the names that stand in for them are still placed.
   prove every entry in ordered {
-    if entry.span.form == :name and entry.priority is :step_free_fork | :turn {
+    if entry.span.form == :name and entry.priority.is_required {
       is_placed(together, missing, entry)
     }
   }
@@ -525,7 +528,7 @@ fn compose(directory: Directory, sizes: [SignSize], entries: [Entry]) -> (List<F
   }
 
   prove every entry in ordered {
-    if entry.priority is :step_free_fork | :turn { is_placed(together, missing, entry) }
+    if entry.priority.is_required { is_placed(together, missing, entry) }
   }
 
   if not missing.is_empty() { return (together, missing) }
@@ -545,7 +548,7 @@ fn without_repeats(missing: [Entry], entries: [Entry]) -> List<Entry> {
       if repeats.has((pointer, span)) { is_repeated(entries, pointer, span) }
     }
 
-    if entry.span.form == :name and entry.priority is :step_free_fork | :turn {
+    if entry.span.form == :name and entry.priority.is_required {
       repeats.add((entry.pointer, entry.span.without_name()))
       repeats.add((entry.pointer.without_floor(), entry.span.without_name()))
     }
@@ -585,19 +588,19 @@ fn in_order_of_need(take entries: List<Entry>) -> List<Entry> {
   claim every given in old entries {
     any entry in result {
       entry == Entry { ..given, priority: entry.priority }
-        and (entry.priority == :step_free_fork) == (given.priority == :step_free_fork)
-        and if is_pressing(old entries, given) { entry.priority is :step_free_fork | :turn }
+        and (entry.priority == :required_marked) == (given.priority == :required_marked)
+        and if is_pressing(old entries, given) { entry.priority.is_required }
     }
   }
 
-  claim if every given in old entries { given.is_marked_if_fork() } { has_forks_first(result) }
+  claim if every given in old entries { given.priority_fits_mark() } { has_marked_first(result) }
 
-  forks = entries.filter(entry => entry.priority == :step_free_fork).map(entry => entry.span)
+  marked = entries.filter(entry => entry.priority == :required_marked).map(entry => entry.span)
   for edit entry in entries {
     if entry.priority == :reassurance
-        and not entry.pointer.is_step_free
-        and forks.any(fork => fork.shares_readers(entry.span)) {
-      entry.priority = :turn
+        and not entry.pointer.is_marked
+        and marked.any(span => span.shares_readers(entry.span)) {
+      entry.priority = :required_unmarked
     }
   }
 
@@ -614,31 +617,29 @@ fn fill(directory: Directory, sizes: [SignSize], entries: [Entry]) -> (List<Face
   }
 
   claim every entry in entries {
-    if entry.priority is :step_free_fork | :turn {
-      is_shown(result.0, entry) or result.1.has(entry)
-    }
+    if entry.priority.is_required { is_shown(result.0, entry) or result.1.has(entry) }
   }
 
-  claim if has_forks_first(entries) { never_misleads(directory, result.0, entries) }
+  claim if has_marked_first(entries) { never_misleads(directory, result.0, entries) }
 
   var together = sizes.map(size => Face.blank(size))
-  var missing = List<Entry>(), unsaid_forks = List<Span>()
+  var missing = List<Entry>(), unsaid_marked = List<Span>()
   for index, entry in entries {
-    // Forks come first, so each is either up or in `unsaid_forks` before a usual line is tried.
-    invariant if has_forks_first(entries) { never_misleads(directory, together, entries) }
+    // The required marked entries come first, so each is up or unsaid before a usual one is tried.
+    invariant if has_marked_first(entries) { never_misleads(directory, together, entries) }
     invariant every done in entries[..index] {
-      if done.priority == :step_free_fork {
-        is_shown(together, done) or unsaid_forks.has(done.span)
+      if done.priority == :required_marked {
+        is_shown(together, done) or unsaid_marked.has(done.span)
       }
     }
 
     // A room's usual line can't go up without its step-free one, or it would be taken for both.
     would_mislead =
-      not entry.pointer.is_step_free and directory.could_mislead_any(unsaid_forks, entry.span)
+      not entry.pointer.is_marked and directory.could_mislead_any(unsaid_marked, entry.span)
     if not would_mislead and write_entry(edit together, entry) { continue }
 
-    if entry.priority == :step_free_fork { unsaid_forks.push(entry.span) }
-    if entry.priority is :step_free_fork | :turn { missing.push(entry) }
+    if entry.priority == :required_marked { unsaid_marked.push(entry.span) }
+    if entry.priority.is_required { missing.push(entry) }
   }
 
   (together, missing)

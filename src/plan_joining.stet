@@ -14,7 +14,7 @@ fn joint_entries(
   claim every entry in result { entry.is_joint(campus, directory, approach) }
 
   way = survey.partly_required_way(approach) else return []
-  instruction = Instruction { way, is_step_free: true, is_required: true }
+  instruction = Instruction { way, is_marked: true, is_required: true }
   required = survey.rooms_told(approach, instruction)
   confirmed = survey.rooms_told(approach, Instruction { ..instruction, is_required: false })
   pointer = pointer_for(campus, approach, instruction)
@@ -29,7 +29,7 @@ fn joint_entries(
     spans_for(campus, directory, approach, rooms).filter(span => span.form is :range | :building)
   spans.map(span => {
     is_required = required.any(room => span.first <= room <= span.last)
-    priority = priority_of(is_required, is_step_free: true)
+    priority = priority_of(is_required, is_marked: true)
     entry_for(campus, directory, approach, pointer, span, priority)
   })
 }

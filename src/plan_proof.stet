@@ -23,7 +23,7 @@ spec fn stands_for(
   instruction: Instruction,
 ) -> Bool {
   points_along(campus, approach, pointer, instruction.way)
-    and pointer.is_step_free == instruction.is_step_free
+    and pointer.is_marked == instruction.is_marked
 }
 
 spec fn Entry.is_worded(self, campus: Campus, directory: Directory, approach: Approach) -> Bool {
@@ -41,8 +41,8 @@ spec fn lists(entries: [Entry], pointer: Pointer, destination: Destination) -> B
   }
 }
 
-spec fn Entry.is_marked_if_fork(self) -> Bool {
-  @priority != :step_free_fork or @pointer.is_step_free
+spec fn Entry.priority_fits_mark(self) -> Bool {
+  @priority != :required_marked or @pointer.is_marked
 }
 
 // The span is there for those who have this clue. A number never has to wait for its name to fit.
@@ -60,7 +60,13 @@ spec fn is_meant_for(
 }
 
 // Those who have this clue are served by an elevator's shared line.
-spec fn is_shared(campus: Campus, approach: Approach, id: WayId, room: Room, clue: Clue) -> Bool {
+spec fn is_on_shared_line(
+  campus: Campus,
+  approach: Approach,
+  id: WayId,
+  room: Room,
+  clue: Clue,
+) -> Bool {
   clue == :number
     and is_known_by(room, clue)
     and campus.ways.get(Int(id)) is some(way)
@@ -79,7 +85,7 @@ spec fn serves_every_clue(
 ) -> Bool {
   room = directory.rooms.get(position) else return false
   every clue: Clue {
-    if is_known_by(room, clue) and not is_shared(campus, approach, way, room, clue) {
+    if is_known_by(room, clue) and not is_on_shared_line(campus, approach, way, room, clue) {
       any span in spans { is_meant_for(campus, approach, span, position, room, clue) }
     }
   }
@@ -111,7 +117,8 @@ spec fn has_unshared_entries(
 ) -> Bool {
   room = directory.rooms.get(position) else return false
   every clue: Clue {
-    if is_known_by(room, clue) and not is_shared(campus, approach, instruction.way, room, clue) {
+    if is_known_by(room, clue)
+        and not is_on_shared_line(campus, approach, instruction.way, room, clue) {
       serves(campus, approach, entries, instruction, position, room, clue)
     }
   }
@@ -129,7 +136,7 @@ spec fn serves(
   any entry in entries {
     is_meant_for(campus, approach, entry.span, position, room, clue)
       and stands_for(campus, approach, entry.pointer, instruction)
-      and entry.priority == priority_of(instruction.is_required, instruction.is_step_free)
+      and entry.priority == priority_of(instruction.is_required, instruction.is_marked)
   }
 }
 
@@ -144,7 +151,7 @@ spec fn shares(
 ) -> Bool {
   stands_for(campus, approach, pointer, instruction)
     and directory.rooms.get(position) is some(room)
-    and is_shared(campus, approach, instruction.way, room, :number)
+    and is_on_shared_line(campus, approach, instruction.way, room, :number)
 }
 
 spec fn has_shared_line(
@@ -166,9 +173,9 @@ spec fn has_shared_line(
 
 spec fn is_pressing(entries: [Entry], entry: Entry) -> Bool {
   match entry.priority {
-    :step_free_fork | :turn => true
-    :reassurance => not entry.pointer.is_step_free and any fork in entries {
-      fork.priority == :step_free_fork and fork.span.shares_readers(entry.span)
+    :required_marked | :required_unmarked => true
+    :reassurance => not entry.pointer.is_marked and any marked in entries {
+      marked.priority == :required_marked and marked.span.shares_readers(entry.span)
     }
     :plain_name => false
   }
@@ -189,25 +196,25 @@ spec fn is_repeated(entries: [Entry], pointer: Pointer, span: Span) -> Bool {
   span.form == :room and any entry in entries {
     (entry.pointer == pointer or entry.pointer.without_floor() == pointer)
       and entry.span == Span { ..span, form: :name }
-      and entry.priority is :step_free_fork | :turn
+      and entry.priority.is_required
   }
 }
 
-spec fn has_forks_first(entries: [Entry]) -> Bool {
+spec fn has_marked_first(entries: [Entry]) -> Bool {
   every j, entry in entries {
-    if entry.priority == :step_free_fork {
-      every i in 0..=j { entries[i].pointer.is_step_free }
+    if entry.priority == :required_marked {
+      every i in 0..=j { entries[i].pointer.is_marked }
     }
   }
 }
 
 spec fn never_misleads(directory: Directory, together: [Face], entries: [Entry]) -> Bool {
   every pointer: Pointer, destination: Destination {
-    if shows(together, pointer, destination) and not pointer.is_step_free {
-      every fork in entries {
-        if fork.priority == :step_free_fork
-            and directory.could_mislead(fork.span, destination.span) {
-          is_shown(together, fork)
+    if shows(together, pointer, destination) and not pointer.is_marked {
+      every marked in entries {
+        if marked.priority == :required_marked
+            and directory.could_mislead(marked.span, destination.span) {
+          is_shown(together, marked)
         }
       }
     }
@@ -248,8 +255,8 @@ spec fn has_entry_if_needed(
         is_pressing(entries, entry)
           and is_meant_for(campus, approach, entry.span, position, room, clue)
           and points_along(campus, approach, entry.pointer, way)
-          and entry.pointer.is_step_free == is_marked
-          and (entry.priority == :step_free_fork) == is_marked
+          and entry.pointer.is_marked == is_marked
+          and (entry.priority == :required_marked) == is_marked
       }
     }
   }
@@ -301,7 +308,7 @@ proof fn a_turn_has_an_entry(
 
 // It's marked, and doesn't name the reader's own building.
 spec fn Entry.is_joint(self, campus: Campus, directory: Directory, approach: Approach) -> Bool {
-  @pointer.is_step_free and is_afar_if_building(campus, directory, approach, @span)
+  @pointer.is_marked and is_afar_if_building(campus, directory, approach, @span)
 }
 
 spec fn is_afar_if_building(

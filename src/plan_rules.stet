@@ -65,7 +65,7 @@ spec fn shows_route(
   way = way_for(campus, room, mode, approach) else return false
   usual = found(campus, Goal.of(room), :usual)
   points_along(campus, approach, pointer, way)
-    and pointer.is_step_free == (next_way(usual, approach.place) != way)
+    and pointer.is_marked == (next_way(usual, approach.place) != way)
 }
 
 // The words are the span's wording for a reader here.
@@ -222,7 +222,7 @@ spec fn Plan.signs_room(
       and (destination.span.has(position)
         or (not is_marked and @directory.passes_over(destination.span, position)))
       and can_read(campus, approach, room, clue, destination.span.form)
-      and pointer.is_step_free == is_marked
+      and pointer.is_marked == is_marked
   }
 }
 
@@ -266,7 +266,7 @@ pub proof fn a_name_is_right_for_every_open_room(
     and plan.directory.rooms.get(destination.span.first) is some(first)
     and first.building == room.building
   claim shows_route(campus, room, :step_free, approach, pointer)
-    or (not pointer.is_step_free and shows_route(campus, room, :usual, approach, pointer))
+    or (not pointer.is_marked and shows_route(campus, room, :usual, approach, pointer))
 }
 
 // Rule 4. A marked line points along a way from here that has no steps, and the room's step-free
@@ -281,7 +281,7 @@ pub proof fn a_marked_line_avoids_steps(
 ) {
   require plan.is_truthful_at(campus, approach),
     plan.is_on_sign(campus, approach, pointer, destination)
-  require pointer.is_step_free, plan.directory.seems_to_include(destination.span, position)
+  require pointer.is_marked, plan.directory.seems_to_include(destination.span, position)
   claim plan.directory.rooms.get(position) is some(room)
     and way_for(campus, room, :step_free, approach) is some(id)
     and points_along(campus, approach, pointer, id)
@@ -336,10 +336,8 @@ spec fn Plan.may_follow(
   pointer: Pointer,
 ) -> Bool {
   @tells(campus, approach, position, clue, pointer)
-    and (pointer.is_step_free == (mode == :step_free) or every other: Pointer {
-      if @tells(campus, approach, position, clue, other) {
-        other.is_step_free == pointer.is_step_free
-      }
+    and (pointer.is_marked == (mode == :step_free) or every other: Pointer {
+      if @tells(campus, approach, position, clue, other) { other.is_marked == pointer.is_marked }
     })
 }
 

@@ -10,9 +10,9 @@ part traffic_rules
 // What a sign should tell some of the people who pass it.
 pub data Instruction {
   way: WayId,
-  // It's marked only where the step-free route leaves the usual one. Elsewhere one line serves
-  // both.
-  is_step_free: Bool,
+  // It has the ♿ mark only where the step-free route leaves the usual one. Elsewhere one line
+  // serves both.
+  is_marked: Bool,
   // Without it, they would go wrong. Otherwise it only reassures them.
   is_required: Bool,
 }
@@ -159,7 +159,7 @@ fn find_instructions(
     }
 
     is_required = is_turn(campus, approach, way)
-    instructions.push((approach, Instruction { way, is_step_free: false, is_required }))
+    instructions.push((approach, Instruction { way, is_marked: false, is_required }))
   }
 
   step_free_turns = trace_routes(campus, goal, step_free)
@@ -171,13 +171,13 @@ fn find_instructions(
             and step_free_instruction(campus, goal, usual, step_free, each) == given))
     }
 
-    is_step_free = usual[approach.place]?.way != way
-    is_shared = usual_turns.has(approach)
-    if is_shared and not is_step_free { continue }
+    is_marked = usual[approach.place]?.way != way
+    is_on_usual_route = usual_turns.has(approach)
+    if is_on_usual_route and not is_marked { continue }
 
     // Even straight on has to be said, if the usual line would send these people elsewhere.
-    is_required = is_shared or is_turn(campus, approach, way)
-    instructions.push((approach, Instruction { way, is_step_free, is_required }))
+    is_required = is_on_usual_route or is_turn(campus, approach, way)
+    instructions.push((approach, Instruction { way, is_marked, is_required }))
   }
 
   instructions

@@ -8,7 +8,7 @@ fn surveyed(map: Str) -> List<Text> {
   var lines = List<Text>()
   for approach in traffic.approaches() {
     for (instruction, rooms) in traffic.instructions_at(approach) {
-      mark = if instruction.is_step_free { " step-free" } else { "" }
+      mark = if instruction.is_marked { " step-free" } else { "" }
       urgency = if instruction.is_required { "!" } else { "" }
       at = "{site.places[approach.place].name} from {approach.side.name}"
       direction = site.ways[instruction.way].direction.name

@@ -14,7 +14,7 @@ pub spec fn usual_instruction(
   approach: Approach,
 ) -> Instruction? {
   way = try way_taken(campus, goal, usual, approach)
-  Instruction { way, is_step_free: false, is_required: needs_telling(campus, approach, way) }
+  Instruction { way, is_marked: false, is_required: needs_telling(campus, approach, way) }
 }
 
 pub spec fn step_free_instruction(
@@ -28,7 +28,7 @@ pub spec fn step_free_instruction(
   is_fork = way_taken(campus, goal, usual, approach) is some(other) and other != way
   Instruction {
     way,
-    is_step_free: next_way(usual, approach.place) != way,
+    is_marked: next_way(usual, approach.place) != way,
     is_required: is_fork or needs_telling(campus, approach, way),
   }
 }

@@ -10,7 +10,7 @@ import ./traffic {
   usual_instruction,
 }
 
-part plan_entries, plan_layout, plan_joining, plan_rules, plan_proof
+part plan_groups, plan_entries, plan_layout, plan_joining, plan_rules, plan_proof
 
 // Only `make` can build or change one, so its claims hold for whatever is written out.
 pub type Plan {

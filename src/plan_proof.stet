@@ -59,36 +59,117 @@ spec fn is_meant_for(
     and (clue == :name or span.form != :name)
 }
 
-// Those who have this clue are served by an elevator's shared line.
-spec fn is_on_shared_line(
-  campus: Campus,
-  approach: Approach,
-  id: WayId,
-  room: Room,
-  clue: Clue,
-) -> Bool {
-  clue == :number
-    and is_known_by(room, clue)
+// The room's number belongs on the shared line of the elevator that this way takes.
+spec fn is_on_shared_line(campus: Campus, approach: Approach, id: WayId, room: Room) -> Bool {
+  is_known_by(room, :number)
     and campus.ways.get(Int(id)) is some(way)
     and way.is_by_number
     and is_in_building(campus, approach, room)
     and number_shows_landing(campus, room, id)
 }
 
-spec fn serves_every_clue(
+// The group serves those of the room's visitors who have this clue.
+spec fn Group.has(self, position: Int, clue: Clue) -> Bool {
+  if clue == :number { @folded.has(position) } else { @named.has(position) }
+}
+
+// Its pointer is right for each of its rooms, in any form that the room could be written in.
+spec fn Group.is_truthful(self, campus: Campus, directory: Directory, approach: Approach) -> Bool {
+  (@priority != :required_marked or @pointer.is_marked)
+    and (every position in @named {
+      directory.rooms.get(position) is some(room)
+        and leads_either_way(campus, room, approach, @pointer, :name)
+    })
+    and every position in @folded {
+      directory.rooms.get(position) is some(room)
+        and leads_either_way(
+          campus,
+          room,
+          approach,
+          @pointer,
+          if is_known_by(room, :number) and is_in_building(campus, approach, room) {
+            :room
+          } else {
+            :building
+          },
+        )
+    }
+}
+
+spec fn leads_either_way(
+  campus: Campus,
+  room: Room,
+  approach: Approach,
+  pointer: Pointer,
+  form: Form,
+) -> Bool {
+  leads_to(campus, room, :usual, approach, pointer, form)
+    or leads_to(campus, room, :step_free, approach, pointer, form)
+}
+
+// A group gives this instruction to those of the room's visitors who have this clue.
+spec fn is_grouped(
+  campus: Campus,
+  approach: Approach,
+  groups: [Group],
+  instruction: Instruction,
+  position: Int,
+  clue: Clue,
+) -> Bool {
+  any group in groups { group.gives(campus, approach, instruction, position, clue) }
+}
+
+spec fn Group.gives(
+  self,
+  campus: Campus,
+  approach: Approach,
+  instruction: Instruction,
+  position: Int,
+  clue: Clue,
+) -> Bool {
+  @has(position, clue)
+    and stands_for(campus, approach, @pointer, instruction)
+    and @priority == priority_of(instruction.is_required, instruction.is_marked)
+}
+
+spec fn Group.has_entries(
+  self,
   campus: Campus,
   directory: Directory,
   approach: Approach,
-  way: WayId,
-  spans: [Span],
-  position: Int,
+  entries: [Entry],
 ) -> Bool {
-  room = directory.rooms.get(position) else return false
-  every clue: Clue {
-    if is_known_by(room, clue) and not is_on_shared_line(campus, approach, way, room, clue) {
-      any span in spans { is_meant_for(campus, approach, span, position, room, clue) }
+  every position, room in directory.rooms {
+    every clue: Clue {
+      if @has(position, clue) and is_known_by(room, clue) {
+        any entry in entries {
+          is_meant_for(campus, approach, entry.span, position, room, clue)
+            and entry.pointer == @pointer
+            and entry.priority == @priority
+        }
+      }
     }
   }
+}
+
+spec fn Group.takes_in(self, other: Group) -> Bool {
+  @pointer == other.pointer and @priority == other.priority and every position: Int, clue: Clue {
+    if other.has(position, clue) { @has(position, clue) }
+  }
+}
+
+// If any of the room's visitors have this clue, one of the spans is there for them.
+spec fn has_span(
+  campus: Campus,
+  directory: Directory,
+  approach: Approach,
+  spans: [Span],
+  position: Int,
+  clue: Clue,
+) -> Bool {
+  room = directory.rooms.get(position) else return false
+  not is_known_by(room, clue)
+    or any span in spans { is_meant_for(campus, approach, span, position, room, clue) }
 }
 
 spec fn has_entry(
@@ -102,71 +183,11 @@ spec fn has_entry(
   room = directory.rooms.get(position) else return false
   every clue: Clue {
     if is_known_by(room, clue) {
-      serves(campus, approach, entries, instruction, position, room, clue)
-    }
-  }
-}
-
-spec fn has_unshared_entries(
-  campus: Campus,
-  directory: Directory,
-  approach: Approach,
-  entries: [Entry],
-  instruction: Instruction,
-  position: Int,
-) -> Bool {
-  room = directory.rooms.get(position) else return false
-  every clue: Clue {
-    if is_known_by(room, clue)
-        and not is_on_shared_line(campus, approach, instruction.way, room, clue) {
-      serves(campus, approach, entries, instruction, position, room, clue)
-    }
-  }
-}
-
-spec fn serves(
-  campus: Campus,
-  approach: Approach,
-  entries: [Entry],
-  instruction: Instruction,
-  position: Int,
-  room: Room,
-  clue: Clue,
-) -> Bool {
-  any entry in entries {
-    is_meant_for(campus, approach, entry.span, position, room, clue)
-      and stands_for(campus, approach, entry.pointer, instruction)
-      and entry.priority == priority_of(instruction.is_required, instruction.is_marked)
-  }
-}
-
-// Given this instruction, the room's number belongs on this pointer's shared line.
-spec fn shares(
-  campus: Campus,
-  directory: Directory,
-  approach: Approach,
-  pointer: Pointer,
-  instruction: Instruction,
-  position: Int,
-) -> Bool {
-  stands_for(campus, approach, pointer, instruction)
-    and directory.rooms.get(position) is some(room)
-    and is_on_shared_line(campus, approach, instruction.way, room, :number)
-}
-
-spec fn has_shared_line(
-  campus: Campus,
-  directory: Directory,
-  survey: Traffic,
-  approach: Approach,
-  entries: [Entry],
-  pointer: Pointer,
-) -> Bool {
-  every instruction: Instruction, position: Int {
-    if survey.tells(approach, instruction, position)
-        and shares(campus, directory, approach, pointer, instruction, position)
-        and directory.rooms.get(position) is some(room) {
-      serves(campus, approach, entries, instruction, position, room, :number)
+      any entry in entries {
+        is_meant_for(campus, approach, entry.span, position, room, clue)
+          and stands_for(campus, approach, entry.pointer, instruction)
+          and entry.priority == priority_of(instruction.is_required, instruction.is_marked)
+      }
     }
   }
 }

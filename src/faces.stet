@@ -173,8 +173,16 @@ pub fn write(edit faces: [Face], pointer: Pointer, destination: Destination) -> 
   false
 }
 
-// Writes a room's name in place of its number, if that stands alone, even on an elevator's shared
-// line. If there's no space for it, nothing changes and this returns false.
+// A room's name stands in for its number, on a line that points the same way or on an elevator's
+// shared one. Returns what needn't be said once this span has this pointer.
+pub fn made_needless(pointer: Pointer, span: Span) -> List<(Pointer, Span)> {
+  number = span.without_name()
+  if span.form != :name or pointer.floor is none { return [(pointer, number)] }
+  [(pointer, number), (pointer.without_floor(), number)]
+}
+
+// Writes a room's name in place of its number, if that stands alone. If there's no space for it,
+// nothing changes and this returns false.
 pub fn write_over(
   edit faces: List<Face>,
   pointer: Pointer,
@@ -191,12 +199,7 @@ pub fn write_over(
   }
 
   var draft = copy faces
-  number = destination.span.without_name()
-  erase(edit draft, pointer, number)
-  if destination.span.form == :name and pointer.floor is not none {
-    erase(edit draft, pointer.without_floor(), number)
-  }
-
+  for (way, span) in made_needless(pointer, destination.span) { erase(edit draft, way, span) }
   if not write(edit draft, pointer, destination) { return false }
   faces = draft
   true

@@ -60,8 +60,7 @@ fn without_repeats(missing: [Entry], entries: [Entry]) -> List<Entry> {
     }
 
     if entry.span.form == :name and entry.priority.is_required {
-      repeats.add((entry.pointer, entry.span.without_name()))
-      repeats.add((entry.pointer.without_floor(), entry.span.without_name()))
+      repeats.extend(faces.made_needless(entry.pointer, entry.span))
     }
   }
 

@@ -89,26 +89,13 @@ fn Plan.add_approach(
     }
   }
 
-  apart = entries_at(campus, @directory, survey, approach)
   sizes = signs.map(id => campus.signs[id].size)
-  joints =
-    joints_that_fit(@directory, sizes, apart, joint_entries(campus, @directory, survey, approach))
-  spec before = apart
-  entries = with_joints(apart, joints)
-  prove every position, room in @directory.rooms {
-    every mode: Mode {
-      has_entry_if_needed(campus, approach, entries, position, room, mode)
-    }
-  } by {
-    a_turn_has_an_entry(campus, @directory, survey, approach, before, position, mode)
-    joining_loses_no_turn(campus, @directory, approach, before, joints, entries, position, mode)
-  }
+  apart = compose(@directory, sizes, entries_at(campus, @directory, survey, approach))
+  layout = join_where_it_fits(campus, @directory, survey, approach, sizes, apart)
+  @put_up(campus, approach, signs, layout.faces, as_lines(layout.missing))
 
-  (together, missing) = compose(@directory, sizes, entries)
-  @put_up(campus, approach, signs, together, as_lines(missing))
-
-  proof every_turn_is_guided(self, campus, approach, entries)
-  proof a_usual_line_is_held_back(self, campus, approach, entries, together)
+  proof every_turn_is_guided(self, campus, approach, layout.entries)
+  proof a_usual_line_is_held_back(self, campus, approach, layout.entries, layout.faces)
 }
 
 fn signs_by_approach(campus: Campus) -> Map<Approach, List<SignId>> {

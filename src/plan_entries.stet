@@ -15,9 +15,7 @@ fn entries_at(
   approach: Approach,
 ) -> List<Entry> {
   proved require survey.is_survey_of(campus, directory)
-  claim every entry in result { entry.is_truthful(campus, directory, approach) }
-  claim every entry in result { entry.priority_fits_mark() }
-  claim has_every_entry(campus, directory, survey, approach, result)
+  claim are_right_at(campus, directory, approach, result)
 
   groups = groups_at(campus, directory, survey, approach)
   var entries = List<Entry>()
@@ -31,6 +29,15 @@ fn entries_at(
     }
 
     entries.append(entries_for(campus, directory, approach, group))
+  }
+
+  prove has_every_entry(campus, directory, survey, approach, entries)
+  prove every position, room in directory.rooms {
+    every mode: Mode {
+      has_entry_if_needed(campus, approach, entries, position, room, mode)
+    }
+  } by {
+    a_turn_has_an_entry(campus, directory, survey, approach, entries, position, mode)
   }
 
   entries

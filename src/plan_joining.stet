@@ -2,6 +2,51 @@
 // start with their own entries, which this joins into ranges and buildings' names where those fit.
 part of plan
 
+// Returns a layout with the joint entries that fit, or else `apart`, which has none. No joint entry
+// is missing text, and they never leave more of it than there would be without them.
+fn join_where_it_fits(
+  campus: Campus,
+  directory: Directory,
+  survey: Traffic,
+  approach: Approach,
+  sizes: [SignSize],
+  take apart: Layout,
+) -> Layout {
+  proved require survey.is_survey_of(campus, directory), apart.is_composed(directory, sizes)
+  proved require are_right_at(campus, directory, approach, apart.entries)
+  claim result.is_composed(directory, sizes)
+  claim are_right_at(campus, directory, approach, result.entries)
+
+  // The rooms of one that's dropped can take another's space, so the rest are tried again.
+  var joints = joint_entries(campus, directory, survey, approach)
+  while not joints.is_empty() {
+    invariant every joint in joints {
+      joint.is_truthful(campus, directory, approach) and joint.is_joint(campus, directory, approach)
+    }
+
+    joined = compose(directory, sizes, with_joints(apart.entries, joints))
+    prove every position, room in directory.rooms {
+      every mode: Mode {
+        has_entry_if_needed(campus, approach, joined.entries, position, room, mode)
+      }
+    } by {
+      joining_loses_no_turn(
+        campus, directory, approach, apart.entries, joints, joined.entries, position, mode,
+      )
+    }
+
+    unsaid = Set.of(joined.missing.map(entry => (entry.pointer, entry.span)))
+    fitting = joints.filter(joint => not unsaid.has((joint.pointer, joint.span)))
+    if fitting.size == joints.size {
+      return if joined.missing.size <= apart.missing.size { joined } else { apart }
+    }
+
+    joints = fitting
+  }
+
+  apart
+}
+
 // The ranges and buildings' names that the two kinds of room make together.
 fn joint_entries(
   campus: Campus,
@@ -34,41 +79,19 @@ fn joint_entries(
   })
 }
 
-// Returns the joint entries to use on signs of these sizes. None of them will be missing text, and
-// they won't leave more of it than there would be without them.
-fn joints_that_fit(
-  directory: Directory,
-  sizes: [SignSize],
-  entries: [Entry],
-  take joints: List<Entry>,
-) -> List<Entry> {
-  claim every joint in result { (old joints).has(joint) }
-
-  // The rooms of one that's dropped can take another's space, so the rest are tried again.
-  while not joints.is_empty() {
-    (_, missing) = compose(directory, sizes, with_joints(copy entries, joints))
-    unsaid = Set.of(missing.map(entry => (entry.pointer, entry.span)))
-    fitting = joints.filter(joint => not unsaid.has((joint.pointer, joint.span)))
-    if fitting.size == joints.size {
-      (_, missing_apart) = compose(directory, sizes, entries)
-      return if missing.size <= missing_apart.size { joints } else { [] }
-    }
-
-    joints = fitting
-  }
-
-  []
-}
-
 // Puts each joint entry in place of those that it takes in. It waits for space where the first of
 // its most pressing ones would have.
-fn with_joints(take entries: List<Entry>, joints: [Entry]) -> List<Entry> {
-  claim every entry in result { (old entries).has(entry) or joints.has(entry) }
-  claim every entry in old entries { is_kept_or_joined(result, joints, entry) }
+fn with_joints(entries: [Entry], joints: [Entry]) -> List<Entry> {
+  claim every entry in result { entries.has(entry) or joints.has(entry) }
+  claim every entry in entries { is_kept_or_joined(result, joints, entry) }
 
-  if joints.is_empty() { return entries }
   var kept = List<Entry>(), is_added = List.filled(joints.size, false)
-  for entry in entries {
+  for at, entry in entries {
+    invariant every done in entries[..at] { is_kept_or_joined(kept, joints, done) }
+    invariant is_added.size == joints.size and every i in 0..joints.size {
+      if is_added[i] { kept.has(joints[i]) }
+    }
+
     index = joints.find_where(joint => joint.takes_in(entry)) else {
       kept.push(entry)
       continue

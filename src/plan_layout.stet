@@ -1,23 +1,12 @@
 // Fits one approach's entries on the signs that hang there, and finds what's missing from them.
 part of plan
 
-// Returns the faces of the signs that hang together, and the required entries that didn't fit.
+// The faces of the signs that hang together, and the required entries that didn't fit on them.
+data Layout { entries: List<Entry>, faces: List<Face>, missing: List<Entry> }
+
 // Plain names get the space that's left, unless something that's required is missing.
-fn compose(directory: Directory, sizes: [SignSize], entries: [Entry]) -> (List<Face>, List<Entry>) {
-  claim result.0.map(face => face.size) == sizes
-  claim every pointer: Pointer, destination: Destination {
-    if shows(result.0, pointer, destination) or lists(result.1, pointer, destination) {
-      lists(entries, pointer, destination)
-    }
-  }
-
-  claim every entry in entries {
-    if is_pressing(entries, entry) { is_placed(result.0, result.1, entry) }
-  }
-
-  claim if every entry in entries { entry.priority_fits_mark() } {
-    never_misleads(directory, result.0, entries)
-  }
+fn compose(directory: Directory, sizes: [SignSize], take entries: List<Entry>) -> Layout {
+  claim result.entries == old entries and result.is_composed(directory, sizes)
 
   ordered = in_order_of_need(entries)
   (together, left_out) =
@@ -42,8 +31,9 @@ fn compose(directory: Directory, sizes: [SignSize], entries: [Entry]) -> (List<F
     if entry.priority.is_required { is_placed(together, missing, entry) }
   }
 
-  if not missing.is_empty() { return (together, missing) }
-  (with_names(together, ordered.filter(entry => entry.priority == :plain_name)), missing)
+  if not missing.is_empty() { return Layout { entries, faces: together, missing } }
+  names = ordered.filter(entry => entry.priority == :plain_name)
+  Layout { entries, faces: with_names(together, names), missing }
 }
 
 // A required "Everest (205)" is on a sign or among the missing, so "205" needn't be listed too.

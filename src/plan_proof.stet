@@ -283,6 +283,40 @@ spec fn has_entry_if_needed(
   }
 }
 
+// The entries are truthful, and every turn and fork here has a pressing one.
+spec fn are_right_at(
+  campus: Campus,
+  directory: Directory,
+  approach: Approach,
+  entries: [Entry],
+) -> Bool {
+  (every entry in entries {
+    entry.is_truthful(campus, directory, approach) and entry.priority_fits_mark()
+  })
+    and every position, room in directory.rooms {
+      every mode: Mode {
+        has_entry_if_needed(campus, approach, entries, position, room, mode)
+      }
+    }
+}
+
+// The faces have these sizes, and nothing is said but the entries. Each pressing one is on a face
+// or among the missing, and no usual one is up without the marked ones that it could be taken for.
+spec fn Layout.is_composed(self, directory: Directory, sizes: [SignSize]) -> Bool {
+  @faces.map(face => face.size) == sizes
+    and (every pointer: Pointer, destination: Destination {
+      if shows(@faces, pointer, destination) or lists(@missing, pointer, destination) {
+        lists(@entries, pointer, destination)
+      }
+    })
+    and (every entry in @entries {
+      if is_pressing(@entries, entry) { is_placed(@faces, @missing, entry) }
+    })
+    and if every entry in @entries { entry.priority_fits_mark() } {
+      never_misleads(directory, @faces, @entries)
+    }
+}
+
 spec fn Plan.has_placed(self, campus: Campus, approach: Approach, entry: Entry) -> Bool {
   any pointer: Pointer, destination: Destination {
     destination.stands_in(pointer, entry.pointer, entry.span)

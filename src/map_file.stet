@@ -7,6 +7,7 @@ import ./campus {
 import ./compass { Compass }
 import ./faces { step_free_symbol }
 import ./room_numbers { RoomNumber }
+import ./shown_floors
 import ./words { Mistake, Words }
 
 // A mistake has no line if it's about the map as a whole.
@@ -73,51 +74,8 @@ pub fn parse(text: Str) -> Campus {
     fail InvalidMap { line: none, message: "the map has no entrance" }
   }
 
-  mark_numbers_that_show_floors(edit reader.campus.rooms, reader.campus.floors)
+  shown_floors.mark_rooms(edit reader.campus.rooms, reader.campus.floors)
   reader.campus
-}
-
-// This needs the whole map, since 1204 only shows floor 1 in a building that has no floor 12.
-fn mark_numbers_that_show_floors(edit rooms: [Room], floors: [Floor]) {
-  meanings = floors_by_reading(floors)
-  for edit room in rooms {
-    number = room.number else continue
-    shown =
-      number.floor_readings().first_where(name => meanings.has((room.building, name))) else continue
-    room.number_shows_floor = meanings[(room.building, shown)] == [room.floor]
-  }
-}
-
-// In each building, the floors that a reading of a room's number could mean.
-type FloorsByReading = Map<(BuildingId, Text), List<FloorId>>
-
-// "Level 2" also counts as 2, unless another floor of its building would too.
-fn floors_by_reading(floors: [Floor]) -> FloorsByReading {
-  var meanings = FloorsByReading(), levels = FloorsByReading()
-  for id, floor in floors {
-    meanings.get_or_insert((floor.building, floor_key(floor.name)), []).push(FloorId(id))
-    if level_in(floor.name) is some(level) {
-      levels.get_or_insert((floor.building, "{level}"), []).push(FloorId(id))
-    }
-  }
-
-  for key, ids in levels {
-    if ids.size == 1 and not meanings.has(key) { meanings[key] = ids }
-  }
-
-  meanings
-}
-
-// This is 2 for "L2" and "Level 2".
-fn level_in(name: Str) -> Int? {
-  upper = name.upper_ascii()
-  digits = upper.strip_prefix("LEVEL ") else try upper.strip_prefix("L")
-  digits.parse_digits(10)
-}
-
-// A floor's name as a room's number would have it.
-fn floor_key(name: Str) -> Text {
-  if name.to_int() is some(level) { "{level}" } else { name.upper_ascii() }
 }
 
 fn mistake(take message: Text) -> Mistake { Mistake { message } }

@@ -59,19 +59,6 @@ pub fn parse(word: Str) -> RoomNumber? {
   }
 }
 
-// The names of the floors that a visitor could read in this number, with the likeliest first.
-pub fn RoomNumber.floor_readings(self) -> List<Text> {
-  lead = @outer.first() else Outer { series: @series, number: @number }
-  if lead.series.bytes.any(byte => byte.is_digit()) { return [] }  // Its first number is too long.
-  is_dotted_floor = not @outer.is_empty() and lead.number < 100    // As in 2.14, but not 305.1.
-  level = if is_dotted_floor { lead.number } else { lead.number / 100 }
-  var readings: List<Text> = ["{lead.series}{level}"]
-  if lead.series != "" { readings.append([lead.series, "{level}"]) }
-  if lead.number >= 1000 { readings.push("{lead.number / 1000}") }
-  if @series == "" and @number < 100 { readings.push("{@number / 10}") }
-  readings
-}
-
 // Returns the rooms that a word of the map stands for, which is one room or a run such as 101-109.
 pub fn parse_run(word: Str) -> List<RoomNumber>? {
   (from, rest) = word.cut('-')

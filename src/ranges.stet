@@ -2,6 +2,8 @@
 import ./campus { BuildingId, Campus, Room }
 import ./room_numbers { Outer, RoomNumber }
 
+part ranges_rules
+
 const min_rooms_in_range = 3
 
 // Every room on the campus, in an order that makes each range and each building an unbroken span.
@@ -16,44 +18,10 @@ pub type Directory { pub readonly rooms: List<Room>, inner_rooms: InnerRooms, me
 // For each building, the positions of the rooms that its name stands for.
 type Meanings = Map<BuildingId, List<Int>>
 
-// Each building has only its own rooms, of the first `count`, and they ascend.
-spec fn are_in_order(meanings: Meanings, rooms: [Room], count: Int) -> Bool {
-  every building, meant in meanings {
-    every j, position in meant {
-      position < count
-        and rooms.get(position) is some(room)
-        and room.building == building
-        and every i in 0..j { meant[i] < position }
-    }
-  }
-}
-
-spec fn is_meant(meanings: Meanings, room: Room, position: Int) -> Bool {
-  meanings.get(room.building) is some(meant) and meant.has(position)
-}
-
 // For each series in a building, the rooms such as 103.1 that begin with one of its numbers.
 type InnerRooms = Map<(BuildingId, Text), List<InnerRoom>>
 
 data InnerRoom { outer_number: Int, position: Int }
-
-spec fn has_inner_rooms(inner_rooms: InnerRooms, rooms: [Room], count: Int) -> Bool {
-  every position, room in rooms {
-    if position < count and room.number is some(number) {
-      every outer in number.outer { is_inner_room(inner_rooms, room.building, outer, position) }
-    }
-  }
-}
-
-spec fn is_inner_room(
-  inner_rooms: InnerRooms,
-  building: BuildingId,
-  outer: Outer,
-  position: Int,
-) -> Bool {
-  inner_rooms.get((building, outer.series)) is some(listed)
-    and listed.has(InnerRoom { outer_number: outer.number, position })
-}
 
 pub table Form | has_name: Bool {
   room         | false  // 205
@@ -86,8 +54,6 @@ table would_follow(needed: Form, seen: Form) -> Bool {
 pub fn Span.without_name(self) -> Span {
   if @form == :name { Span { ..self, form: :room } } else { self }
 }
-
-pub spec fn Span.has(self, position: Int) -> Bool { @first <= position <= @last }
 
 pub fn Directory.of(rooms: [Room]) -> Directory {
   claim is_permutation(result.rooms, rooms) and result.counts_every_room()
@@ -128,15 +94,6 @@ fn find_meanings(rooms: [Room], left_out: Set<Int>) -> Meanings {
   meanings
 }
 
-// Whether its building's name stands for this room.
-pub spec fn Directory.counts(self, position: Int) -> Bool {
-  @rooms.get(position) is some(room) and is_meant(@meanings, room, position)
-}
-
-pub spec fn Directory.counts_every_room(self) -> Bool {
-  every room in 0..@rooms.size { @counts(room) }
-}
-
 fn find_inner_rooms(rooms: [Room]) -> InnerRooms {
   claim has_inner_rooms(result, rooms, rooms.size)
 
@@ -157,51 +114,6 @@ fn find_inner_rooms(rooms: [Room]) -> InnerRooms {
   }
 
   inner_rooms
-}
-
-// Whether a visitor could take the span's words to include this room. It's the widest fair reading.
-pub spec fn Directory.seems_to_include(self, span: Span, position: Int) -> Bool {
-  @includes(span, position) or @passes_over(span, position)
-}
-
-// 101–105 passes over 103.1. That can't stand in for listing it, since 1–5 also passes over 2.14,
-// which may be room 14 on floor 2.
-pub spec fn Directory.passes_over(self, span: Span, position: Int) -> Bool {
-  first = @rooms.get(span.first) else return false
-  last = @rooms.get(span.last) else return false
-  room = @rooms.get(position) else return false
-  number = room.number else return false
-  span.form == :range
-    and room.building == first.building
-    and any outer in number.outer { is_between(first, last, outer.series, outer.number) }
-}
-
-spec fn is_between(first: Room, last: Room, series: Str, number: Int) -> Bool {
-  low = first.number else return false
-  high = last.number else return false
-  series == low.series and low.number <= number <= high.number
-}
-
-// Whether the span's words stand for this room, as 101–105 does for 105A.
-spec fn Directory.includes(self, span: Span, position: Int) -> Bool {
-  first = @rooms.get(span.first) else return false
-  last = @rooms.get(span.last) else return false
-  room = @rooms.get(position) else return false
-  match span.form {
-    :room | :name | :lone_name => position == span.first
-    :building => room.building == first.building and @counts(position)
-    :range => room.building == first.building
-      and room.number is some(number)
-      and is_between(first, last, number.series, number.number)
-  }
-}
-
-// Someone who needs one span's words could follow the other's, if only as it passes over their
-// room.
-pub spec fn Directory.could_mislead(self, needed: Span, seen: Span) -> Bool {
-  needed.shares_readers(seen)
-    or (would_follow(needed.form, seen.form)
-      and any room in 0..@rooms.size { needed.has(room) and @passes_over(seen, room) })
 }
 
 pub fn Directory.could_mislead_any(self, needed: [Span], seen: Span) -> Bool {
@@ -232,44 +144,9 @@ fn Directory.rooms_passed_over(self, span: Span) -> List<Int> {
     .map(inner => inner.position)
 }
 
-// The span has rooms, and its words stand for those and no others, less any that don't count.
-pub spec fn Directory.is_exact(self, span: Span) -> Bool {
-  0 <= span.first <= span.last < @rooms.size and every room in 0..@rooms.size {
-    @includes(span, room) == (span.has(room) and (span.form != :building or @counts(room)))
-  }
-}
-
-pub spec fn Directory.suggests_only(self, span: Span, chosen: [Int]) -> Bool {
-  every room in 0..@rooms.size {
-    if @seems_to_include(span, room) { chosen.has(room) }
-  }
-}
-
-// It only has a name if its room has no number.
-pub spec fn Directory.prefers_numbers(self, span: Span) -> Bool {
-  not span.form.has_name
-    or (span.form == :name and @rooms.get(span.first) is some(room) and room.number is none)
-}
-
-pub spec fn Directory.covers_exactly(self, spans: [Span], chosen: [Int]) -> Bool {
-  (every span in spans { @is_exact(span) and @suggests_only(span, chosen) }) and every room: Int {
-    chosen.has(room) == any span in spans { @includes(span, room) }
-  }
-}
-
 // `chosen` has rooms' positions, and folds best if they ascend. `here` is the reader's building,
 // whose name would tell them nothing.
 pub fn Directory.fold(self, chosen: [Int], here: BuildingId?) -> List<Span> {
-  claim every span in result {
-    every room in 0..@rooms.size {
-      if @seems_to_include(span, room) { chosen.has(room) }
-    }
-  }
-
-  claim every room in chosen {
-    any span in result { @includes(span, room) }
-  }
-
   claim @covers_exactly(result, chosen)
   claim every span in result { @prefers_numbers(span) }
   claim every span in result {
@@ -283,6 +160,9 @@ pub fn Directory.fold(self, chosen: [Int], here: BuildingId?) -> List<Span> {
   var spans = List<Span>(), at = 0
   while at < chosen.size {
     invariant every span in spans { @is_exact(span) }
+    invariant every done in 0..at {
+      any span in spans { @includes(span, chosen[done]) }
+    }
 
     if @whole_building(chosen, at, here) is some(count) {
       spans.push(Span { first: chosen[at], last: chosen[at + count - 1], form: :building })
@@ -308,10 +188,7 @@ fn Directory.whole_building(self, chosen: [Int], at: Int, here: BuildingId?) -> 
 
 fn Directory.longest_span(self, chosen: [Int], at: Int) -> Span {
   claim result.first <= result.last and at + result.last - result.first < chosen.size
-  claim every room in 0..@rooms.size {
-    if @seems_to_include(result, room) { chosen.has(room) }
-  }
-
+  claim @suggests_only(result, chosen)
   claim every k in at..=at + result.last - result.first { @includes(result, chosen[k]) }
   claim @is_exact(result) and @prefers_numbers(result) and result.form != :building
 

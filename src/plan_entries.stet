@@ -31,13 +31,12 @@ fn entries_at(
     entries.append(entries_for(campus, directory, approach, group))
   }
 
-  prove has_every_entry(campus, directory, survey, approach, entries)
   prove every position, room in directory.rooms {
     every mode: Mode {
       has_entry_if_needed(campus, approach, entries, position, room, mode)
     }
   } by {
-    a_turn_has_an_entry(campus, directory, survey, approach, entries, position, mode)
+    a_turn_has_an_entry(campus, directory, survey, approach, groups, entries, position, mode)
   }
 
   entries

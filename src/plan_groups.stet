@@ -29,11 +29,7 @@ fn groups_at(
 ) -> List<Group> {
   proved require survey.is_survey_of(campus, directory)
   claim every group in result { group.is_truthful(campus, directory, approach) }
-  claim every instruction: Instruction, position: Int, clue: Clue {
-    if survey.tells(approach, instruction, position) {
-      is_grouped(campus, approach, result, instruction, position, clue)
-    }
-  }
+  claim has_every_group(campus, survey, approach, result)
 
   var groups = List<Group>()
   instructions = survey.instructions_at(approach)

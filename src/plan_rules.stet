@@ -101,10 +101,20 @@ spec fn leads_to_its_rooms(
 ) -> Bool {
   directory.is_exact(span) and every position, room in directory.rooms {
     if directory.seems_to_include(span, position) {
-      leads_to(campus, room, :usual, approach, pointer, span.form)
-        or leads_to(campus, room, :step_free, approach, pointer, span.form)
+      leads_either_way(campus, room, approach, pointer, span.form)
     }
   }
+}
+
+spec fn leads_either_way(
+  campus: Campus,
+  room: Room,
+  approach: Approach,
+  pointer: Pointer,
+  form: Form,
+) -> Bool {
+  leads_to(campus, room, :usual, approach, pointer, form)
+    or leads_to(campus, room, :step_free, approach, pointer, form)
 }
 
 spec fn leads_to(

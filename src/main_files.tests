@@ -3,6 +3,7 @@ import csv
 import server/scenarios { CommandResult, run_command, write_file }
 import ./drawings
 import ./main { gaps_heading, sheet, unreachable_heading, with_signs_for, with_tool, written }
+import ./random_worlds
 import ./sample_maps
 import ./sheets
 import ./worlds { World }
@@ -57,7 +58,7 @@ fn installed_faces(world: World) -> Text {
 
 test "faces.html and install.csv say what faces.txt does, for each sign" (seed: u64)
     with scenarios {
-  world = worlds.make(seed, is_tidy: false)
+  world = random_worlds.make(seed, is_tidy: false)
   with_tool(() => {
     write_file("drawn", world.text)
     exit_code = run_command("drawn out").exit_code

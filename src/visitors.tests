@@ -3,9 +3,10 @@ import csv
 import random
 import ./map_file
 import ./plan
+import ./random_worlds
 import ./reports
 import ./route_model
-import ./worlds { Room, Leg, Spot, WideName, World, sides }
+import ./worlds { Room, Leg, Spot, WideName, World, side_named }
 
 // A line of a sign, as a visitor understands it. `turn` is in eighths, clockwise.
 data Reading {
@@ -32,12 +33,12 @@ fn floor_in(label: Str) -> Int {
   if number < 100 and rest is not none { number } else { number / 100 }
 }
 
-// These are keyed by a place's name and a side.
+// These are keyed by a spot and a side.
 data Published {
-  signs: Map<(Text, Text), List<Reading>> = Map(),
-  gaps: Map<(Text, Text), List<Reading>> = Map(),
-  bends: Set<(Text, Text)> = Set(),
-  unreachable: Map<(Text, Text, Text), Set<Room>> = Map(),
+  signs: Map<(Spot, Int), List<Reading>> = Map(),
+  gaps: Map<(Spot, Int), List<Reading>> = Map(),
+  bends: Set<(Spot, Int)> = Set(),
+  unreachable: Map<(Spot, Int, Text), Set<Room>> = Map(),
 }
 
 // Splits a label such as G01, 2.14 or 105A into its prefix and its number.
@@ -157,7 +158,7 @@ UnreachableRow is csv.Csv {
 fn publish(world: World) -> Published {
   site = map_file.parse(world.text)
   signage = plan.make(site)
-  open = open_rooms(world)
+  open = world.open_rooms()
   var published = Published {}
   for block in reports.faces_text(site, signage).split_text("\n\n") {
     lines = block.lines()
@@ -167,18 +168,18 @@ fn publish(world: World) -> Published {
     for line in lines[1..] {
       expect line.char_count() - 2 + line.count("♿") <= max_width
       reading = read_line(world, line, spot.building(), open)
-      published.signs.get_or_insert((spot.name(), sides[side]), []).push(reading)
+      published.signs.get_or_insert((spot, side), []).push(reading)
     }
   }
 
   for row in csv.decode<GapRow>(reports.gap_list(site, signage), ',') {
-    published.gaps[(row.place, row.facing)] =
-      row.text.lines().map(line => read_line(world, line, row.building, open))
-    if row.problem == "bend has no sign" { published.bends.add((row.place, row.facing)) }
+    key = (Spot.named(row.place), side_named(row.facing))
+    published.gaps[key] = row.text.lines().map(line => read_line(world, line, row.building, open))
+    if row.problem == "bend has no sign" { published.bends.add(key) }
   }
 
   for row in csv.decode<UnreachableRow>(reports.unreachable_list(site, signage), ',') {
-    published.unreachable[(row.place, row.side, row.problem)] =
+    published.unreachable[(Spot.named(row.place), side_named(row.side), row.problem)] =
       rooms_named(world, row.rooms, none, Set.of(world.rooms))
   }
 
@@ -209,7 +210,7 @@ fn Published.advice(
   room: Room,
   needs_step_free: Bool,
 ) -> (Int, Text?)? {
-  key = (spot.name(), sides[side])
+  key = (spot, side)
   printed: [Reading] = @signs.get(key) else []
   missing: [Reading] = @gaps.get(key) else []
 
@@ -265,28 +266,6 @@ fn walk(
   walked
 }
 
-fn rooms_in_reach(world: World, start: Spot, needs_step_free: Bool) -> Set<Room> {
-  var rooms = Set<Room>(), seen = Set.of([start]), waiting: List<Spot> = [start]
-  while waiting.pop() is some(spot) {
-    rooms.extend(world.rooms.filter(room => world.is_at(spot, room)))
-    for side in 0..8 {
-      legs = world.exits.get((spot, side)) else continue
-      for leg in legs {
-        if needs_step_free and leg.has_steps() { continue }
-        rooms.extend(leg.rooms)
-        if seen.add(leg.to) { waiting.push(leg.to) }
-      }
-    }
-  }
-
-  rooms
-}
-
-// The rooms that someone can reach from some entrance.
-fn open_rooms(world: World) -> Set<Room> {
-  Set.of(world.entrances.flat_map(((spot, _)) => rooms_in_reach(world, spot, false).keys()))
-}
-
 // What the signs and gaps tell people who read no numbers.
 fn Published.read_by_name(take self) -> Published {
   for _, edit lines in @signs { forget_numbers(edit lines) }
@@ -306,8 +285,8 @@ fn walk_from_entrances(world: World) {
   published = publish(world)
   by_name = published.read_by_name()
   for (spot, side) in world.entrances {
-    reachable = rooms_in_reach(world, spot, false)
-    step_free = rooms_in_reach(world, spot, true)
+    reachable = world.rooms_in_reach(spot, false)
+    step_free = world.rooms_in_reach(spot, true)
     for (rooms, needs_step_free) in [(reachable, false), (step_free, true)] {
       for room in rooms {
         if world.has_number(room) { walk(world, published, spot, side, room, needs_step_free) }
@@ -315,37 +294,37 @@ fn walk_from_entrances(world: World) {
       }
     }
 
-    cut_off = published.unreachable.get((spot.name(), sides[side], "no route"))
-    stairs_only = published.unreachable.get((spot.name(), sides[side], "no step-free route"))
+    cut_off = published.unreachable.get((spot, side, "no route"))
+    stairs_only = published.unreachable.get((spot, side, "no step-free route"))
     expect (cut_off else Set()) == Set.of(world.rooms).difference(reachable)
     expect (stairs_only else Set()) == reachable.difference(step_free)
   }
 }
 
 test "every visitor finds their room from every entrance, or it's truly out of reach" (seed: u64) {
-  walk_from_entrances(worlds.make(seed, is_tidy: false))
+  walk_from_entrances(random_worlds.make(seed, is_tidy: false))
 }
 
 test "a visitor who knows only a wide name finds their room, or it's out of reach" (
   seed: u64,
   is_tidy: Bool,
 ) {
-  walk_from_entrances(worlds.make_with_names(seed, is_tidy))
+  walk_from_entrances(random_worlds.make_with_names(seed, is_tidy))
 }
 
 test "with by-number elevators, visitors find their rooms by number and by name" (
   seed: u64,
   is_tidy: Bool,
 ) {
-  walk_from_entrances(worlds.make_with_names(seed, is_tidy).by_number())
+  walk_from_entrances(random_worlds.make_with_names(seed, is_tidy).by_number())
 }
 
 test "the signs lead along exactly the route that the rule chooses" (seed: u64) {
-  expect_the_best_routes(worlds.make(seed, is_tidy: false))
+  expect_the_best_routes(random_worlds.make(seed, is_tidy: false))
 }
 
 test "with by-number elevators, the signs lead along the route that the rule chooses" (seed: u64) {
-  expect_the_best_routes(worlds.make(seed, is_tidy: false).by_number())
+  expect_the_best_routes(random_worlds.make(seed, is_tidy: false).by_number())
 }
 
 fn expect_the_best_routes(world: World) {
@@ -364,14 +343,13 @@ fn expect_the_best_routes(world: World) {
 }
 
 test "a visitor who takes a lone step-free arrow isn't sent in a circle" {
-  walk_from_entrances(worlds.make(5757, is_tidy: false, is_varied: false))
+  walk_from_entrances(random_worlds.make(5757, is_tidy: false, is_varied: false))
 }
 
 test "every line leads to every room that it could be taken to include" (seed: u64) {
-  world = worlds.make(seed, is_tidy: false)
+  world = random_worlds.make(seed, is_tidy: false)
   published = publish(world)
-  for (spot, side) in Set.of(world.signs.values().map(sign => (sign.0, sign.1))) {
-    lines = published.signs.get((spot.name(), sides[side])) else continue
+  for (spot, side), lines in published.signs {
     for line in lines {
       expect not line.rooms.is_empty()
       for room in line.with_inner_rooms { walk(world, published, spot, side, room, line.is_marked) }
@@ -380,12 +358,12 @@ test "every line leads to every room that it could be taken to include" (seed: u
 }
 
 test "nothing at the place behind a room's door points to that room" (seed: u64) {
-  world = worlds.make(seed, is_tidy: false)
+  world = random_worlds.make(seed, is_tidy: false)
   published = publish(world)
   for (spot, room) in world.behind {
-    for side in sides {
-      printed: [Reading] = published.signs.get((spot.name(), side)) else []
-      missing: [Reading] = published.gaps.get((spot.name(), side)) else []
+    for side in 0..8 {
+      printed: [Reading] = published.signs.get((spot, side)) else []
+      missing: [Reading] = published.gaps.get((spot, side)) else []
       expect (printed + missing).all(line => not line.with_inner_rooms.has(room))
     }
   }
@@ -393,21 +371,21 @@ test "nothing at the place behind a room's door points to that room" (seed: u64)
 
 // A plan that called every spot a gap would keep all of the proved rules, so this rules that out.
 test "a gap is only reported where a sign is needed, and a large sign closes it" (seed: u64) {
-  expect_only_needed_gaps(worlds.make(seed, is_tidy: false))
+  expect_only_needed_gaps(random_worlds.make(seed, is_tidy: false))
 }
 
 test "with wide names, every gap needs a sign, and a large sign closes it" (seed: u64) {
-  expect_only_needed_gaps(worlds.make_with_names(seed, is_tidy: false))
+  expect_only_needed_gaps(random_worlds.make_with_names(seed, is_tidy: false))
 }
 
 test "with by-number elevators, every gap needs a sign, and a large sign closes it" (seed: u64) {
-  expect_only_needed_gaps(worlds.make_with_names(seed, is_tidy: false).by_number())
+  expect_only_needed_gaps(random_worlds.make_with_names(seed, is_tidy: false).by_number())
 }
 
 fn expect_only_needed_gaps(take world: World) {
   published = publish(world)
-  for (place, side), missing in published.gaps {
-    printed: [Reading] = published.signs.get((place, side)) else []
+  for (spot, side), missing in published.gaps {
+    printed: [Reading] = published.signs.get((spot, side)) else []
     is_fork = (printed + missing).any(line => line.is_marked)
     expect is_fork
       or missing.all(
@@ -415,41 +393,35 @@ fn expect_only_needed_gaps(take world: World) {
           or (line.via else "").contains("to floor")
           or (world.is_by_number and line.via == "elevator")
       )
-    world.text.add("sign {place}-{side} at {place} facing {side} lines 999 width 99\n")
+    world.add_large_sign(spot, side)
   }
 
   expect plan.make(map_file.parse(world.text)).gaps.is_empty()
 }
 
 test "at a bend, someone who takes the only way on does what the missing text says" (seed: u64) {
-  var world = worlds.make(seed, is_tidy: false)
+  var world = random_worlds.make(seed, is_tidy: false)
 
   // Only people who start at an entrance ever have to turn around, so this adds some along
   // passages.
   for index in 0..world.legs.size by 10 {
     leg = world.legs[index]
-    world.text.add("entrance {leg.to.name()} from {sides[leg.arrival_side]}\n")
-    world.entrances.push((leg.to, leg.arrival_side))
+    world.add_entrance(leg.to, leg.arrival_side)
   }
 
   published = publish(world)
-  for spot in Set.of(world.legs.map(leg => leg.from)) {
-    for side in 0..8 {
-      if not published.bends.has((spot.name(), sides[side])) { continue }
-      var turns = List<Int>()
-      for turn in 0..8 {
-        if turn != 4 and world.exits.has((spot, (side + 4 + turn) % 8)) { turns.push(turn) }
-      }
-
-      for line in published.gaps[(spot.name(), sides[side])] {
-        expect turns == [line.turn] and line.via is none
-      }
+  for (spot, side) in published.bends {
+    var turns = List<Int>()
+    for turn in 0..8 {
+      if turn != 4 and world.exits.has((spot, (side + 4 + turn) % 8)) { turns.push(turn) }
     }
+
+    for line in published.gaps[(spot, side)] { expect turns == [line.turn] and line.via is none }
   }
 }
 
 test "a building that's all connected is only ever named as a whole from outside" (seed: u64) {
-  site = map_file.parse(worlds.make(seed, is_tidy: true).text)
+  site = map_file.parse(random_worlds.make(seed, is_tidy: true).text)
   signage = plan.make(site)
   for line in signage.faces.items.flat_map(face => face.lines)
       + signage.gaps.flat_map(gap => gap.lines) {
@@ -457,33 +429,10 @@ test "a building that's all connected is only ever named as a whole from outside
   }
 }
 
-// Takes all the other rooms off the map, which has a line for each room, in order.
-fn World.with_only(self, kept: Set<Room>) -> World {
-  var text = "", rooms_read = 0
-  for line in @text.lines() {
-    is_room = line.starts_with("room ")
-    if not is_room or kept.has(@rooms[rooms_read]) { text.add("{line}\n") }
-    if is_room { rooms_read += 1 }
-  }
-
-  World { ..self, text, rooms: @rooms.filter(room => kept.has(room)) }
-}
-
-// Gives every spot a sign with space to spare.
-fn with_large_signs(take world: World) -> World {
-  for (spot, side) in Set.of(world.entrances + world.legs.map(leg => (leg.to, leg.arrival_side))) {
-    name = "{spot.name()}-{side}"
-    world.text.add("sign {name} at {spot.name()} facing {sides[side]} lines 999 width 99\n")
-    world.signs[name] = (spot, side, 999, 99)
-  }
-
-  world
-}
-
 // Describes each use of a building's name alone, when there's no lack of space.
 fn bare_names(world: World) -> Set<Text> {
   var uses = Set<Text>()
-  for key, lines in publish(with_large_signs(world)).signs {
+  for key, lines in publish(world.with_large_signs()).signs {
     for line in lines {
       for name in line.items.filter(item => world.rooms.any(room => room.building == item)) {
         uses.add("{key} {line.turn} {line.is_marked} {name}")
@@ -497,12 +446,12 @@ fn bare_names(world: World) -> Set<Text> {
 test "a building is named wherever it would be without the rooms that nobody can reach" (
   seed: u64,
 ) {
-  world = worlds.make(seed, is_tidy: false)
-  expect bare_names(world) == bare_names(world.with_only(open_rooms(world)))
+  world = random_worlds.make(seed, is_tidy: false)
+  expect bare_names(world) == bare_names(world.with_only(world.open_rooms()))
 }
 
 test "given space, rooms that may share a line are folded together" (seed: u64) {
-  world = with_large_signs(worlds.make(seed, is_tidy: false))
+  world = random_worlds.make(seed, is_tidy: false).with_large_signs()
   expect_everything_folded(world)
   expect_everything_folded(world.with_only(most_marked_rooms(world)))
 }
@@ -521,10 +470,9 @@ fn most_marked_rooms(world: World) -> Set<Room> {
 
 fn expect_everything_folded(world: World) {
   published = publish(world)
-  open = open_rooms(world)
+  open = world.open_rooms()
   buildings = world.rooms.filter(room => open.has(room)).group_by(room => room.building)
-  for (spot, side) in Set.of(world.signs.values().map(sign => (sign.0, sign.1))) {
-    lines = published.signs.get((spot.name(), sides[side])) else continue
+  for (spot, _), lines in published.signs {
     for _, alike in lines.group_by(line => (line.turn, line.is_marked, line.via)) {
       items = alike.flat_map(line => line.items)
       rooms = Set.of(alike.flat_map(line => line.rooms.keys()))
@@ -557,10 +505,9 @@ fn could_be_in_range(world: World, room: Room, chosen: Set<Room>) -> Bool {
 test "given space, a wide name goes once with its number, unless its building's name stands in" (
   seed: u64,
 ) {
-  world = with_large_signs(worlds.make_with_names(seed, is_tidy: false))
+  world = random_worlds.make_with_names(seed, is_tidy: false).with_large_signs()
   published = publish(world)
-  for (spot, side) in Set.of(world.signs.values().map(sign => (sign.0, sign.1))) {
-    lines = published.signs.get((spot.name(), sides[side])) else continue
+  for (spot, _), lines in published.signs {
     for _, alike in lines.group_by(line => (line.turn, line.is_marked, line.via)) {
       items = alike.flat_map(line => line.items)
       for room, name in world.names {
@@ -582,30 +529,28 @@ test "given space, by-number only drops the floors that the numbers show" (
   seed: u64,
   is_tidy: Bool,
 ) {
-  world = with_large_signs(worlds.make(seed, is_tidy))
+  world = random_worlds.make(seed, is_tidy).with_large_signs()
   before = publish(world)
   after = publish(world.by_number())
   expect directions(after) == directions(before) and after.unreachable == before.unreachable
-  for spot in Set.of(world.legs.map(leg => leg.from)) {
-    for side in sides {
-      for line in after.signs.get((spot.name(), side)) else continue {
-        for room in line.rooms {
-          own = "elevator to floor {room.floor}"
-          is_shown = room.building == spot.building() and floor_in(room.label) == room.floor
-          expect (line.via == "elevator") == (is_shown and line.via_for(room) == own)
-        }
+  for (spot, _), lines in after.signs {
+    for line in lines {
+      for room in line.rooms {
+        own = "elevator to floor {room.floor}"
+        is_shown = room.building == spot.building() and floor_in(room.label) == room.floor
+        expect (line.via == "elevator") == (is_shown and line.via_for(room) == own)
       }
     }
   }
 }
 
 // All that the signs tell each room's visitors, however it's worded.
-fn directions(published: Published) -> Set<(Text, Text, Room, Bool, Int, Text)> {
-  var told = Set<(Text, Text, Room, Bool, Int, Text)>()
-  for (place, side), lines in published.signs {
+fn directions(published: Published) -> Set<(Spot, Int, Room, Bool, Int, Text)> {
+  var told = Set<(Spot, Int, Room, Bool, Int, Text)>()
+  for (spot, side), lines in published.signs {
     for line in lines {
       for room in line.rooms {
-        told.add((place, side, room, line.is_marked, line.turn, line.via_for(room) else ""))
+        told.add((spot, side, room, line.is_marked, line.turn, line.via_for(room) else ""))
       }
     }
   }
@@ -613,20 +558,8 @@ fn directions(published: Published) -> Set<(Text, Text, Room, Bool, Int, Text)> 
   told
 }
 
-// Gives each room that has no name the one in `name`, or with none, takes all the rooms' names
-// away.
-fn World.renamed(self, name: Str?) -> World {
-  lines = @text.lines().map(line => match line.words().list() {
-    ["room", number, ..] if name is none => "room {number}"
-    ["room", number] => "room {number} {name else ""}"
-    else => Text(line)
-  })
-
-  World { ..self, text: lines.join("\n") }
-}
-
 test "plain names never cost a sign a room, or make a gap" (seed: u64) {
-  world = worlds.make(seed, is_tidy: false)
+  world = random_worlds.make(seed, is_tidy: false)
   named = publish(world)
   numbered = publish(world.renamed(none))
   expect named.gaps == numbered.gaps
@@ -646,7 +579,7 @@ fn faces_of(world: World) -> Text {
 }
 
 test "a plain name that fits no sign changes no sign" (seed: u64) {
-  world = worlds.make(seed, is_tidy: false)
+  world = random_worlds.make(seed, is_tidy: false)
   expect faces_of(world.renamed("x".repeat(41))) == faces_of(world)
 }
 
@@ -665,7 +598,7 @@ fn with_numbers(text: Str, rewrite: fn(Int) -> Text) -> Text {
 }
 
 test "zeros before any of a room's numbers change nothing else on a sign" (seed: u64) {
-  world = worlds.make(seed, is_tidy: false).by_number()
+  world = random_worlds.make(seed, is_tidy: false).by_number()
   var rng = random.new(seed)
   lines = world.text.lines().map(line => {
     if not line.starts_with("room ") { return Text(line) }

@@ -1,5 +1,5 @@
-// Makes up campuses for visitors.tests. Each comes as the text of a map, and as a plain model that
-// shares no code with the program.
+// A campus for tests, as the text of a map and as a plain model that shares no code with the
+// program. random_worlds.tests makes them up, and every helper that rewrites one is here.
 import random
 
 // Directions are numbers from 0 to 7, clockwise from north.
@@ -7,29 +7,23 @@ pub const sides: List<Text> = [
   "north", "northeast", "east", "southeast", "south", "southwest", "west", "northwest",
 ]
 
-// How far east and north each direction goes.
-const offsets: List<(Int, Int)> = [
-  (0, 1),
-  (1, 1),
-  (1, 0),
-  (1, -1),
-  (0, -1),
-  (-1, -1),
-  (-1, 0),
-  (-1, 1),
-]
+pub fn side_named(name: Str) -> Int {
+  sides.find_where(side => side == name) else panic("not a side: {name}")
+}
 
 // The ground is five columns wide. Alder has the first two and Beech the last two, on three floors.
 pub data Spot { x: Int, y: Int, floor: Int }
 
 pub fn Spot.name(self) -> Text { "p{@x}-{@y}-{@floor}" }
 
-pub fn Spot.building(self) -> Text? {
-  if @x < 2 { "Alder" } else if @x > 2 { "Beech" } else { none }
+pub fn Spot.named(name: Str) -> Spot {
+  [x, y, floor] = name.trim_prefix("p").split('-').filter_map(part => part.to_int())
+    else panic("not a spot: {name}")
+  Spot { x, y, floor }
 }
 
-fn Spot.neighbor(self, side: Int) -> Spot {
-  Spot { ..self, x: @x + offsets[side].0, y: @y + offsets[side].1 }
+pub fn Spot.building(self) -> Text? {
+  if @x < 2 { "Alder" } else if @x > 2 { "Beech" } else { none }
 }
 
 pub data Room { building: Text, floor: Int, prefix: Text, number: Int, label: Text }
@@ -75,59 +69,36 @@ pub fn World.arrives(self, leg: Leg, room: Room) -> Bool {
   leg.rooms.has(room) or @is_at(leg.to, room)
 }
 
-type Maker {
-  rng: random.Rng,
-  is_tidy: Bool,
-  is_varied: Bool,
-  world: World = World {},
-  spots: List<Spot> = [],
-  used_sides: Set<(Spot, Int)> = Set(),
-  // How each building numbers most of its rooms.
-  numberings: Map<Text, Numbering> = Map(),
-}
-
-// On floor 2, these give 203, W203, M03 and 2.3.
-type Numbering = hundreds | wing | lettered_floors | dotted
-
-// In a tidy campus, each building can be walked from end to end without steps or going outside.
-// One that isn't varied has only corridors and plain numbers. It stays the same for each seed, so
-// that a test can keep a campus that once showed a bug.
-pub fn make(seed: u64, is_tidy: Bool, is_varied: Bool = true) -> World {
-  var maker = Maker { rng: random.new(seed), is_tidy, is_varied }
-  for floor in 1..=3 {
-    for x in 0..5 {
-      if x == 2 and floor > 1 { continue }
-      for y in 0..3 { maker.add_spot(Spot { x, y, floor }) }
+pub fn World.rooms_in_reach(self, start: Spot, needs_step_free: Bool) -> Set<Room> {
+  var rooms = Set<Room>(), seen = Set.of([start]), waiting: List<Spot> = [start]
+  while waiting.pop() is some(spot) {
+    rooms.extend(@rooms.filter(room => @is_at(spot, room)))
+    for side in 0..8 {
+      legs = @exits.get((spot, side)) else continue
+      for leg in legs {
+        if needs_step_free and leg.has_steps() { continue }
+        rooms.extend(leg.rooms)
+        if seen.add(leg.to) { waiting.push(leg.to) }
+      }
     }
   }
 
-  maker.add_shaft(Spot { x: 0, y: 0, floor: 1 }, 6, "stairs")
-  maker.add_shaft(Spot { x: 4, y: 2, floor: 1 }, 2, "stairs")
-  if is_tidy or maker.chance(70) {
-    maker.add_shaft(Spot { x: 1, y: 2, floor: 1 }, 0, "elevator")
-  }
-
-  if is_tidy or maker.chance(70) {
-    maker.add_shaft(Spot { x: 4, y: 0, floor: 1 }, 2, "elevator")
-  }
-
-  spots = maker.spots
-  for spot in spots {
-    for side in 0..4 { maker.add_corridor(spot, side, maker.far_end(spot, side)) }
-  }
-
-  for _ in 0..=maker.rng.below(3) { maker.add_entrance() }
-  percent_signed = [30, 100, 200][maker.rng.below(3)]
-  for _ in 0..spots.size * 8 * percent_signed / 100 { maker.add_sign() }
-  maker.world
+  rooms
 }
 
-// Makes a campus in which some rooms have wide names, and some of those have no number. The two
-// buildings use the same building-wide names.
-pub fn make_with_names(seed: u64, is_tidy: Bool) -> World {
-  var world = make(seed, is_tidy), rng = random.new(seed), text = "", rooms_read = 0
+// The rooms that someone can reach from some entrance.
+pub fn World.open_rooms(self) -> Set<Room> {
+  Set.of(@entrances.flat_map(((spot, _)) => @rooms_in_reach(spot, false).keys()))
+}
+
+// The rest rewrite a world, and keep its text and its model in step.
+
+// Gives some rooms wide names, and takes the numbers from some of those. The two buildings use the
+// same building-wide names.
+pub fn World.with_wide_names(self, seed: u64) -> World {
+  var world = copy self, rng = random.new(seed), text = "", rooms_read = 0
   percent_named = [3, 15, 50][rng.below(3)]
-  for line in (copy world.text).lines() {
+  for line in @text.lines() {
     if line.starts_with("room ") { rooms_read += 1 }
     if not line.starts_with("room ") or rng.below(100) >= percent_named {
       text.add("{line}\n")
@@ -155,169 +126,47 @@ pub fn World.by_number(self) -> World {
   World { ..self, text: lines.join(""), is_by_number: true }
 }
 
-fn Maker.chance(edit self, percent: Int) -> Bool { @rng.below(100) < percent }
-
-fn Maker.varies(edit self, percent: Int) -> Bool { @is_varied and @chance(percent) }
-
-fn Maker.say(edit self, line: Str) { @world.text.add("{line}\n") }
-
-fn Maker.heading(edit self, spot: Spot) {
-  @say(
-    if spot.building() is some(name) { "building {name}\nfloor {spot.floor}" } else { "outdoors" }
-  )
-}
-
-fn Maker.add_spot(edit self, spot: Spot) {
-  @heading(spot)
-  @say("places {spot.name()}")
-  @spots.push(spot)
-}
-
-fn Maker.add_shaft(edit self, bottom: Spot, usual_side: Int, kind: Str) {
-  var line = Text(kind), landings = List<(Spot, Int)>()
-  for floor in 1..=3 {
-    if floor == 2 and not @is_tidy and @varies(15) { continue }
-    landing = Spot { ..bottom, floor }
-    side = if @varies(60) { @outer_side(bottom) } else { usual_side }
-    line.add(" {landing.name()} {sides[side]}")
-    landings.push((landing, side))
+// Takes all the other rooms off the map, which has a line for each room, in order.
+pub fn World.with_only(self, kept: Set<Room>) -> World {
+  var text = "", rooms_read = 0
+  for line in @text.lines() {
+    is_room = line.starts_with("room ")
+    if not is_room or kept.has(@rooms[rooms_read]) { text.add("{line}\n") }
+    if is_room { rooms_read += 1 }
   }
 
-  @say(line)
-  for start, (from, side) in landings {
-    for end, (to, arrival_side) in landings {
-      if to == from { continue }
-      meters = 20 + (end - start).abs() * if kind == "stairs" { 10 } else { 2 }
-      @add_leg(side, Leg { from, to, arrival_side, meters, via: "{kind} to floor {to.floor}" })
-    }
-  }
+  World { ..self, text, rooms: @rooms.filter(room => kept.has(room)) }
 }
 
-// Picks a side of a spot on the ground that no corridor will want.
-fn Maker.outer_side(edit self, spot: Spot) -> Int {
-  loop {
-    side = @rng.below(8)
-    if not @spots.has(spot.neighbor(side)) { return side }
-  }
+// Gives each room that has no name the one in `name`, or with none, takes all the rooms' names
+// away.
+pub fn World.renamed(self, name: Str?) -> World {
+  lines = @text.lines().map(line => match line.words().list() {
+    ["room", number, ..] if name is none => "room {number}"
+    ["room", number] => "room {number} {name else ""}"
+    else => Text(line)
+  })
+
+  World { ..self, text: lines.join("\n") }
 }
 
-fn Maker.add_leg(edit self, side: Int, take leg: Leg) {
-  @world.legs.push(leg)
-  @world.exits.get_or_insert((leg.from, side), []).push(leg)
+// Adds a sign with space to spare.
+pub fn World.add_large_sign(edit self, spot: Spot, side: Int) {
+  name = "{spot.name()}-{side}"
+  @text.add("sign {name} at {spot.name()} facing {sides[side]} lines 999 width 99\n")
+  @signs[name] = (spot, side, 999, 99)
 }
 
-// A corridor usually goes to the next spot, but some climb a floor or bridge the two buildings.
-fn Maker.far_end(edit self, from: Spot, side: Int) -> Spot {
-  next = from.neighbor(side)
-  if @is_tidy { return next }
-  if next.x == 2 and next.floor > 1 and @varies(15) { return Spot { ..next, x: 3 } }
-  if @varies(8) { Spot { ..next, floor: next.floor + 1 } } else { next }
+// Adds a large sign wherever anyone can arrive.
+pub fn World.with_large_signs(take self) -> World {
+  for (spot, side) in Set.of(@entrances + @legs.map(leg => (leg.to, leg.arrival_side))) {
+    @add_large_sign(spot, side)
+  }
+
+  self
 }
 
-fn Maker.add_corridor(edit self, near: Spot, outward: Int, far: Spot) {
-  is_inside = near.building() is not none and near.building() == far.building()
-  is_plain = @is_tidy and is_inside
-  percent = if outward % 2 == 1 { 20 } else if @is_tidy { 100 } else { 85 }
-  if not @spots.has(far) or not @chance(percent) or not @used_sides.add((far, outward + 4)) {
-    return
-  }
-
-  has_steps = not is_plain and @chance(20)
-  is_one_way = not is_plain and @chance(10)
-  is_for_staff = not is_plain and @chance(4)
-  is_door = @varies(20)
-  (from, side, to) = if is_door and @chance(50) {
-    (far, outward + 4, near)
-  } else {
-    (near, outward, far)
-  }
-
-  back = (side + 4) % 8
-  meters = if is_door { 1 } else { 10 + 10 * @rng.below(3) }
-  var line = if is_door {
-    "door {from.name()} {sides[side]} {to.name()}"
-  } else {
-    "corridor {from.name()} {sides[side]} {meters} {to.name()}"
-  }
-
-  if has_steps {
-    line.add(" steps")
-  } else if from.floor != to.floor or @varies(10) {
-    line.add(" ramp")
-  }
-
-  if is_one_way { line.add(" one-way") }
-  if is_for_staff { line.add(" staff") }
-  home = if is_door or @varies(30) { to } else { from }
-  @heading(home)
-  @say(line)
-
-  var rooms = List<Room>()
-  if home.building() is some(building) and (is_inside or not @is_tidy) {
-    for _ in 0..@rng.below(4) {
-      room = @add_room(building, home.floor)
-      if is_door { @world.behind.add((to, room)) } else { rooms.push(room) }
-    }
-  }
-
-  if is_for_staff { return }
-  via: Text? = if has_steps { "steps" } else { none }
-  @add_leg(side, Leg { from, to, arrival_side: back, meters, via, rooms })
-  if not is_one_way {
-    @add_leg(back, Leg { from: to, to: from, arrival_side: side, meters, via, rooms })
-  }
-}
-
-// Most rooms are numbered in order, but some add a letter or ".1" to a number that's in use
-// elsewhere.
-fn Maker.add_room(edit self, building: Str, floor: Int) -> Room {
-  numbering = @numbering_in(building)
-  count = @world.rooms.count(room => room.building == building and room.floor == floor)
-  var extra = numbering.room(building, floor, @rng.below(count + 1), "A")
-  if @varies(30) {
-    prefix = "{extra.label.trim_suffix("A")}."
-    extra = Room { building, floor, prefix, number: 1, label: "{prefix}1" }
-  }
-
-  is_extra = @chance(if @is_varied { 20 } else { 15 }) and not @world.rooms.has(extra)
-  room = if is_extra { extra } else { numbering.room(building, floor, count, "") }
-  typed = if @varies(20) { room.label.lower_ascii() } else { room.label }
-  name = if @varies(30) { `'<R&D> "Lab"'` } else { "Oak" }
-  @say(if count % 4 == 0 { "room {typed} {name}" } else { "room {typed}" })
-  @world.rooms.push(room)
-  room
-}
-
-fn Maker.numbering_in(edit self, building: Str) -> Numbering {
-  if not @is_varied { return :hundreds }
-  drawn = Numbering.all[@rng.below(Numbering.all.size)]
-  if @chance(10) { drawn } else { @numberings.get_or_insert(building, drawn) }
-}
-
-fn Numbering.room(self, building: Str, floor: Int, index: Int, suffix: Str) -> Room {
-  (prefix, number, digits) = match self {
-    :hundreds => (Text(""), floor * 100 + index, 3)
-    :wing => (Text("W"), floor * 100 + index, 3)
-    :lettered_floors => (Text(["G", "M", "T"][floor - 1]), index, 2)
-    :dotted => ("{floor}.", index, 1)
-  }
-
-  Room { building, floor, prefix, number, label: "{prefix}{number.zero_pad(digits)}{suffix}" }
-}
-
-fn Maker.add_entrance(edit self) {
-  spot = @spots[@rng.below(15)]
-  side = @rng.below(8)
-  @say("entrance {spot.name()} from {sides[side]}")
-  @world.entrances.push((spot, side))
-}
-
-fn Maker.add_sign(edit self) {
-  name = "S{@world.signs.size}"
-  spot = @spots[@rng.below(@spots.size)]
-  side = @rng.below(8)
-  lines = 1 + @rng.below(6)
-  width = [7, 16, 40, 40][@rng.below(4)]
-  @say("sign {name} at {spot.name()} facing {sides[side]} lines {lines} width {width}")
-  @world.signs[name] = (spot, side, lines, width)
+pub fn World.add_entrance(edit self, spot: Spot, side: Int) {
+  @text.add("entrance {spot.name()} from {sides[side]}\n")
+  @entrances.push((spot, side))
 }

@@ -1,6 +1,6 @@
 // Makes up campuses from a seed.
 import random
-import ./worlds { Leg, Room, Spot, World, sides }
+import ./worlds { Room, Spot, World, sides }
 
 // How far east and north each direction goes.
 const offsets: List<(Int, Int)> = [
@@ -21,7 +21,6 @@ fn neighbor(spot: Spot, side: Int) -> Spot {
 type Maker {
   rng: random.Rng,
   is_tidy: Bool,
-  is_varied: Bool,
   world: World = World {},
   spots: List<Spot> = [],
   used_sides: Set<(Spot, Int)> = Set(),
@@ -33,10 +32,8 @@ type Maker {
 type Numbering = hundreds | wing | lettered_floors | dotted
 
 // In a tidy campus, each building can be walked from end to end without steps or going outside.
-// One that isn't varied has only corridors and plain numbers. It stays the same for each seed, so
-// that a test can keep a campus that once showed a bug.
-pub fn make(seed: u64, is_tidy: Bool, is_varied: Bool = true) -> World {
-  var maker = Maker { rng: random.new(seed), is_tidy, is_varied }
+pub fn make(seed: u64, is_tidy: Bool) -> World {
+  var maker = Maker { rng: random.new(seed), is_tidy }
   for floor in 1..=3 {
     for x in 0..5 {
       if x == 2 and floor > 1 { continue }
@@ -71,8 +68,6 @@ pub fn make_with_names(seed: u64, is_tidy: Bool) -> World {
 
 fn Maker.chance(edit self, percent: Int) -> Bool { @rng.below(100) < percent }
 
-fn Maker.varies(edit self, percent: Int) -> Bool { @is_varied and @chance(percent) }
-
 fn Maker.say(edit self, line: Str) { @world.text.add("{line}\n") }
 
 fn Maker.heading(edit self, spot: Spot) {
@@ -90,21 +85,15 @@ fn Maker.add_spot(edit self, spot: Spot) {
 fn Maker.add_shaft(edit self, bottom: Spot, usual_side: Int, kind: Str) {
   var line = Text(kind), landings = List<(Spot, Int)>()
   for floor in 1..=3 {
-    if floor == 2 and not @is_tidy and @varies(15) { continue }
+    if floor == 2 and not @is_tidy and @chance(15) { continue }
     landing = Spot { ..bottom, floor }
-    side = if @varies(60) { @outer_side(bottom) } else { usual_side }
+    side = if @chance(60) { @outer_side(bottom) } else { usual_side }
     line.add(" {landing.name()} {sides[side]}")
     landings.push((landing, side))
   }
 
   @say(line)
-  for start, (from, side) in landings {
-    for end, (to, arrival_side) in landings {
-      if to == from { continue }
-      meters = 20 + (end - start).abs() * if kind == "stairs" { 10 } else { 2 }
-      @add_leg(side, Leg { from, to, arrival_side, meters, via: "{kind} to floor {to.floor}" })
-    }
-  }
+  @world.connect_landings(kind, landings)
 }
 
 // Picks a side of a spot on the ground that no corridor will want.
@@ -115,17 +104,12 @@ fn Maker.outer_side(edit self, spot: Spot) -> Int {
   }
 }
 
-fn Maker.add_leg(edit self, side: Int, take leg: Leg) {
-  @world.legs.push(leg)
-  @world.exits.get_or_insert((leg.from, side), []).push(leg)
-}
-
 // A corridor usually goes to the next spot, but some climb a floor or bridge the two buildings.
 fn Maker.far_end(edit self, from: Spot, side: Int) -> Spot {
   next = neighbor(from, side)
   if @is_tidy { return next }
-  if next.x == 2 and next.floor > 1 and @varies(15) { return Spot { ..next, x: 3 } }
-  if @varies(8) { Spot { ..next, floor: next.floor + 1 } } else { next }
+  if next.x == 2 and next.floor > 1 and @chance(15) { return Spot { ..next, x: 3 } }
+  if @chance(8) { Spot { ..next, floor: next.floor + 1 } } else { next }
 }
 
 fn Maker.add_corridor(edit self, near: Spot, outward: Int, far: Spot) {
@@ -139,14 +123,13 @@ fn Maker.add_corridor(edit self, near: Spot, outward: Int, far: Spot) {
   has_steps = not is_plain and @chance(20)
   is_one_way = not is_plain and @chance(10)
   is_for_staff = not is_plain and @chance(4)
-  is_door = @varies(20)
+  is_door = @chance(20)
   (from, side, to) = if is_door and @chance(50) {
     (far, outward + 4, near)
   } else {
     (near, outward, far)
   }
 
-  back = (side + 4) % 8
   meters = if is_door { 1 } else { 10 + 10 * @rng.below(3) }
   var line = if is_door {
     "door {from.name()} {sides[side]} {to.name()}"
@@ -156,13 +139,13 @@ fn Maker.add_corridor(edit self, near: Spot, outward: Int, far: Spot) {
 
   if has_steps {
     line.add(" steps")
-  } else if from.floor != to.floor or @varies(10) {
+  } else if from.floor != to.floor or @chance(10) {
     line.add(" ramp")
   }
 
   if is_one_way { line.add(" one-way") }
   if is_for_staff { line.add(" staff") }
-  home = if is_door or @varies(30) { to } else { from }
+  home = if is_door or @chance(30) { to } else { from }
   @heading(home)
   @say(line)
 
@@ -174,11 +157,8 @@ fn Maker.add_corridor(edit self, near: Spot, outward: Int, far: Spot) {
     }
   }
 
-  if is_for_staff { return }
-  via: Text? = if has_steps { "steps" } else { none }
-  @add_leg(side, Leg { from, to, arrival_side: back, meters, via, rooms })
-  if not is_one_way {
-    @add_leg(back, Leg { from: to, to: from, arrival_side: side, meters, via, rooms })
+  if not is_for_staff {
+    @world.connect(from, side, to, meters, rooms, has_steps, is_one_way)
   }
 }
 
@@ -188,22 +168,21 @@ fn Maker.add_room(edit self, building: Str, floor: Int) -> Room {
   numbering = @numbering_in(building)
   count = @world.rooms.count(room => room.building == building and room.floor == floor)
   var extra = numbering.room(building, floor, @rng.below(count + 1), "A")
-  if @varies(30) {
+  if @chance(30) {
     prefix = "{extra.label.trim_suffix("A")}."
     extra = Room { building, floor, prefix, number: 1, label: "{prefix}1" }
   }
 
-  is_extra = @chance(if @is_varied { 20 } else { 15 }) and not @world.rooms.has(extra)
+  is_extra = @chance(20) and not @world.rooms.has(extra)
   room = if is_extra { extra } else { numbering.room(building, floor, count, "") }
-  typed = if @varies(20) { room.label.lower_ascii() } else { room.label }
-  name = if @varies(30) { `'<R&D> "Lab"'` } else { "Oak" }
+  typed = if @chance(20) { room.label.lower_ascii() } else { room.label }
+  name = if @chance(30) { `'<R&D> "Lab"'` } else { "Oak" }
   @say(if count % 4 == 0 { "room {typed} {name}" } else { "room {typed}" })
   @world.rooms.push(room)
   room
 }
 
 fn Maker.numbering_in(edit self, building: Str) -> Numbering {
-  if not @is_varied { return :hundreds }
   drawn = Numbering.all[@rng.below(Numbering.all.size)]
   if @chance(10) { drawn } else { @numberings.get_or_insert(building, drawn) }
 }

@@ -3,6 +3,7 @@ import ./map_file
 import ./plan
 import ./random_worlds
 import ./route_model
+import ./saved_worlds
 import ./sign_reader { Reading, publish }
 import ./walker { walk }
 import ./worlds { World }
@@ -68,8 +69,10 @@ fn expect_the_best_routes(world: World) {
   }
 }
 
+const lone_arrow: Str = embed "../test/lone_arrow.map"
+
 test "a visitor who takes a lone step-free arrow isn't sent in a circle" {
-  walk_from_entrances(random_worlds.make(5757, is_tidy: false, is_varied: false))
+  walk_from_entrances(saved_worlds.read(lone_arrow))
 }
 
 test "every line leads to every room that it could be taken to include" (seed: u64) {

@@ -91,6 +91,42 @@ pub fn World.open_rooms(self) -> Set<Room> {
   Set.of(@entrances.flat_map(((spot, _)) => @rooms_in_reach(spot, false).keys()))
 }
 
+// Adds the legs of a corridor or a door to the model. Its line in the map is up to the caller.
+pub fn World.connect(
+  edit self,
+  from: Spot,
+  side: Int,
+  to: Spot,
+  meters: Int,
+  rooms: [Room],
+  has_steps: Bool,
+  is_one_way: Bool,
+) {
+  back = (side + 4) % 8
+  via: Text? = if has_steps { "steps" } else { none }
+  leg = Leg { from, to, arrival_side: back, meters, via, rooms: copy rooms }
+  @add_leg(side, leg)
+  if not is_one_way {
+    @add_leg(back, Leg { ..leg, from: to, to: from, arrival_side: side })
+  }
+}
+
+// Does the same for stairs or an elevator.
+pub fn World.connect_landings(edit self, kind: Str, landings: [(Spot, Int)]) {
+  for start, (from, side) in landings {
+    for end, (to, arrival_side) in landings {
+      if to == from { continue }
+      meters = 20 + (end - start).abs() * if kind == "stairs" { 10 } else { 2 }
+      @add_leg(side, Leg { from, to, arrival_side, meters, via: "{kind} to floor {to.floor}" })
+    }
+  }
+}
+
+fn World.add_leg(edit self, side: Int, take leg: Leg) {
+  @legs.push(leg)
+  @exits.get_or_insert((leg.from, side), []).push(leg)
+}
+
 // The rest rewrite a world, and keep its text and its model in step.
 
 // Gives some rooms wide names, and takes the numbers from some of those. The two buildings use the

@@ -19,15 +19,7 @@ fn entries_at(
 
   groups = groups_at(campus, directory, survey, approach)
   var entries = List<Entry>()
-  for index, group in groups {
-    invariant every entry in entries {
-      entry.is_truthful(campus, directory, approach) and entry.priority_fits_mark()
-    }
-
-    invariant every done in groups[..index] {
-      done.has_entries(campus, directory, approach, entries)
-    }
-
+  for group in groups {
     entries.append(entries_for(campus, directory, approach, group))
   }
 

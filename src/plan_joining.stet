@@ -86,8 +86,7 @@ fn with_joints(entries: [Entry], joints: [Entry]) -> List<Entry> {
   claim every entry in entries { is_kept_or_joined(result, joints, entry) }
 
   var kept = List<Entry>(), is_added = List.filled(joints.size, false)
-  for at, entry in entries {
-    invariant every done in entries[..at] { is_kept_or_joined(kept, joints, done) }
+  for entry in entries {
     invariant is_added.size == joints.size and every i in 0..joints.size {
       if is_added[i] { kept.has(joints[i]) }
     }

@@ -41,7 +41,7 @@ These add to README.md, and use its terms.
 - If a required step-free item doesn't fit, every unmarked item that its readers could follow is *held back* from the sign, and is missing text only if it was required. What's held back depends on what didn't fit:
   - For a number, a range or a building's name, it's whatever has one of those rooms, even "Everest (205)" or a range that only passes over the room, as 101–105 does 103.1. A campus-wide name outside its building isn't held back by these.
   - For a wide name, it's that name, and for a building-wide one also its building's name alone. The usual numbers go up if the step-free ones did.
-- Rooms that may share a line fold together, whether they're required there or only confirmed. A range or a building's name gets its space when its first required room would have. If such a ♿ item doesn't fit, its required rooms are tried by themselves, and missing text has only those. They're all listed by themselves if that leaves fewer items missing, so a confirmed room never makes a gap.
+- Rooms that may share a line fold together into ranges, whether they're required there or only confirmed. A range or a building's name gets its space when its first required room would have. If such a ♿ item doesn't fit, its required rooms are tried by themselves, and missing text has only those. They're all listed by themselves if that leaves fewer items missing, so a confirmed room never makes a gap.
 - A room with a wide name that's outside any range is written once, with its name, on a sign or in a gap. If only its number fits, that goes up, and a required name is a gap.
 - Plain names are shown only if every required line fits. Each one that has no space is left off by itself, and the room keeps its number.
 

@@ -1,5 +1,6 @@
-// Assembles the plan of what each sign says, and what's left unsaid. At each approach, plan_entries
-// chooses what to say, and plan_layout fits that on the signs.
+// Assembles the plan of what each sign says, and what's left unsaid. At each approach, plan_groups
+// groups the rooms that may share a line, plan_entries chooses their words, and plan_layout fits
+// those on the signs. Then plan_joining tries to fold a step-free line further.
 import ./campus { Approach, Campus, Room, SignId, SignSize, WayId }
 import ./compass
 import ./faces { Destination, Face, Line, Pointer, says, shows, shows_span }
